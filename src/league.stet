@@ -1,0 +1,96 @@
+// What the secretary has recorded: the teams and their results. Nothing here is worked out from
+// anything else, so the standings can always be rebuilt from it.
+import unicode
+
+// The spec gives no limit. This one is far above any sport's, and keeps totals from overflowing.
+pub const max_count = 999_999
+
+// A number of goals or points.
+pub type Count = Int where 0 <= it <= max_count
+
+// A team's position in `League.teams`, which is also its row and its column in the grid.
+pub type TeamId = Size
+
+pub data Team { name: Text }
+
+// How a game ended. A score has the home team's goals first.
+pub type Outcome = score(Count, Count)
+
+pub table Refusal | message: Str {
+  blank_name      | "A name can't be blank."
+  unprintable     | "That text has a character that can't be printed."
+  name_taken      | "Another team has that name."
+  plays_itself    | "A team doesn't play itself."
+  has_history     | "That team has results, so it can't be removed."
+}
+
+pub type League {
+  pub readonly name: Text = "League",
+  pub readonly teams: List<Team> = [],
+  // A row for each home team, with a cell for each away team.
+  pub readonly results: List<List<Outcome?>> = [],
+}
+  claim @results.size == @teams.size
+  claim every row in @results { row.size == @teams.size }
+
+pub League is Equal
+
+pub fn League.new() -> League { League {} }
+
+pub fn League.rename(edit self, typed: Str) { @name = tidy_name(typed) }
+
+pub fn League.find_team(self, name: Str) -> TeamId? {
+  key = unicode.name_key(name)
+  @teams.find_where(team => unicode.name_key(team.name) == key)
+}
+
+pub fn League.add_team(edit self, typed: Str) {
+  name = tidy_name(typed)
+  if @find_team(name) is not none { fail Refusal.name_taken }
+
+  @teams.push(Team { name })
+  for edit row in @results { row.push(none) }
+  @results.push(List<Outcome?>.filled(@teams.size, none))
+}
+
+pub fn League.rename_team(edit self, team: TeamId, typed: Str) {
+  name = tidy_name(typed)
+  if @find_team(name) is some(other) and other != team { fail Refusal.name_taken }
+  @teams[team].name = name
+}
+
+// This is for a team that was added by mistake. The teams after it move up by one.
+pub fn League.remove_team(edit self, team: TeamId) {
+  if @has_results(team) { fail Refusal.has_history }
+
+  _ = @teams.remove(team)
+  _ = @results.remove(team)
+  for edit row in @results { _ = row.remove(team) }
+}
+
+fn League.has_results(self, team: TeamId) -> Bool {
+  @results[team].any(cell => cell is not none) or @results.any(row => row[team] is not none)
+}
+
+// Says why this cell of the grid can't be changed, if it can't.
+pub fn League.cell_refusal(self, home: TeamId, away: TeamId) -> Refusal? {
+  if home == away { :plays_itself } else { none }
+}
+
+// Sets one cell of the grid, or empties it if `outcome` is none.
+pub fn League.record(edit self, home: TeamId, away: TeamId, outcome: Outcome?) {
+  if @cell_refusal(home, away) is some(refusal) { fail refusal }
+  @results[home][away] = outcome
+}
+
+fn tidy_text(typed: Str) -> Text {
+  text = unicode.trim(typed)
+  if text.chars.any(char => char.is_unsafe_to_print()) { fail Refusal.unprintable }
+  text
+}
+
+fn tidy_name(typed: Str) -> Text {
+  name = tidy_text(typed)
+  if name.is_empty() { fail Refusal.blank_name }
+  name
+}
