@@ -1,12 +1,7 @@
-// What the secretary has recorded: the teams and their results. Nothing here is worked out from
-// anything else, so the standings can always be rebuilt from it.
+// What the secretary has recorded: the teams, their results and the rules. Nothing here is worked
+// out from anything else, so the standings can always be rebuilt from it.
 import unicode
-
-// The spec gives no limit. This one is far above any sport's, and keeps totals from overflowing.
-pub const max_count = 999_999
-
-// A number of goals or points.
-pub type Count = Int where 0 <= it <= max_count
+import ./rules { Count, Rules }
 
 // A team's position in `League.teams`, which is also its row and its column in the grid.
 pub type TeamId = Size
@@ -29,6 +24,7 @@ pub type League {
   pub readonly teams: List<Team> = [],
   // A row for each home team, with a cell for each away team.
   pub readonly results: List<List<Outcome?>> = [],
+  pub rules: Rules = Rules {},
 }
   claim @results.size == @teams.size
   claim every row in @results { row.size == @teams.size }

@@ -1,5 +1,6 @@
 // Leagues for the other tests.
-import ./league { Count, League }
+import ./league { League }
+import ./rules { Count }
 
 // Builds a league from its teams' names, as in "A B C", and games such as "A 2-1 B".
 pub fn league_of(names: Str, games: [Str] = []) -> League {
