@@ -6,17 +6,22 @@ import ./rules { Count, Rules }
 // A team's position in `League.teams`, which is also its row and its column in the grid.
 pub type TeamId = Size
 
-pub data Team { name: Text }
+// Points that are taken off a team's total.
+pub data Penalty { points: Count, reason: Text } where points > 0
+
+pub data Team { name: Text, is_withdrawn: Bool = false, penalties: List<Penalty> = [] }
 
 // How a game ended. A score has the home team's goals first.
-pub type Outcome = score(Count, Count)
+pub type Outcome = score(Count, Count) | home_forfeit | away_forfeit | double_forfeit
 
 pub table Refusal | message: Str {
   blank_name      | "A name can't be blank."
   unprintable     | "That text has a character that can't be printed."
   name_taken      | "Another team has that name."
   plays_itself    | "A team doesn't play itself."
-  has_history     | "That team has results, so it can't be removed."
+  withdrawn       | "A withdrawn team's results and penalties are locked until it's reinstated."
+  has_history     | "That team has results or penalties. Withdraw it instead."
+  empty_penalty   | "A penalty takes off at least one point."
 }
 
 pub type League {
@@ -57,7 +62,7 @@ pub fn League.rename_team(edit self, team: TeamId, typed: Str) {
 
 // This is for a team that was added by mistake. The teams after it move up by one.
 pub fn League.remove_team(edit self, team: TeamId) {
-  if @has_results(team) { fail Refusal.has_history }
+  if @has_results(team) or not @teams[team].penalties.is_empty() { fail Refusal.has_history }
 
   _ = @teams.remove(team)
   _ = @results.remove(team)
@@ -68,9 +73,36 @@ fn League.has_results(self, team: TeamId) -> Bool {
   @results[team].any(cell => cell is not none) or @results.any(row => row[team] is not none)
 }
 
+// Withdraws or reinstates a team. Its results stay in the grid either way.
+pub fn League.set_withdrawn(edit self, team: TeamId, is_withdrawn: Bool) {
+  @teams[team].is_withdrawn = is_withdrawn
+}
+
+// The teams that haven't withdrawn. Only games between two of these count.
+pub fn League.active_teams(self) -> List<TeamId> {
+  var active = List<TeamId>()
+  for id, team in @teams {
+    if not team.is_withdrawn { active.push(id) }
+  }
+
+  active
+}
+
+pub fn League.add_penalty(edit self, team: TeamId, points: Count, reason: Str) {
+  if @teams[team].is_withdrawn { fail Refusal.withdrawn }
+  if points == 0 { fail Refusal.empty_penalty }
+  @teams[team].penalties.push(Penalty { points, reason: tidy_text(reason) })
+}
+
+pub fn League.remove_penalty(edit self, team: TeamId, index: Size) {
+  if @teams[team].is_withdrawn { fail Refusal.withdrawn }
+  _ = @teams[team].penalties.remove(index)
+}
+
 // Says why this cell of the grid can't be changed, if it can't.
 pub fn League.cell_refusal(self, home: TeamId, away: TeamId) -> Refusal? {
-  if home == away { :plays_itself } else { none }
+  if home == away { return :plays_itself }
+  if @teams[home].is_withdrawn or @teams[away].is_withdrawn { :withdrawn } else { none }
 }
 
 // Sets one cell of the grid, or empties it if `outcome` is none.

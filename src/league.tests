@@ -33,3 +33,28 @@ test "only a team with no results can be removed, and the others keep theirs" {
   sample.remove_team(1)
   expect sample == league_of("A C", ["C 2-1 A"])
 }
+
+test "a withdrawn team's results and penalties are locked" {
+  var sample = league_of("A B", ["A 2-1 B"])
+  sample.add_penalty(1, 2, "late")
+  before = copy sample
+
+  sample.set_withdrawn(1, true)
+  expect sample.active_teams() == [0]
+  expect sample.record(0, 1, none) fails :withdrawn
+  expect sample.record(1, 0, :score(1, 0)) fails :withdrawn
+  expect sample.add_penalty(1, 1, "") fails :withdrawn
+  expect sample.remove_penalty(1, 0) fails :withdrawn
+
+  sample.set_withdrawn(1, false)
+  expect sample == before
+}
+
+test "a penalty is at least one point, and keeps its team from being removed" {
+  var sample = league_of("A")
+  expect sample.add_penalty(0, 0, "") fails :empty_penalty
+
+  sample.add_penalty(0, 1, " late ")
+  expect sample.teams[0].penalties == [Penalty { points: 1, reason: "late" }]
+  expect sample.remove_team(0) fails :has_history
+}

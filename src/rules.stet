@@ -17,6 +17,12 @@ pub type Stat =
   | conceded
   | goal_difference
   | away_goals
+  | forfeited
   | game_points
 
-pub data Rules { win_points: Count = 3, draw_points: Count = 1 }
+pub data Rules {
+  win_points: Count = 3,
+  draw_points: Count = 1,
+  // A team whose opponent forfeits wins by this many goals to none.
+  forfeit_goals: Count = 3,
+}
