@@ -20,9 +20,31 @@ pub type Stat =
   | forfeited
   | game_points
 
+// A head-to-head tiebreaker counts only the games among the teams that are still level.
+pub table Tiebreaker      | title: Str                     | stat: Stat       | is_head_to_head: Bool | prefers_fewer: Bool {
+  head_to_head_points     | "head-to-head points"          | :game_points     | true                  | false
+  head_to_head_difference | "head-to-head goal difference" | :goal_difference | true                  | false
+  head_to_head_goals      | "head-to-head goals scored"    | :scored          | true                  | false
+  head_to_head_away_goals | "head-to-head away goals"      | :away_goals      | true                  | false
+  goal_difference         | "overall goal difference"      | :goal_difference | false                 | false
+  goals_scored            | "overall goals scored"         | :scored          | false                 | false
+  fewest_conceded         | "fewest goals conceded"        | :conceded        | false                 | true
+  away_goals              | "overall away goals"           | :away_goals      | false                 | false
+  most_wins               | "most wins"                    | :won             | false                 | false
+  fewest_forfeits         | "fewest forfeits"              | :forfeited       | false                 | true
+}
+
 pub data Rules {
   win_points: Count = 3,
   draw_points: Count = 1,
   // A team whose opponent forfeits wins by this many goals to none.
   forfeit_goals: Count = 3,
+  // The ones in use, in the order that they're tried.
+  tiebreakers: List<Tiebreaker> = [
+    :head_to_head_points,
+    :head_to_head_difference,
+    :head_to_head_goals,
+    :goal_difference,
+    :goals_scored,
+  ],
 }

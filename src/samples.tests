@@ -23,3 +23,9 @@ pub fn league_of(names: Str, games: [Str] = []) -> League {
 pub fn id(sample: League, name: Str) -> Size { sample.find_team(name) else panic("no {name}") }
 
 fn count(digits: Str) -> Count { Count(digits.to_int() else panic("{digits} isn't a number")) }
+
+// Ash, Birch and Cedar each beat one of the others. Head-to-head goal difference puts Ash first and
+// leaves the other two level. Cedar scored more in those games, but Birch beat Cedar.
+pub fn three_way_tie() -> League {
+  league_of("Cedar Dale Birch Ash", ["Ash 3-0 Birch", "Birch 2-0 Cedar", "Cedar 4-3 Ash"])
+}
