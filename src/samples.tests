@@ -1,6 +1,7 @@
 // Leagues for the other tests.
-import ./league { League }
-import ./rules { Count }
+import random
+import ./league { League, Outcome }
+import ./rules { Count, Rules, Tiebreaker }
 
 // Builds a league from its teams' names, as in "A B C", and games such as "A 2-1 B".
 pub fn league_of(names: Str, games: [Str] = []) -> League {
@@ -28,4 +29,41 @@ fn count(digits: Str) -> Count { Count(digits.to_int() else panic("{digits} isn'
 // leaves the other two level. Cedar scored more in those games, but Birch beat Cedar.
 pub fn three_way_tie() -> League {
   league_of("Cedar Dale Birch Ash", ["Ash 3-0 Birch", "Birch 2-0 Cedar", "Cedar 4-3 Ash"])
+}
+
+// A league of up to seven teams, with so few goals and points that it has ties within ties.
+pub fn random_league(seed: u64) -> League {
+  var rng = random.new(seed), sample = League.new()
+  size = rng.below(8)
+  for team in 0..size { sample.add_team("T{team}") }
+  for home in 0..size {
+    if rng.below(5) == 0 { sample.add_penalty(home, 1 + rng.below(2), "") }
+    for away in 0..size {
+      if home != away { sample.record(home, away, random_outcome(edit rng)) }
+    }
+  }
+
+  for team in 0..size { sample.set_withdrawn(team, rng.below(8) == 0) }
+
+  var tiebreakers = copy Tiebreaker.all[..]
+  rng.shuffle(edit tiebreakers)
+  tiebreakers.truncate(rng.below(tiebreakers.size + 1))
+  sample.rules = Rules {
+    win_points: rng.below(4),
+    draw_points: rng.below(2),
+    forfeit_goals: rng.below(3),
+    tiebreakers,
+  }
+
+  sample
+}
+
+fn random_outcome(edit rng: random.Rng) -> Outcome? {
+  match rng.below(16) {
+    0 => :home_forfeit
+    1 => :away_forfeit
+    2 => :double_forfeit
+    3..=6 => none
+    else => :score(rng.below(3), rng.below(3))
+  }
 }
