@@ -34,6 +34,11 @@ pub table Tiebreaker      | title: Str                     | stat: Stat       | 
   fewest_forfeits         | "fewest forfeits"              | :forfeited       | false                 | true
 }
 
+// Negates a figure if need be, so that more is always better.
+pub fn Tiebreaker.merit(self, figure: Int) -> Int {
+  if @prefers_fewer { -figure } else { figure }
+}
+
 pub data Rules {
   win_points: Count = 3,
   draw_points: Count = 1,

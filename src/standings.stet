@@ -68,12 +68,8 @@ fn first_to_separate(season: League, group: [TeamId]) -> Tiebreaker? {
   none
 }
 
-// Each team's figure on a tiebreaker, negated if need be so that more is always better.
 fn merits(season: League, tiebreaker: Tiebreaker, group: [TeamId]) -> List<Int> {
-  group.map(team => {
-    own = figure(season, tiebreaker, group, team)
-    if tiebreaker.prefers_fewer { -own } else { own }
-  })
+  group.map(team => tiebreaker.merit(figure(season, tiebreaker, group, team)))
 }
 
 // The number that a tiebreaker compares for one team of a group.

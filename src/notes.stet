@@ -1,0 +1,71 @@
+// Says in words how a tie was settled. The screen and the export use the same sentences.
+import ./league { League, TeamId }
+import ./rules { Stat, Tiebreaker }
+import ./standings { Round, Tie }
+
+// Returns a paragraph for each of the tie's rounds.
+pub fn explain(season: League, tie: Tie) -> List<Text> {
+  var paragraphs = List<Text>()
+  for index, round in tie.rounds {
+    teams = listed(round.teams.map(team => season.teams[team].name))
+    opening = if index == 0 {
+      "{teams} are level on {tie.points.with_noun("point", "points")}."
+    } else {
+      "{teams} are still level, so the tiebreakers restart with just these teams."
+    }
+
+    paragraphs.push("{opening}{passed_over(season, round)} {verdict(season, round)}")
+  }
+
+  paragraphs
+}
+
+// The tiebreakers that were tried first, and found the teams equal.
+fn passed_over(season: League, round: Round) -> Text {
+  var phrases = List<Text>()
+  for tiebreaker in season.rules.tiebreakers {
+    if round.decider == tiebreaker { break }
+    figure = standings.figure(season, tiebreaker, round.teams, round.teams[0])
+    phrases.push("{tiebreaker.title} ({written(tiebreaker.stat, figure)} each)")
+  }
+
+  if phrases.is_empty() { "" } else { " They are equal on {listed(phrases)}." }
+}
+
+fn verdict(season: League, round: Round) -> Text {
+  if round.decider is some(tiebreaker) {
+    "Separated by {tiebreaker.title}: {figures(season, tiebreaker, round.teams)}."
+  } else {
+    "Nothing separates them, so they share {ordinal(round.place)} place."
+  }
+}
+
+// Lists each team's figure, with the best first.
+fn figures(season: League, tiebreaker: Tiebreaker, group: [TeamId]) -> Text {
+  var pairs = group.map(team => (team, standings.figure(season, tiebreaker, group, team)))
+  pairs.sort_by(((_, figure)) => -tiebreaker.merit(figure))
+  pairs
+    .map(((team, figure)) => "{season.teams[team].name} {written(tiebreaker.stat, figure)}")
+    .join(", ")
+}
+
+// A goal difference is written with its sign.
+pub fn written(stat: Stat, figure: Int) -> Text {
+  if stat is :goal_difference and figure > 0 { "+{figure}" } else { "{figure}" }
+}
+
+// Joins items as in "A, B and C".
+pub fn listed(items: [Text]) -> Text {
+  if items.size < 2 { return items.join("") }
+  "{items[..items.size - 1].join(", ")} and {items[items.size - 1]}"
+}
+
+pub fn ordinal(place: Int) -> Text {
+  if 11 <= place % 100 <= 13 { return "{place}th" }
+  match place % 10 {
+    1 => "{place}st"
+    2 => "{place}nd"
+    3 => "{place}rd"
+    else => "{place}th"
+  }
+}
