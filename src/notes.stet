@@ -1,5 +1,5 @@
 // Says in words how a tie was settled. The screen and the export use the same sentences.
-import ./league { League, TeamId }
+import ./league { League, Penalty, TeamId }
 import ./rules { Stat, Tiebreaker }
 import ./standings { Round, Tie }
 
@@ -47,6 +47,11 @@ fn figures(season: League, tiebreaker: Tiebreaker, group: [TeamId]) -> Text {
   pairs
     .map(((team, figure)) => "{season.teams[team].name} {written(tiebreaker.stat, figure)}")
     .join(", ")
+}
+
+pub fn penalty(taken: Penalty) -> Text {
+  deducted = "{taken.points.with_noun("point", "points")} deducted"
+  if taken.reason.is_empty() { deducted } else { "{deducted} ({taken.reason})" }
 }
 
 // A goal difference is written with its sign.

@@ -1,0 +1,62 @@
+import ./samples { id, random_league, three_way_tie }
+
+test "the export has a note under the tie, and footnotes for all else that moved the table" {
+  var season = three_way_tie()
+  season.rename("Sunday League")
+  season.add_team("Elm")
+  season.record(id(season, "Elm"), id(season, "Ash"), :score(9, 0))
+  season.set_withdrawn(id(season, "Elm"), true)
+  season.add_team("Fir")
+  season.record(id(season, "Dale"), id(season, "Fir"), :away_forfeit)
+  season.add_penalty(id(season, "Dale"), 2, "ineligible player")
+  expect text(season) == """
+    Sunday League
+    4 of 20 games played
+
+    Pos  Team    P  W  D  L  F  A  GD  Pts
+    1    Ash     2  1  0  1  6  4  +2    3
+    2    Birch   2  1  0  1  2  3  -1    3
+    3    Cedar   2  1  0  1  4  5  -1    3
+           Ash, Birch and Cedar are level on 3 points. They are equal on
+           head-to-head points (3 each). Separated by head-to-head goal
+           difference: Ash +2, Birch -1, Cedar -1.
+           Birch and Cedar are still level, so the tiebreakers restart with just
+           these teams. Separated by head-to-head points: Birch 3, Cedar 0.
+    4    Dale *  1  1  0  0  3  0  +3    1
+    5    Fir     1  0  0  1  0  3  -3    0
+
+    * Dale: 2 points deducted (ineligible player)
+    Elm withdrew, and its results don't count.
+    Fir forfeited 1 game.
+    Points: 3 for a win and 1 for a draw. A forfeit is scored 3-0.
+    Tiebreakers, in order: head-to-head points, head-to-head goal difference,
+    head-to-head goals scored, overall goal difference, overall goals scored.
+
+    """
+}
+
+// This reads only the page, as a player would.
+test "under each run of teams with equal points is a note that names them all" (seed: u64) {
+  page = text(random_league(seed))
+  lines = page.lines()[4..].split_where(line => line.is_empty())[0]
+
+  var level = List<List<Str>>(), note = ""
+  for index, line in lines {
+    if line.starts_with(" ") {
+      note.add(" {line.trim()}")
+    } else {
+      expect note.is_empty()
+      level.push(line.words().list())
+    }
+
+    if lines.get(index + 1) is some(next) {
+      if next.starts_with(" ") or next.words().list().last() == level[0].last() { continue }
+    }
+
+    expect note.is_empty() == (level.size == 1)
+    expect level.size == 1 or level.all(words => note.contains(words[1]))
+    expect note.contains("Separated by") == level.any(words => words[0] != level[0][0])
+    expect note.contains("share") == level.any(words => words[0].ends_with("="))
+    (level, note) = ([], "")
+  }
+}
