@@ -1,5 +1,5 @@
-// Says in words how a tie was settled. The screen and the export use the same sentences.
-import ./league { League, Penalty, TeamId }
+// Puts ties, games and penalties into words. The screen and the export use the same sentences.
+import ./league { League, Outcome, Penalty, TeamId }
 import ./rules { Stat, Tiebreaker }
 import ./standings { Round, Tie }
 
@@ -47,6 +47,28 @@ fn figures(season: League, tiebreaker: Tiebreaker, group: [TeamId]) -> Text {
   pairs
     .map(((team, figure)) => "{season.teams[team].name} {written(tiebreaker.stat, figure)}")
     .join(", ")
+}
+
+pub fn game(season: League, home: TeamId, away: TeamId, entry: Outcome?) -> Text {
+  (hosts, visitors) = (season.teams[home].name, season.teams[away].name)
+  outcome = entry else return "{hosts} v {visitors}: no result"
+  match outcome {
+    :score(home_goals, away_goals) => "{hosts} {home_goals}-{away_goals} {visitors}"
+    :home_forfeit => "{hosts} v {visitors}: {hosts} forfeited"
+    :away_forfeit => "{hosts} v {visitors}: {visitors} forfeited"
+    :double_forfeit => "{hosts} v {visitors}: both forfeited"
+  }
+}
+
+// A result as the grid shows it. F is for the team that forfeited, and W for the winner.
+pub fn cell(entry: Outcome?) -> Text {
+  outcome = entry else return "·"
+  match outcome {
+    :score(home_goals, away_goals) => "{home_goals}-{away_goals}"
+    :home_forfeit => "F-W"
+    :away_forfeit => "W-F"
+    :double_forfeit => "F-F"
+  }
 }
 
 pub fn penalty(taken: Penalty) -> Text {

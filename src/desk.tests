@@ -1,0 +1,37 @@
+// Types into the screen with no terminal, for the tests of the panes and dialogs.
+import extra/term_ui as ui
+import extra/tui { Frame }
+import ./app { App }
+import ./league { League }
+import ./view
+
+pub const up = "\x1b[A"
+pub const down = "\x1b[B"
+pub const right = "\x1b[C"
+pub const left = "\x1b[D"
+pub const delete = "\x1b[3~"
+pub const backspace = "\x7f"
+pub const escape = "\x1b"
+
+pub data Desk { state: App, session: ui.Session }
+
+pub fn Desk.new(take season: League, size: (Int, Int) = (80, 24)) -> Desk {
+  Desk { state: App.new(season), session: ui.Session.new(size) }
+}
+
+pub fn Desk.render(edit self) -> Frame {
+  @session.render((edit provider) => with ui.View = edit provider { view.show(edit @state) })
+}
+
+// Types the keys, and returns the text on the screen.
+pub fn Desk.press(edit self, keys: Str) -> Text {
+  @session.send_keys(keys, uses_alt: false)
+  @render().text()
+}
+
+// Types the keys into a new screen, and returns the league that results.
+pub fn after_typing(take season: League, keys: Str) -> League {
+  var desk = Desk.new(season)
+  _ = desk.press(keys)
+  desk.state.book.season.value
+}

@@ -1,0 +1,200 @@
+// The grid of results: a row for each home team, and a column for each away team.
+import extra/term_ui as ui
+import extra/tui { Frame, Style }
+import ./app { App }
+import ./layout
+import ./league { League, TeamId }
+import ./notes
+
+const heading_rows = 2
+const min_cell_width = 5
+const page_rows = 10
+
+pub fn show(state: App) {
+  ui.panel("Results: home ↓  away →", width: :fill, height: :fill, () => {
+    if state.has_teams() {
+      ui.canvas((edit frame) => draw(edit frame, state))
+    } else {
+      ui.text("There are no teams yet. Press a to add some.")
+    }
+  })
+}
+
+fn draw(edit frame: Frame, state: App) {
+  season = state.book.season
+  count = season.teams.size
+  label_width = min(label_width_of(season), max(frame.columns / 3, 6))
+  cell_width = cell_width_of(state)
+
+  // The last column of the frame is for the arrows that say there's more.
+  (rows, columns) =
+    (frame.rows - heading_rows, max((frame.columns - label_width - 1) / cell_width, 1))
+  top = layout.first_shown(count, rows, state.team)
+  left = layout.first_shown(count, columns, state.opponent)
+  (bottom, right) = (min(top + rows, count), min(left + columns, count))
+
+  for away in left..right {
+    x = label_width + (away - left) * cell_width
+    style = name_style(season, away, away == state.opponent)
+    short_name = layout.abbreviated(state.name_of(away), cell_width - 1)
+    frame.put(x, 0, layout.centered("{away + 1}", cell_width), style)
+    frame.put(x, 1, layout.centered(short_name, cell_width), style)
+  }
+
+  for home in top..bottom {
+    y = heading_rows + home - top
+    label = tui.truncate(row_label(season, home), label_width - 1)
+    frame.put(0, y, label, name_style(season, home, home == state.team))
+    for away in left..right {
+      draw_cell(
+        edit frame,
+        state,
+        home,
+        away,
+        (label_width + (away - left) * cell_width, y),
+        cell_width,
+      )
+    }
+  }
+
+  if left > 0 { frame.put(label_width - 1, 0, "◂", layout.accent) }
+  if right < count { frame.put(frame.columns - 1, 0, "▸", layout.accent) }
+  if top > 0 {
+    frame.put(frame.columns - 1, heading_rows, "▴", layout.accent)
+  }
+
+  if bottom < count {
+    frame.put(frame.columns - 1, frame.rows - 1, "▾", layout.accent)
+  }
+}
+
+fn draw_cell(
+  edit frame: Frame,
+  state: App,
+  home: TeamId,
+  away: TeamId,
+  at: (Int, Int),
+  width: Size,
+) {
+  is_cursor = home == state.team and away == state.opponent
+  if is_cursor and state.score is some(typed) {
+    frame.put(at.0, at.1, " {typed}".pad_end(width), Style { color: :yellow, reverse: true })
+    frame.cursor = (at.0 + 1 + typed.size, at.1)
+    return
+  }
+
+  season = state.book.season
+  text = if home == away { "░░░" } else { notes.cell(season.results[home][away]) }
+  style = if is_cursor { Style { reverse: true } } else { cell_style(season, home, away) }
+  frame.put(at.0, at.1, layout.centered(text, width), style)
+}
+
+fn cell_style(season: League, home: TeamId, away: TeamId) -> Style {
+  outcome = season.results[home][away] else return layout.muted
+  if season.teams[home].is_withdrawn or season.teams[away].is_withdrawn {
+    return Style { dim: true, strike: true }
+  }
+
+  if outcome is :score(_, _) { Style {} } else { Style { color: :magenta } }
+}
+
+fn name_style(season: League, team: TeamId, is_selected: Bool) -> Style {
+  is_withdrawn = season.teams[team].is_withdrawn
+  if is_selected {
+    Style { ..layout.accent, strike: is_withdrawn }
+  } else {
+    Style { dim: is_withdrawn, strike: is_withdrawn }
+  }
+}
+
+fn row_label(season: League, team: TeamId) -> Text {
+  number = "{team + 1}".pad_start("{season.teams.size}".size)
+  "{number} {tui.truncate(season.teams[team].name, layout.max_name_width)}"
+}
+
+fn label_width_of(season: League) -> Size {
+  var widest = 0
+  for team in 0..season.teams.size {
+    widest = max(widest, tui.display_width(row_label(season, team)))
+  }
+
+  widest + 1
+}
+
+// Every cell has room for the longest score, including one that's being typed.
+fn cell_width_of(state: App) -> Size {
+  var width = max(min_cell_width, (state.score else "").size + 2)
+  for row in state.book.season.results {
+    for cell in row {
+      if cell is some(:score(home, away)) and max(home, away) > 9 {
+        width = max(width, notes.cell(cell).size + 1)
+      }
+    }
+  }
+
+  width
+}
+
+pub fn handle_keys(edit state: App) {
+  for digit in "0123456789".chars {
+    if ui.is_pressed(:char(digit)) { state.type_digit(digit) }
+  }
+
+  // As in a spreadsheet, moving away records the score that's being typed.
+  if pressed_move(state.book.season.teams.size) is some((rows, columns)) and state.finish_score() {
+    state.move_cursor(rows, columns)
+  }
+
+  if state.score is none {
+    if ui.is_pressed(:enter) { state.edit_score() }
+    if ui.is_pressed(:delete, help: "clear") or ui.is_pressed(:backspace) { state.record(none) }
+  } else {
+    for separator in "- :".chars {
+      if ui.is_pressed(:char(separator)) { state.type_dash() }
+    }
+
+    if ui.is_pressed(:backspace) { state.erase_character() }
+    if ui.is_pressed(:enter, help: "record") { _ = state.finish_score() }
+    if ui.is_pressed(:escape, help: "cancel") { state.score = none }
+  }
+}
+
+// Returns how many rows and columns the key that was pressed moves the cursor by.
+fn pressed_move(count: Size) -> (Int, Int)? {
+  moves: [(tui.Key, Int, Int); 8] = [
+    (:up, -1, 0),
+    (:down, 1, 0),
+    (:left, 0, -1),
+    (:right, 0, 1),
+    (:page_up, -page_rows, 0),
+    (:page_down, page_rows, 0),
+    (:home, 0, -count),
+    (:end, 0, count),
+  ]
+
+  var pressed: (Int, Int)? = none
+  for (key, rows, columns) in moves {
+    if ui.is_pressed(key) { pressed = (rows, columns) }
+  }
+
+  pressed
+}
+
+// Describes the cursor's cell.
+pub fn status(state: App) -> Text {
+  (home, away, season) = (state.team, state.opponent, state.book.season)
+  if home == away {
+    return "{state.name_of(home)} doesn't play itself. The arrow keys move."
+  }
+
+  described = notes.game(season, home, away, season.results[home][away])
+  if season.cell_refusal(home, away) is :withdrawn {
+    return "{described} (a team has withdrawn, so this doesn't count)"
+  }
+
+  if season.results[home][away] is none {
+    "{described}. Type the score, as in 2-1."
+  } else {
+    described
+  }
+}
