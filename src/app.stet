@@ -4,6 +4,9 @@ import ./notes
 import ./rules { Count }
 import ./scorebook { Scorebook }
 
+// The part of the screen that takes the keys.
+pub type Pane = grid | standings
+
 pub type Dialog = add_team
 
 // A message that stays until the next key.
@@ -11,6 +14,7 @@ pub data Notice { text: Text, is_problem: Bool = false }
 
 pub data App {
   book: Scorebook,
+  pane: Pane = :grid,
   // The selected team, which is the cursor's row in the grid. It's 0 if there are no teams.
   team: TeamId = 0,
   // The cursor's column.

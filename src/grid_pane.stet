@@ -11,13 +11,19 @@ const min_cell_width = 5
 const page_rows = 10
 
 pub fn show(state: App) {
-  ui.panel("Results: home ↓  away →", width: :fill, height: :fill, () => {
-    if state.has_teams() {
-      ui.canvas((edit frame) => draw(edit frame, state))
-    } else {
-      ui.text("There are no teams yet. Press a to add some.")
-    }
-  })
+  ui.panel(
+    "Results: home ↓  away →",
+    width: :fill,
+    height: :fill,
+    border_style: layout.border(state.pane is :grid),
+    () => {
+      if state.has_teams() {
+        ui.canvas((edit frame) => draw(edit frame, state))
+      } else {
+        ui.text("There are no teams yet. Press a to add some.")
+      }
+    },
+  )
 }
 
 fn draw(edit frame: Frame, state: App) {
@@ -76,7 +82,7 @@ fn draw_cell(
   at: (Int, Int),
   width: Size,
 ) {
-  is_cursor = home == state.team and away == state.opponent
+  is_cursor = state.pane is :grid and home == state.team and away == state.opponent
   if is_cursor and state.score is some(typed) {
     frame.put(at.0, at.1, " {typed}".pad_end(width), Style { color: :yellow, reverse: true })
     frame.cursor = (at.0 + 1 + typed.size, at.1)
@@ -146,6 +152,7 @@ pub fn handle_keys(edit state: App) {
   }
 
   if state.score is none {
+    if ui.is_pressed(:tab, help: "standings") { state.pane = :standings }
     if ui.is_pressed(:enter) { state.edit_score() }
     if ui.is_pressed(:delete, help: "clear") or ui.is_pressed(:backspace) { state.record(none) }
   } else {

@@ -9,6 +9,10 @@ pub const problem = Style { color: :red, bold: true }
 // Longer names are cut short on the screen.
 pub const max_name_width = 22
 
+pub fn border(is_focused: Bool) -> Style {
+  if is_focused { accent } else { muted }
+}
+
 // Returns the first item to show, so that the selected one is near the middle of the room.
 pub fn first_shown(count: Size, room: Int, selected: Size) -> Size {
   if room <= 1 { return selected }

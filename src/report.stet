@@ -23,11 +23,23 @@ pub const columns: List<Column> = [
   Column { heading: "GD", stat: :goal_difference },
 ]
 
-// The cells under `columns`, for a team's games against these opponents.
-pub fn figures(season: League, team: TeamId, opponents: [TeamId]) -> List<Text> {
-  columns.map(
+pub fn headings(first: Str, shown: [Column]) -> List<Text> {
+  labels: List<Text> = [first, "Team"]
+  labels + shown.map(column => column.heading) + ["Pts"]
+}
+
+// The cells under these columns, for a team's games against these opponents.
+pub fn figures(season: League, shown: [Column], team: TeamId, opponents: [TeamId]) -> List<Text> {
+  shown.map(
     column => notes.written(column.stat, totals.total(season, column.stat, team, opponents))
   )
+}
+
+// Lines up a table whose first two columns are labels, and whose others are figures.
+pub fn aligned(rows: [List<Text>]) -> List<Text> {
+  var alignments: List<unicode.Align> = [:left, :left]
+  alignments.grow_to(rows[0].size, :right)
+  unicode.format_table(rows, alignments).lines().map(line => Text(line))
 }
 
 // A shared place is written as in "2=".
@@ -36,8 +48,7 @@ pub fn place_label(ranked: Standings, row: Row) -> Text {
 }
 
 // A team that has a penalty is marked with a star.
-pub fn team_label(season: League, team: TeamId) -> Text {
-  name = season.teams[team].name
+pub fn starred(season: League, team: TeamId, name: Str) -> Text {
   if season.teams[team].penalties.is_empty() { name } else { "{name} *" }
 }
 
@@ -50,12 +61,12 @@ pub fn progress(season: League) -> Text {
 
 pub fn text(season: League) -> Text {
   ranked = standings.of(season)
-  table_lines = table_of(season, ranked).lines().map(line => "{line}\n")
+  table_lines = table_of(season, ranked).map(line => "{line}\n")
 
   var page = "{season.name}\n{progress(season)}\n\n{table_lines[0]}"
   for index, row in ranked.rows {
     page.add(table_lines[index + 1])
-    if ranked.tie_of(row.team) is some(tie) and index + 1 == tie.place + tie.teams.size - 1 {
+    if ranked.tie_of(row.team) is some(tie) and index + 1 == tie.last_position() {
       for paragraph in notes.explain(season, tie) { page.add(wrapped(paragraph, note_indent)) }
     }
   }
@@ -65,17 +76,18 @@ pub fn text(season: League) -> Text {
   page
 }
 
-fn table_of(season: League, ranked: Standings) -> Text {
+fn table_of(season: League, ranked: Standings) -> List<Text> {
   active = season.active_teams()
-  var rows: List<List<Text>> = [["Pos", "Team"] + columns.map(column => column.heading) + ["Pts"]]
+  var rows: List<List<Text>> = [headings("Pos", columns)]
   for row in ranked.rows {
-    labels: List<Text> = [place_label(ranked, row), team_label(season, row.team)]
-    rows.push(labels + figures(season, row.team, active) + ["{row.points}"])
+    labels: List<Text> = [
+      place_label(ranked, row),
+      starred(season, row.team, season.teams[row.team].name),
+    ]
+    rows.push(labels + figures(season, columns, row.team, active) + ["{row.points}"])
   }
 
-  var alignments: List<unicode.Align> = [:left, :left]
-  alignments.grow_by(columns.size + 1, :right)
-  unicode.format_table(rows, alignments)
+  aligned(rows)
 }
 
 fn footnotes(season: League) -> List<Text> {

@@ -92,6 +92,9 @@ fn levels(group: [TeamId], group_merits: [Int]) -> List<Level> {
   })
 }
 
+// How far down the table the last of its teams is, counting from 1.
+pub fn Tie.last_position(self) -> Int { @place + @teams.size - 1 }
+
 pub fn Standings.tie_of(self, team: TeamId) -> read Tie? {
   @ties.first_where(tie => tie.teams.has(team))
 }

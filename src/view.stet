@@ -6,6 +6,7 @@ import ./dialogs
 import ./grid_pane
 import ./layout
 import ./report
+import ./standings_pane
 
 // This runs again after every key or timer, so change the state only inside a handler.
 pub fn show(edit state: App) {
@@ -19,11 +20,15 @@ pub fn show(edit state: App) {
     ui.label(report.progress(state.book.season), style: layout.muted)
   })
 
-  grid_pane.show(state)
+  ui.with_size((columns, _) => ui.row(height: :fill, () => {
+    grid_pane.show(state)
+    standings_pane.show(state, columns)
+  }))
+
   status_line(state)
   ui.key_help()
 
-  if state.has_teams() { grid_pane.handle_keys(edit state) }
+  if state.has_teams() { pane_keys(edit state) }
   if state.score is none { league_keys(edit state) }
   if state.dialog is some(dialog) { dialogs.show(edit state, dialog) }
 }
@@ -35,7 +40,21 @@ fn status_line(state: App) {
       style: if notice.is_problem { layout.problem } else { Style { color: :green } },
     )
   } else {
-    ui.label(if state.has_teams() { grid_pane.status(state) } else { "" })
+    ui.label(if state.has_teams() { pane_status(state) } else { "" })
+  }
+}
+
+fn pane_status(state: App) -> Text {
+  match state.pane {
+    :grid => grid_pane.status(state)
+    :standings => standings_pane.status(state)
+  }
+}
+
+fn pane_keys(edit state: App) {
+  match state.pane {
+    :grid => grid_pane.handle_keys(edit state)
+    :standings => standings_pane.handle_keys(edit state)
   }
 }
 

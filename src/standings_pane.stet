@@ -1,0 +1,126 @@
+// The standings, beside the grid. A bracket in the margin joins teams that have the same points.
+import extra/term_ui as ui
+import extra/tui { Frame, Style }
+import ./app { App }
+import ./layout
+import ./league { TeamId }
+import ./notes
+import ./report
+
+// On a narrower screen the table leaves out some columns, until it has the focus.
+const wide_screen = 120
+const margin = 2
+const borders = 2
+const page_rows = 10
+
+pub fn show(state: App, screen_width: Size) {
+  is_focused = state.pane is :standings
+  is_full = is_focused or screen_width >= wide_screen
+  lines = table_lines(state, is_full, min(screen_width / 6, layout.max_name_width))
+  width = min(margin + tui.display_width(lines[0]) + 1 + borders, screen_width)
+  ui.panel(
+    "Standings",
+    width: :fixed(width),
+    height: :fill,
+    border_style: layout.border(is_focused),
+    () => { ui.canvas((edit frame) => draw(edit frame, state, lines)) },
+  )
+}
+
+// The teams from top to bottom. Withdrawn ones come last, so that they can still be selected.
+fn listed_teams(state: App) -> List<TeamId> {
+  var teams = state.book.ranked.rows.map(row => row.team)
+  for id, team in state.book.season.teams {
+    if team.is_withdrawn { teams.push(id) }
+  }
+
+  teams
+}
+
+fn selected_position(state: App) -> Size {
+  listed_teams(state).find(state.team) else panic("every team is ranked or withdrawn")
+}
+
+// Returns the headings, and then a line for each of `listed_teams`.
+fn table_lines(state: App, is_full: Bool, name_width: Size) -> List<Text> {
+  (season, ranked) = (state.book.season, state.book.ranked)
+  active = season.active_teams()
+  columns = report.columns.filter(column => is_full or column.stat is :played | :goal_difference)
+
+  var rows: List<List<Text>> = [report.headings("#", columns)]
+  for row in ranked.rows {
+    name = report.starred(season, row.team, tui.truncate(state.name_of(row.team), name_width))
+    labels: List<Text> = [report.place_label(ranked, row), name]
+    rows.push(labels + report.figures(season, columns, row.team, active) + ["{row.points}"])
+  }
+
+  var lines = report.aligned(rows)
+  for team in season.teams {
+    if team.is_withdrawn {
+      lines.push("{tui.truncate(team.name, name_width)} (withdrawn)")
+    }
+  }
+
+  lines
+}
+
+fn draw(edit frame: Frame, state: App, lines: [Text]) {
+  frame.put(margin, 0, lines[0], layout.heading)
+  if not state.has_teams() { return }
+
+  teams = listed_teams(state)
+  top = layout.first_shown(teams.size, frame.rows - 1, selected_position(state))
+  bottom = min(top + frame.rows - 1, teams.size)
+  for position in top..bottom {
+    y = 1 + position - top
+    frame.put(0, y, bracket(state, teams[position], position), Style { color: :yellow })
+    frame.put(margin, y, lines[1 + position], row_style(state, teams[position]))
+  }
+
+  if top > 0 { frame.put(frame.columns - 1, 1, "▴", layout.accent) }
+  if bottom < teams.size {
+    frame.put(frame.columns - 1, frame.rows - 1, "▾", layout.accent)
+  }
+}
+
+fn bracket(state: App, team: TeamId, position: Size) -> Text {
+  tie = state.book.ranked.tie_of(team) else return ""
+  if position + 1 == tie.place {
+    "╭"
+  } else if position + 1 == tie.last_position() {
+    "╰"
+  } else {
+    "│"
+  }
+}
+
+// While the grid has the focus, the two teams of the cursor's game stand out.
+fn row_style(state: App, team: TeamId) -> Style {
+  if state.pane is :standings and team == state.team { return Style { reverse: true } }
+  if state.pane is :grid and (team == state.team or team == state.opponent) { return layout.accent }
+  Style { dim: state.book.season.teams[team].is_withdrawn }
+}
+
+pub fn handle_keys(edit state: App) {
+  if ui.is_pressed(:up) { move_selection(edit state, -1) }
+  if ui.is_pressed(:down) { move_selection(edit state, 1) }
+  if ui.is_pressed(:page_up) { move_selection(edit state, -page_rows) }
+  if ui.is_pressed(:page_down) { move_selection(edit state, page_rows) }
+  if ui.is_pressed(:home) { move_selection(edit state, -state.book.season.teams.size) }
+  if ui.is_pressed(:end) { move_selection(edit state, state.book.season.teams.size) }
+  if ui.is_pressed(:tab, help: "grid") or ui.is_pressed(:escape) { state.pane = :grid }
+}
+
+fn move_selection(edit state: App, rows: Int) {
+  teams = listed_teams(state)
+  state.team = teams[(selected_position(state) + rows).clamp(0, teams.size - 1)]
+}
+
+// Describes the selected team.
+pub fn status(state: App) -> Text {
+  name = state.name_of(state.team)
+  row = state.book.ranked.rows.first_where(row => row.team == state.team)
+    else return "{name} has withdrawn."
+
+  "{name} is {notes.ordinal(row.place)}, with {row.points.with_noun("point", "points")}."
+}

@@ -1,0 +1,40 @@
+import ./desk { Desk, down }
+import ./samples { league_of, three_way_tie }
+
+// The right-hand pane's lines that aren't blank, without its borders.
+fn shown(screen: Str) -> List<Text> {
+  title = screen.lines()[1]
+  start = title.cut_text("Standings").0.char_count() - 1
+  lines = screen.lines()[2..].filter(line => line.starts_with("│"))
+  cells: List<Text> = lines.map(line => {
+    var text = ""
+    chars = line.char_list()
+    for char in chars[start..chars.size - 1] { text.push_char(char) }
+    text.trim_end()
+  })
+
+  cells.filter(line => not line.is_empty())
+}
+
+test "the standings change as soon as a score is entered" {
+  var screen = Desk.new(league_of("A B C"))
+  expect shown(screen.press("")) == [
+    "  #   Team  P  GD  Pts",
+    "╭ 1=  A     0   0    0",
+    "│ 1=  B     0   0    0",
+    "╰ 1=  C     0   0    0",
+  ]
+  expect shown(screen.press("0-2\r")) == [
+    "  #  Team  P  GD  Pts",
+    "  1  B     1  +2    3",
+    "╭ 2  C     0   0    0",
+    "╰ 3  A     1  -2    0",
+  ]
+}
+
+test "with the focus it has every column, and the arrows follow the table's order" {
+  var screen = Desk.new(three_way_tie())
+  expect shown(screen.press("\t"))[0] == "  #  Team   P  W  D  L  F  A  GD  Pts"
+  expect ui.highlighted_text(screen.render()).contains("Cedar")
+  expect screen.press(down).contains("Dale is 4th, with 0 points.")
+}
