@@ -25,6 +25,8 @@ pub data App {
   // The text in the dialog's field.
   typed: Text = "",
   notice: Notice? = none,
+  // Why the league isn't saved. It's shown for as long as that lasts.
+  save_problem: Text? = none,
 }
 
 pub fn App.new(take season: League) -> App {

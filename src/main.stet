@@ -1,6 +1,6 @@
-// crosstable
+// crosstable [FILE] [--print]
 //
-// Shows a screen on the terminal until the user quits.
+// Keeps a league's results in a grid, with the standings beside it. Each change is saved in FILE.
 import cli
 import io
 import screen_io { ScreenIo }
@@ -8,22 +8,58 @@ import terminal
 import extra/term_ui as ui
 import ./app { App }
 import ./league { League }
+import ./league_file { LeagueFile }
+import ./report
+import ./saved
 import ./view
 
-// Keeps a league's results in a grid, with the standings beside it.
-data Options is cli.Cli {}
+// Keeps a league's results and standings. FILE is league.json unless you name another.
+data Options {
+  file: cli.File?,
+  print: Bool,  // print the standings with their notes, and don't open the screen
+}
+
+Options is cli.Cli { file as "FILE" }
 
 // How long the program has to finish after a signal such as SIGTERM.
 const time_to_stop = 5s
+const retry_interval = 2s
 
-// Every command is a single key, so Esc and a quick letter are two keys and not Alt.
-fn screen_options() -> ui.Options { ui.Options { uses_mouse: false, uses_alt: false } }
+type Failure { message: LogLine }
+
+// `tried_revision` is the scorebook's revision at the last attempt to save it.
+type State { app: App, file: LeagueFile, tried_revision: Int = 0 }
+
+fn State.is_saved(self) -> Bool {
+  @tried_revision == @app.book.revision and @app.save_problem is none
+}
+
+fn State.save(edit self) {
+  @tried_revision = @app.book.revision
+  @app.save_problem = none
+  @file.save(@app.book.season) catch e {
+    @app.save_problem = if e.reason is :changed {
+      "another program has changed the file. Quit, and your version will be kept separately."
+    } else {
+      "{e}"
+    }
+  }
+}
+
+// This isn't a handler, but it's safe in every pass, since it tries each revision only once.
+fn autosave(edit state: State) {
+  if state.tried_revision != state.app.book.revision { state.save() }
+  if state.app.save_problem is not none and ui.every("retry", retry_interval) { state.save() }
+}
 
 // Takes over the terminal, runs the view until it ends, and then puts the terminal back.
-fn run_on_screen(edit app: App) -> ui.Ending {
+fn run_on_screen(edit state: State) -> ui.Ending {
+  // Every command is a single key, so Esc and a quick letter are two keys and not Alt.
+  options = ui.Options { uses_mouse: false, uses_alt: false }
   (ending, received) = terminal.full_screen(time_to_stop, screen => with ScreenIo = screen.io() {
-    ui.run(edit app, screen_options(), (edit draft, edit provider) => with ui.View = edit provider {
-      view.show(edit draft)
+    ui.run(edit state, options, (edit draft, edit provider) => with ui.View = edit provider {
+      view.show(edit draft.app)
+      autosave(edit draft)
     })
   })
 
@@ -32,16 +68,49 @@ fn run_on_screen(edit app: App) -> ui.Ending {
   ending
 }
 
-fn main() -> u8 {
-  _ = cli.read<Options>("crosstable") catch e { return cli.report(e) }
-  var app = App.new(League.new())
-  ending = run_on_screen(edit app) catch e {
-    return io.report(1, "crosstable: can't use the terminal: {e}")
+// Unsaved work goes in its own file if it can, or else in another, or else on the terminal.
+fn keep_work(edit state: State) {
+  if not state.is_saved() { state.save() }
+  if state.is_saved() { return }
+
+  name = league_file.rescue(state.app.book.season) catch e {
+    Console.print(saved.encode(state.app.book.season))
+    fail Failure { message: "can't save the league, so it's printed above: {e}" }
   }
 
-  // Save the user's work however it ended, but act on what they chose only after a quit.
+  fail Failure { message: "can't save the league in its own file, so it's in {name}" }
+}
+
+fn run(path: Path, only_prints: Bool) -> u8 {
+  file = LeagueFile.open(path) catch e { fail Failure { message: "can't read the league: {e}" } }
+  found = file.contents() catch e {
+    fail Failure { message: "{path.display()} doesn't hold a league: {e.reason}" }
+  }
+
+  if only_prints {
+    season = found else fail Failure { message: "there's no league in {path.display()}" }
+    io.write_stdout(report.text(season)) catch e {
+      fail Failure { message: "output was lost: {e}" }
+    }
+
+    return 0
+  }
+
+  var state = State { app: App.new(found else League.new()), file }
+  ending = run_on_screen(edit state) catch e {
+    keep_work(edit state)
+    fail Failure { message: "can't use the terminal: {e}" }
+  }
+
+  keep_work(edit state)
   match ending {
     :quit => 0
     :interrupted => 130  // as a shell reports Ctrl-C
   }
+}
+
+fn main() -> u8 {
+  options = cli.read<Options>("crosstable") catch e { return cli.report(e) }
+  path: Path = if options.file is some(file) { file.path() } else { "league.json" }
+  run(path, options.print) catch failure { io.report(1, "crosstable: {failure.message}") }
 }

@@ -1,38 +1,136 @@
-// These tests run the real main on a fake terminal. Time is simulated, so waiting takes no time.
+// These tests run the real main, with a simulated terminal and disk.
 import sockets { FakeSignals }
-import system { FakeEnv, FakeLog, FakeStdin, FakeStdout }
+import system { FakeDisk, FakeEnv, FakeLog, FakeStdin, FakeStdout }
 import unix { FakeTerminal }
+import extra/tui
+import server/scenarios {
+  HostProcess, becomes_true, power_loss, read_file, run_command, set_disk_fault, start_command,
+  write_file,
+}
+import ./samples { league_of }
 
-with Env = FakeEnv.new(),
-  Log = FakeLog.new(),
-  Signals = FakeSignals.new(),
-  Stdin = FakeStdin { input: [], stays_open: true },
-  Stdout, Console = FakeStdout.new(),
-  Terminal = FakeTerminal.new()
+fn screen(program: HostProcess) -> Text {
+  var pane = tui.Pane.new(80, 24, 0)
+  _ = pane.push(program.terminal_output().bytes)
+  pane.frame(0).text()
+}
 
-test "q quits, and the terminal is put back" {
-  // If the q were lost, the program would rightly keep running.
-  run_as_written()
+// Types the keys, and waits for the screen to show the text.
+fn press(program: HostProcess, keys: Str, expected: Str) {
+  program.type_text(keys)
+  expect becomes_true(5s, () => screen(program).contains(expected))
+}
+
+// Starts the program on a league of A and B.
+fn start_league() -> HostProcess {
+  write_file("league.json", saved.encode(league_of("A B")))
+  program = start_command("", has_terminal: true)
+  press(program, "", "A v B")
+  program
+}
+
+fn league_in(name: Str) -> League {
+  saved.decode(read_file(name) else panic("{name} is missing"))
+}
+
+test "a league is saved as it's typed, and carries on in the next run" with scenarios {
+  scenarios.run(main, autostart: false, () => {
+    first = start_command("cup.json", has_terminal: true)
+    press(first, "A\rB\r\r2-1\r", "A 2-1 B")
+    first.signal(each(:kill, :term, :hup))
+    _ = first.wait_for_exit(10s)
+    expect league_in("cup.json") == league_of("A B", ["A 2-1 B"])
+
+    second = start_command("cup.json", has_terminal: true)
+    press(second, "", "1 of 2 games played")
+    second.type_text("q")
+    expect second.wait_for_exit(1s) == 0
+    expect run_command("cup.json --print").stdout == report.text(league_in("cup.json"))
+  })
+}
+
+test "a result that's on the screen survives a power cut" with scenarios {
+  scenarios.run(main, autostart: false, () => {
+    press(start_league(), "2-1\r", "A 2-1 B")
+    power_loss()
+    expect league_in("league.json") == league_of("A B", ["A 2-1 B"])
+  })
+}
+
+test "Ctrl-C isn't a success" with scenarios {
+  scenarios.run(main, autostart: false, () => {
+    program = start_league()
+    program.type_text("\x03")
+    expect program.wait_for_exit(1s) == 130
+  })
+}
+
+test "two copies that edit one file lose nothing of each other's" with scenarios {
+  scenarios.run(main, autostart: false, () => {
+    (first, second) = (start_league(), start_league())
+    write_file("unsaved-league-1.json", "from another day")
+    first.type_text("2-1\rq")
+    second.type_text("0-5\rq")
+
+    codes = [first.wait_for_exit(5s) else -1, second.wait_for_exit(5s) else -1]
+    kept = [league_in("league.json"), league_in("unsaved-league-2.json")]
+    expect codes.sorted() == [0, 1] and read_file("unsaved-league-1.json") == "from another day"
+    expect kept.has(league_of("A B", ["A 2-1 B"])) and kept.has(league_of("A B", ["A 0-5 B"]))
+  })
+}
+
+test "a save that fails is shown, and tried again" with scenarios {
+  scenarios.run(main, autostart: false, () => {
+    program = start_league()
+    set_disk_fault(each(:full, :error))
+    press(program, "2-1\r", "Not saved")
+    set_disk_fault(:ok)
+    expect becomes_true(5s, () => not screen(program).contains("Not saved"))
+    expect league_in("league.json") == league_of("A B", ["A 2-1 B"])
+  })
+}
+
+test "work that can't be saved anywhere is printed at the end" with scenarios {
+  scenarios.run(main, autostart: false, () => {
+    program = start_league()
+    set_disk_fault(:full)
+    program.type_text("2-1\rq")
+    expect program.wait_for_exit(5s) == 1 and program.terminal_output().contains(`"score"`)
+  })
+}
+
+test "a file that isn't a league is left alone" with scenarios {
+  scenarios.run(main, autostart: false, () => {
+    write_file("list.txt", "shopping list")
+    result = run_command("list.txt", has_terminal: true)
+    expect result.exit_code == 1 and read_file("list.txt") == "shopping list"
+    expect run_command("list.txt --print").stderr.contains("doesn't hold a league")
+    expect run_command("--print").stderr.contains("there's no league")
+  })
+}
+
+test "it says so if there's no terminal" with scenarios {
+  scenarios.run(main, autostart: false, () => {
+    result = run_command("")
+    expect result.exit_code == 1 and result.stderr.contains("can't use the terminal")
+    expect read_file("league.json") is none
+  })
+}
+
+test "the terminal is put back after q, and after SIGTERM"
+    with Env = FakeEnv.new(),
+      Fs, Disk = FakeDisk.new(),
+      Log = FakeLog.new(),
+      Signals = FakeSignals.new(),
+      Stdin = FakeStdin { input: [], stays_open: true },
+      Stdout, Console = FakeStdout.new(),
+      Terminal = FakeTerminal.new() {
+  run_as_written()  // If the key or the signal were lost, the program would rightly keep running.
   Stdin.after(1s, "Ash\r\r")
   Stdin.after(2s, "q")
-  expect main() == 0 and Terminal.mode is :normal
-  expect Stdout.out.contains("Ash")
-}
+  expect main() == 0 and Terminal.mode is :normal and Stdout.out.contains("Ash")
 
-test "Ctrl-C isn't a success" {
-  run_as_written()
-  Stdin.after(1s, "\x03")
-  expect main() == 130
-}
-
-test "the terminal is put back after SIGTERM" {
-  run_as_written()  // If the signal were lost, the program would rightly keep running.
   Signals.after(1s, :term)
   _ = main()
   expect Terminal.mode is :normal and Signals.exit_signal == :term
-}
-
-test "it says so if there's no terminal" {
-  Terminal.attached = false
-  expect main() == 1 and Log.lines.any(line => line.contains("can't use the terminal"))
 }

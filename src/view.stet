@@ -25,6 +25,7 @@ pub fn show(edit state: App) {
     standings_pane.show(state, columns)
   }))
 
+  if state.save_problem is some(why) { ui.text("Not saved: {why}", style: layout.problem) }
   status_line(state)
   ui.key_help()
 

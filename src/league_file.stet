@@ -1,0 +1,49 @@
+// The file that a league is kept in.
+import file_changes { Snapshot }
+import io
+import ./league { League }
+import ./saved
+
+pub type LeagueFile {
+  pub readonly path: Path,
+  // What this run last read from the file or saved in it.
+  known: Snapshot,
+  // What a save that failed was writing. It may have reached the file all the same.
+  attempted: List<u8>? = none,
+}
+
+// A file that's missing isn't created until the first save.
+pub fn LeagueFile.open(path: Path) -> LeagueFile {
+  LeagueFile { path, known: file_changes.snapshot(path) }
+}
+
+// Returns none if there was no file.
+pub fn LeagueFile.contents(self) -> League? { saved.decode(try @known.bytes) }
+
+// Fails with `changed`, and leaves the file alone, if something else has written to it.
+pub fn LeagueFile.save(edit self, season: League) {
+  if @attempted is not none {
+    current = file_changes.snapshot(@path)
+    if current.bytes == @attempted { @known = current }
+  }
+
+  encoded = saved.encode(season).into_bytes()
+  @attempted = encoded
+  @known.replace_if_unchanged(@path, encoded)
+  @known = Snapshot { bytes: @attempted.take() }
+}
+
+// Saves a league that couldn't go in its own file under a free name in the working folder, and
+// returns that name.
+pub fn rescue(season: League) -> Text {
+  var number = 1
+  loop {
+    name = "unsaved-league-{number}.json"
+    io.save_new("./{name}", saved.encode(season)) catch io.Error { reason: :exists, .. } {
+      number += 1
+      continue
+    }
+
+    return name
+  }
+}
