@@ -7,7 +7,7 @@ import ./scorebook { Scorebook }
 // The part of the screen that takes the keys.
 pub type Pane = grid | standings
 
-pub type Dialog = add_team
+pub type Dialog = add_team | rename_team | forfeit
 
 // A message that stays until the next key.
 pub data Notice { text: Text, is_problem: Bool = false }
@@ -98,6 +98,25 @@ pub fn App.add_team(edit self) {
     @typed.clear()
     if @team == @opponent { @move_cursor(0, 1) }
   }
+}
+
+pub fn App.rename_team(edit self) {
+  (team, name) = (@team, copy @typed)
+  change = "Renamed {@name_of(team)} to {name.trim()}"
+  if @apply(change, (edit season) => season.rename_team(team, name)) { @dialog = none }
+}
+
+pub fn App.remove_team(edit self) {
+  team = @team
+  _ = @apply("Removed {@name_of(team)}", (edit season) => season.remove_team(team))
+}
+
+pub fn App.is_withdrawn(self) -> Bool { @book.season.teams[@team].is_withdrawn }
+
+pub fn App.toggle_withdrawal(edit self) {
+  (team, withdraws) = (@team, not @is_withdrawn())
+  change = if withdraws { "Withdrew {@name_of(team)}" } else { "Reinstated {@name_of(team)}" }
+  _ = @apply(change, (edit season) => season.set_withdrawn(team, withdraws))
 }
 
 // Returns whether the cursor's cell can be changed, and says why if it can't.

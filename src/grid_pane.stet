@@ -154,6 +154,7 @@ pub fn handle_keys(edit state: App) {
   if state.score is none {
     if ui.is_pressed(:tab, help: "standings") { state.pane = :standings }
     if ui.is_pressed(:enter) { state.edit_score() }
+    if ui.is_pressed(:char('f'), help: "forfeit") and state.check_cell() { state.open(:forfeit) }
     if ui.is_pressed(:delete, help: "clear") or ui.is_pressed(:backspace) { state.record(none) }
   } else {
     for separator in "- :".chars {

@@ -30,7 +30,11 @@ pub fn show(edit state: App) {
   ui.key_help()
 
   if state.has_teams() { pane_keys(edit state) }
-  if state.score is none { league_keys(edit state) }
+  if state.score is none {
+    if state.has_teams() { team_keys(edit state) }
+    league_keys(edit state)
+  }
+
   if state.dialog is some(dialog) { dialogs.show(edit state, dialog) }
 }
 
@@ -57,6 +61,16 @@ fn pane_keys(edit state: App) {
     :grid => grid_pane.handle_keys(edit state)
     :standings => standings_pane.handle_keys(edit state)
   }
+}
+
+// These act on the selected team.
+fn team_keys(edit state: App) {
+  if ui.is_pressed(:char('w'), help: if state.is_withdrawn() { "reinstate" } else { "withdraw" }) {
+    state.toggle_withdrawal()
+  }
+
+  if ui.is_pressed(:char('n')) { state.open(:rename_team, copy state.name_of(state.team)) }
+  if ui.is_pressed(:char('x')) { state.remove_team() }
 }
 
 fn league_keys(edit state: App) {

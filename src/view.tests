@@ -52,3 +52,27 @@ test "no keys, on a screen of any size, move the cursor off the grid" (
       < max(screen.state.book.season.teams.size, 1)
   }
 }
+
+test "a forfeit is recorded for either team, or both" {
+  (key, cell, meaning) =
+    each(("h", "F-W", "A forfeited"), ("a", "W-F", "B forfeited"), ("b", "F-F", "both"))
+  var screen = Desk.new(league_of("A B"))
+  expect screen.press("f{key}").contains("A v B: {meaning}")
+  expect ui.highlighted_text(screen.render()).trim() == cell
+}
+
+test "w withdraws the selected team, locks its results, and reinstates it" {
+  played = league_of("A B C", ["A 2-1 B", "B 1-1 C"])
+  var screen = Desk.new(played)
+  withdrawn = screen.press("w")
+  expect withdrawn.contains("A (withdrawn)") and withdrawn.contains("1 of 2 games played")
+  expect screen.press(each("5", "f", "\r", delete)).contains("locked until it's reinstated")
+  expect screen.press("\tw").contains("Reinstated A") and screen.state.book.season.value == played
+}
+
+test "a team can be renamed, or removed if it hasn't played" {
+  played = league_of("A B C", ["A 2-1 B"])
+  expect after_typing(played, "nsh\r") == league_of("Ash B C", ["Ash 2-1 B"])
+  expect after_typing(played, "x{down}{down}x") == league_of("A B", ["A 2-1 B"])
+  expect Desk.new(league_of("A")).press("\tx").contains("There are no teams yet")
+}
