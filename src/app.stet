@@ -1,5 +1,5 @@
 // The state of the interface, and what the secretary can do to it. There are no ports here.
-import ./league { League, Outcome, Refusal, TeamId }
+import ./league { League, Outcome, Penalty, Refusal, TeamId }
 import ./notes
 import ./rules { Count }
 import ./scorebook { Scorebook }
@@ -7,7 +7,7 @@ import ./scorebook { Scorebook }
 // The part of the screen that takes the keys.
 pub type Pane = grid | standings
 
-pub type Dialog = add_team | rename_team | forfeit
+pub type Dialog = add_team | rename_team | forfeit | penalties | add_penalty
 
 // A message that stays until the next key.
 pub data Notice { text: Text, is_problem: Bool = false }
@@ -24,6 +24,9 @@ pub data App {
   dialog: Dialog? = none,
   // The text in the dialog's field.
   typed: Text = "",
+  // A new penalty has a second field.
+  reason: Text = "",
+  selected_penalty: Size = 0,
   notice: Notice? = none,
   // Why the league isn't saved. It's shown for as long as that lasts.
   save_problem: Text? = none,
@@ -119,6 +122,43 @@ pub fn App.toggle_withdrawal(edit self) {
   _ = @apply(change, (edit season) => season.set_withdrawn(team, withdraws))
 }
 
+pub fn App.penalties(self) -> [Penalty] { @book.season.teams[@team].penalties }
+
+// Lists the selected team's penalties, or asks for its first.
+pub fn App.open_penalties(edit self) {
+  @selected_penalty = 0
+  if @penalties().is_empty() { @start_penalty() } else { @open(:penalties) }
+}
+
+pub fn App.start_penalty(edit self) {
+  if @is_withdrawn() { return @warn(Refusal.withdrawn.message) }
+  @reason.clear()
+  @open(:add_penalty)
+}
+
+pub fn App.add_penalty(edit self) {
+  points = @typed_count() else return
+  (team, reason) = (@team, copy @reason)
+  change = "Took {points.with_noun("point", "points")} from {@name_of(team)}"
+  if @apply(change, (edit season) => season.add_penalty(team, points, reason)) { @dialog = none }
+}
+
+pub fn App.remove_penalty(edit self) {
+  (team, index) = (@team, @selected_penalty)
+  change = "Gave {@penalties()[index].points.with_noun("point", "points")} back to {@name_of(team)}"
+  if @apply(change, (edit season) => season.remove_penalty(team, index)) { @dialog = none }
+}
+
+// Reads the dialog's field as a number, and says so if it isn't one.
+pub fn App.typed_count(edit self) -> Count? {
+  count = parse_count(@typed)
+  if count is none {
+    @warn("Type a whole number with no sign, up to {rules.max_count.with_commas()}.")
+  }
+
+  count
+}
+
 // Returns whether the cursor's cell can be changed, and says why if it can't.
 pub fn App.check_cell(edit self) -> Bool {
   refusal = @book.season.cell_refusal(@team, @opponent) else return true
@@ -177,4 +217,4 @@ fn parse_score(text: Str) -> Outcome? {
   :score(try parse_count(home), try parse_count(try away))
 }
 
-pub fn parse_count(text: Str) -> Count? { Count.of(try text.trim().parse_digits(10)) }
+fn parse_count(text: Str) -> Count? { Count.of(try text.trim().parse_digits(10)) }

@@ -3,6 +3,9 @@ import extra/term_ui as ui
 import ./app { App, Dialog }
 import ./layout
 import ./league { Outcome }
+import ./notes
+
+const max_listed_penalties = 10
 
 pub fn show(edit state: App, dialog: Dialog) {
   match dialog {
@@ -12,6 +15,8 @@ pub fn show(edit state: App, dialog: Dialog) {
     }
     :rename_team => if prompt(edit state, "Rename the team") { state.rename_team() }
     :forfeit => forfeit(edit state)
+    :penalties => penalties(edit state)
+    :add_penalty => add_penalty(edit state)
   }
 }
 
@@ -33,6 +38,42 @@ fn forfeit(edit state: App) {
 
     footer(edit state, "Esc cancels.")
   })
+}
+
+fn penalties(edit state: App) {
+  lines = state.penalties().map(penalty => notes.penalty(penalty))
+  ui.dialog("penalties", "Penalties for {state.name_of(state.team)}", () => {
+    height: ui.Length = :fixed(min(lines.size, max_listed_penalties))
+    state.selected_penalty = ui.list(
+      "list",
+      lines.size,
+      state.selected_penalty,
+      height: height,
+      index => ui.label(lines[index]),
+    )
+    if ui.is_pressed(:char('a')) { state.start_penalty() }
+    if ui.is_pressed(:delete) or ui.is_pressed(:backspace) { state.remove_penalty() }
+    footer(edit state, "a adds one. Delete removes one. Esc closes.")
+  })
+}
+
+fn add_penalty(edit state: App) {
+  ui.dialog("add penalty", "Take points from {state.name_of(state.team)}", () => {
+    if field("Points", edit state.typed) and state.typed_count() is not none { ui.focus("Reason") }
+    if field("Reason", edit state.reason) { state.add_penalty() }
+    footer(edit state, "Enter accepts each line. Esc cancels.")
+  })
+}
+
+// A line of a form. Returns true at Enter.
+fn field(name: Str, edit value: Text) -> Bool {
+  var is_entered = false
+  ui.row(gap: 2, () => {
+    ui.label(name, style: layout.heading)
+    is_entered = ui.text_input(name, edit value)
+  })
+
+  is_entered
 }
 
 fn key_line(key: Str, key_width: Size, meaning: Str) {

@@ -65,6 +65,7 @@ fn pane_keys(edit state: App) {
 
 // These act on the selected team.
 fn team_keys(edit state: App) {
+  if ui.is_pressed(:char('p'), help: "penalty") { state.open_penalties() }
   if ui.is_pressed(:char('w'), help: if state.is_withdrawn() { "reinstate" } else { "withdraw" }) {
     state.toggle_withdrawal()
   }

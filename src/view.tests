@@ -76,3 +76,20 @@ test "a team can be renamed, or removed if it hasn't played" {
   expect after_typing(played, "x{down}{down}x") == league_of("A B", ["A 2-1 B"])
   expect Desk.new(league_of("A")).press("\tx").contains("There are no teams yet")
 }
+
+test "penalties are added with a reason, listed and removed" {
+  var screen = Desk.new(league_of("A B"))
+  expect screen.press("p3\rlate\r").contains("A *")
+  expect screen.press("pa1\r\rp").contains("3 points deducted (late)")
+  expect screen.state.book.ranked.rows[1].points == -4
+
+  expect screen.press("{down}{delete}").contains("Gave 1 point back to A")
+  expect screen.state.book.ranked.rows[1].points == -3
+}
+
+test "a penalty has to be a whole number of points" {
+  expect Desk.new(league_of("A"))
+    .press("p{each("", "-3", "1.5", "x")}\r")
+    .contains("Type a whole number")
+  expect Desk.new(league_of("A")).press("p0\r\r").contains("at least one point")
+}
