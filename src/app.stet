@@ -5,9 +5,16 @@ import ./rules { Count }
 import ./scorebook { Scorebook }
 
 // The part of the screen that takes the keys.
-pub type Pane = grid | standings
+pub type Pane = grid | standings | rules
 
-pub type Dialog = add_team | rename_team | forfeit | penalties | add_penalty
+pub type Dialog = add_team | rename_team | forfeit | penalties | add_penalty | setting(Setting)
+
+pub table Setting | title: Str            | description: Str {
+  league_name     | "League name"         | "This heads the screen and the export."
+  win_points      | "Points for a win"    | "A forfeit by the other team is a win too."
+  draw_points     | "Points for a draw"   | "A loss is worth nothing."
+  forfeit_goals   | "Goals for a forfeit" | "The other team wins by this many goals to none."
+}
 
 // A message that stays until the next key.
 pub data Notice { text: Text, is_problem: Bool = false }
@@ -27,6 +34,7 @@ pub data App {
   // A new penalty has a second field.
   reason: Text = "",
   selected_penalty: Size = 0,
+  selected_rule: Size = 0,
   notice: Notice? = none,
   // Why the league isn't saved. It's shown for as long as that lasts.
   save_problem: Text? = none,
@@ -147,6 +155,31 @@ pub fn App.remove_penalty(edit self) {
   (team, index) = (@team, @selected_penalty)
   change = "Gave {@penalties()[index].points.with_noun("point", "points")} back to {@name_of(team)}"
   if @apply(change, (edit season) => season.remove_penalty(team, index)) { @dialog = none }
+}
+
+pub fn App.setting_text(self, setting: Setting) -> Text {
+  match setting {
+    :league_name => @book.season.name
+    :win_points => "{@book.season.rules.win_points}"
+    :draw_points => "{@book.season.rules.draw_points}"
+    :forfeit_goals => "{@book.season.rules.forfeit_goals}"
+  }
+}
+
+pub fn App.change_setting(edit self, setting: Setting) {
+  (name, change) = (copy @typed, "{setting.title}: {@typed.trim()}")
+  var scoring = copy @book.season.rules
+  match setting {
+    :league_name => {
+      if @apply(change, (edit season) => season.rename(name)) { @dialog = none }
+      return
+    }
+    :win_points => scoring.win_points = @typed_count() else return
+    :draw_points => scoring.draw_points = @typed_count() else return
+    :forfeit_goals => scoring.forfeit_goals = @typed_count() else return
+  }
+
+  if @apply(change, (edit season) => season.rules = scoring) { @dialog = none }
 }
 
 // Reads the dialog's field as a number, and says so if it isn't one.

@@ -17,6 +17,7 @@ pub fn show(edit state: App, dialog: Dialog) {
     :forfeit => forfeit(edit state)
     :penalties => penalties(edit state)
     :add_penalty => add_penalty(edit state)
+    :setting(setting) => if prompt(edit state, setting.title) { state.change_setting(setting) }
   }
 }
 

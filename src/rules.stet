@@ -53,3 +53,12 @@ pub data Rules {
     :goals_scored,
   ],
 }
+
+// Drops a tiebreaker that's in use, or else adds it after the others.
+pub fn Rules.toggle(edit self, tiebreaker: Tiebreaker) {
+  if @tiebreakers.has(tiebreaker) {
+    @tiebreakers.retain(other => other != tiebreaker)
+  } else {
+    @tiebreakers.push(tiebreaker)
+  }
+}

@@ -6,6 +6,7 @@ import ./dialogs
 import ./grid_pane
 import ./layout
 import ./report
+import ./rules_pane
 import ./standings_pane
 
 // This runs again after every key or timer, so change the state only inside a handler.
@@ -21,7 +22,7 @@ pub fn show(edit state: App) {
   })
 
   ui.with_size((columns, _) => ui.row(height: :fill, () => {
-    grid_pane.show(state)
+    if state.pane is :rules { rules_pane.show(edit state) } else { grid_pane.show(state) }
     standings_pane.show(state, columns)
   }))
 
@@ -29,12 +30,8 @@ pub fn show(edit state: App) {
   status_line(state)
   ui.key_help()
 
-  if state.has_teams() { pane_keys(edit state) }
-  if state.score is none {
-    if state.has_teams() { team_keys(edit state) }
-    league_keys(edit state)
-  }
-
+  pane_keys(edit state)
+  if state.score is none { league_keys(edit state) }
   if state.dialog is some(dialog) { dialogs.show(edit state, dialog) }
 }
 
@@ -45,21 +42,31 @@ fn status_line(state: App) {
       style: if notice.is_problem { layout.problem } else { Style { color: :green } },
     )
   } else {
-    ui.label(if state.has_teams() { pane_status(state) } else { "" })
+    ui.label(pane_status(state))
   }
 }
 
 fn pane_status(state: App) -> Text {
   match state.pane {
+    :grid | :standings if not state.has_teams() => ""
     :grid => grid_pane.status(state)
     :standings => standings_pane.status(state)
+    :rules => rules_pane.status(state)
   }
 }
 
 fn pane_keys(edit state: App) {
   match state.pane {
+    :grid | :standings if not state.has_teams() => {}
     :grid => grid_pane.handle_keys(edit state)
     :standings => standings_pane.handle_keys(edit state)
+    :rules => rules_pane.handle_keys(edit state)
+  }
+
+  if state.pane is :grid | :standings and state.score is none {
+    if state.has_teams() { team_keys(edit state) }
+    if ui.is_pressed(:char('a'), help: "add teams") { state.open(:add_team) }
+    if ui.is_pressed(:char('r'), help: "rules") { state.pane = :rules }
   }
 }
 
@@ -75,7 +82,6 @@ fn team_keys(edit state: App) {
 }
 
 fn league_keys(edit state: App) {
-  if ui.is_pressed(:char('a'), help: "add teams") { state.open(:add_team) }
   if ui.is_pressed(:char('u'), help: "undo") { state.undo() }
   if ui.is_pressed(:char('U')) { state.redo() }
   if ui.is_pressed(:char('q'), help: "quit") { ui.quit() }

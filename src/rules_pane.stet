@@ -1,0 +1,108 @@
+// The league's rules. This takes the grid's place, so the standings are seen to follow each change.
+import extra/term_ui as ui
+import ./app { App, Setting }
+import ./layout
+import ./notes
+import ./rules { Rules, Tiebreaker }
+
+type Line = setting(Setting) | tiebreaker(Tiebreaker)
+
+const title_width = 24
+
+// The settings, then the tiebreakers in use, and then the others.
+fn lines_of(scoring: Rules) -> List<Line> {
+  var lines: List<Line> = Setting.all.map(setting => :setting(setting))
+  unused = Tiebreaker.all.filter(tiebreaker => not scoring.tiebreakers.has(tiebreaker))
+  for tiebreaker in scoring.tiebreakers + unused { lines.push(:tiebreaker(tiebreaker)) }
+  lines
+}
+
+pub fn show(edit state: App) {
+  lines = lines_of(state.book.season.rules)
+  ui.panel("Rules", width: :fill, height: :fill, padding: (1, 0), () => {
+    selected =
+      ui.list("rules", lines.size, state.selected_rule, index => draw_line(state, lines[index]))
+    state.selected_rule = selected
+  })
+}
+
+fn draw_line(state: App, line: Line) {
+  match line {
+    :setting(setting) =>
+      ui.label("{setting.title.pad_end(title_width)}{state.setting_text(setting)}")
+    :tiebreaker(tiebreaker) => {
+      if state.book.season.rules.tiebreakers.find(tiebreaker) is some(index) {
+        ui.label("Tiebreaker {"{index + 1}".pad_start(2)}  {tiebreaker.title}")
+      } else {
+        ui.label("Not used       {tiebreaker.title}", style: layout.muted)
+      }
+    }
+  }
+}
+
+fn selected_line(state: App) -> Line { lines_of(state.book.season.rules)[state.selected_rule] }
+
+pub fn handle_keys(edit state: App) {
+  match selected_line(state) {
+    :setting(setting) => {
+      if ui.is_pressed(:enter, help: "change") {
+        state.open(:setting(setting), state.setting_text(setting))
+      }
+
+      for digit in "0123456789".chars {
+        if setting is not :league_name and ui.is_pressed(:char(digit)) {
+          state.open(:setting(setting), "{digit}")
+        }
+      }
+    }
+    :tiebreaker(tiebreaker) => tiebreaker_keys(edit state, tiebreaker)
+  }
+
+  if ui.is_pressed(:escape, help: "back") or ui.is_pressed(:char('r')) { state.pane = :grid }
+}
+
+fn tiebreaker_keys(edit state: App, tiebreaker: Tiebreaker) {
+  is_used = state.book.season.rules.tiebreakers.has(tiebreaker)
+  if ui.is_pressed(:char(' '), help: if is_used { "drop" } else { "use" })
+      or ui.is_pressed(:enter) {
+    change = if is_used { "Dropped {tiebreaker.title}" } else { "Now using {tiebreaker.title}" }
+    _ = state.apply(change, (edit season) => season.rules.toggle(tiebreaker))
+    follow(edit state, tiebreaker)
+  }
+
+  if not is_used { return }
+  if ui.is_pressed(:char('<'), help: "earlier") or ui.is_pressed(:left) {
+    shift(edit state, tiebreaker, -1)
+  }
+
+  if ui.is_pressed(:char('>'), help: "later") or ui.is_pressed(:right) {
+    shift(edit state, tiebreaker, 1)
+  }
+}
+
+fn shift(edit state: App, tiebreaker: Tiebreaker, step: Int) {
+  in_use = state.book.season.rules.tiebreakers
+  from = in_use.find(tiebreaker) else panic("only a tiebreaker in use is moved")
+  to = from + step
+  if not 0 <= to < in_use.size { return }
+
+  change = "Made {tiebreaker.title} the {notes.ordinal(to + 1)} tiebreaker"
+  _ = state.apply(change, (edit season) => season.rules.tiebreakers.swap(from, to))
+  follow(edit state, tiebreaker)
+}
+
+// Keeps the selection on a tiebreaker that has moved.
+fn follow(edit state: App, tiebreaker: Tiebreaker) {
+  lines = lines_of(state.book.season.rules)
+  state.selected_rule = lines.find(:tiebreaker(tiebreaker)) else panic("every tiebreaker is listed")
+}
+
+// Describes the selected line.
+pub fn status(state: App) -> Text {
+  match selected_line(state) {
+    :setting(setting) => setting.description
+    :tiebreaker(tiebreaker) if tiebreaker.is_head_to_head =>
+      "This counts only the games among the teams that are still level."
+    :tiebreaker(_) => "This counts all of a team's games."
+  }
+}
