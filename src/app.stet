@@ -5,7 +5,7 @@ import ./rules { Count }
 import ./scorebook { Scorebook }
 
 // The part of the screen that takes the keys.
-pub type Pane = grid | standings | rules
+pub type Pane = grid | standings | rules | tie
 
 pub type Dialog = add_team | rename_team | forfeit | penalties | add_penalty | setting(Setting)
 
@@ -35,6 +35,8 @@ pub data App {
   reason: Text = "",
   selected_penalty: Size = 0,
   selected_rule: Size = 0,
+  // How far a tie's tables are scrolled sideways.
+  tie_column: Size = 0,
   notice: Notice? = none,
   // Why the league isn't saved. It's shown for as long as that lasts.
   save_problem: Text? = none,
@@ -99,6 +101,25 @@ pub fn App.move_cursor(edit self, rows: Int, columns: Int) {
 }
 
 fn App.keep_cursor_in_grid(edit self) { @move_cursor(0, 0) }
+
+// Opens the selected team's tie.
+pub fn App.open_tie(edit self) {
+  if @book.ranked.tie_of(@team) is none { return @warn("{@name_of(@team)} isn't in a tie.") }
+
+  @pane = :tie
+  @tie_column = 0
+}
+
+// Opens the highest tie, or if one is open, the one below it. After the last comes the first.
+pub fn App.open_next_tie(edit self) {
+  ties = @book.ranked.ties
+  if ties.is_empty() { return @warn("No teams are level on points.") }
+
+  current = if @pane is :tie { ties.find_where(tie => tie.teams.has(@team)) } else { none }
+  next = if current is some(index) { (index + 1) % ties.size } else { 0 }
+  @team = ties[next].teams[0]
+  @open_tie()
+}
 
 // The dialog stays open for the next team, until a blank name closes it.
 pub fn App.add_team(edit self) {

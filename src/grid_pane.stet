@@ -90,9 +90,13 @@ fn draw_cell(
   }
 
   season = state.book.season
-  text = if home == away { "░░░" } else { notes.cell(season.results[home][away]) }
+  text = cell_text(season, home, away)
   style = if is_cursor { Style { reverse: true } } else { cell_style(season, home, away) }
   frame.put(at.0, at.1, layout.centered(text, width), style)
+}
+
+pub fn cell_text(season: League, home: TeamId, away: TeamId) -> Text {
+  if home == away { "░░░" } else { notes.cell(season.results[home][away]) }
 }
 
 fn cell_style(season: League, home: TeamId, away: TeamId) -> Style {

@@ -108,6 +108,7 @@ pub fn handle_keys(edit state: App) {
   if ui.is_pressed(:page_down) { move_selection(edit state, page_rows) }
   if ui.is_pressed(:home) { move_selection(edit state, -state.book.season.teams.size) }
   if ui.is_pressed(:end) { move_selection(edit state, state.book.season.teams.size) }
+  if ui.is_pressed(:enter, help: "open tie") { state.open_tie() }
   if ui.is_pressed(:tab, help: "grid") or ui.is_pressed(:escape) { state.pane = :grid }
 }
 
@@ -122,5 +123,7 @@ pub fn status(state: App) -> Text {
   row = state.book.ranked.rows.first_where(row => row.team == state.team)
     else return "{name} has withdrawn."
 
-  "{name} is {notes.ordinal(row.place)}, with {row.points.with_noun("point", "points")}."
+  standing = "{name} is {notes.ordinal(row.place)}, with {row.points.with_noun("point", "points")}."
+  tie = state.book.ranked.tie_of(state.team) else return standing
+  "{standing} Enter opens the tie of {tie.teams.size} teams."
 }

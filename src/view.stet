@@ -8,6 +8,7 @@ import ./layout
 import ./report
 import ./rules_pane
 import ./standings_pane
+import ./tie_pane
 
 // This runs again after every key or timer, so change the state only inside a handler.
 pub fn show(edit state: App) {
@@ -21,11 +22,7 @@ pub fn show(edit state: App) {
     ui.label(report.progress(state.book.season), style: layout.muted)
   })
 
-  ui.with_size((columns, _) => ui.row(height: :fill, () => {
-    if state.pane is :rules { rules_pane.show(edit state) } else { grid_pane.show(state) }
-    standings_pane.show(state, columns)
-  }))
-
+  ui.with_size((columns, _) => ui.row(height: :fill, () => panes(edit state, columns)))
   if state.save_problem is some(why) { ui.text("Not saved: {why}", style: layout.problem) }
   status_line(state)
   ui.key_help()
@@ -33,6 +30,16 @@ pub fn show(edit state: App) {
   pane_keys(edit state)
   if state.score is none { league_keys(edit state) }
   if state.dialog is some(dialog) { dialogs.show(edit state, dialog) }
+}
+
+fn panes(edit state: App, screen_width: Size) {
+  match state.pane {
+    :grid | :standings => grid_pane.show(state)
+    :rules => rules_pane.show(edit state)
+    :tie => return tie_pane.show(edit state, screen_width)
+  }
+
+  standings_pane.show(state, screen_width)
 }
 
 fn status_line(state: App) {
@@ -52,6 +59,7 @@ fn pane_status(state: App) -> Text {
     :grid => grid_pane.status(state)
     :standings => standings_pane.status(state)
     :rules => rules_pane.status(state)
+    :tie => "Each row has a team's totals against just these teams, and then its home games."
   }
 }
 
@@ -61,11 +69,13 @@ fn pane_keys(edit state: App) {
     :grid => grid_pane.handle_keys(edit state)
     :standings => standings_pane.handle_keys(edit state)
     :rules => rules_pane.handle_keys(edit state)
+    :tie => tie_pane.handle_keys(edit state)
   }
 
   if state.pane is :grid | :standings and state.score is none {
     if state.has_teams() { team_keys(edit state) }
     if ui.is_pressed(:char('a'), help: "add teams") { state.open(:add_team) }
+    if ui.is_pressed(:char('t'), help: "ties") { state.open_next_tie() }
     if ui.is_pressed(:char('r'), help: "rules") { state.pane = :rules }
   }
 }
@@ -82,7 +92,10 @@ fn team_keys(edit state: App) {
 }
 
 fn league_keys(edit state: App) {
-  if ui.is_pressed(:char('u'), help: "undo") { state.undo() }
-  if ui.is_pressed(:char('U')) { state.redo() }
+  if state.pane is not :tie {
+    if ui.is_pressed(:char('u'), help: "undo") { state.undo() }
+    if ui.is_pressed(:char('U')) { state.redo() }
+  }
+
   if ui.is_pressed(:char('q'), help: "quit") { ui.quit() }
 }

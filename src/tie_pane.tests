@@ -1,0 +1,52 @@
+import ./desk { Desk, down, escape, right }
+import ./samples { id, league_of, three_way_tie }
+
+// The pane's lines that aren't blank, without its borders.
+fn shown(screen: Str) -> List<Text> {
+  inside = screen.lines().filter(line => line.starts_with("│"))
+  lines: List<Text> = inside.map(line => line.trim_prefix("│").trim_suffix("│").trim())
+  lines.filter(line => not line.is_empty())
+}
+
+test "a tie shows the games among just its teams, and again after a restart" {
+  var season = three_way_tie()
+  season.record(id(season, "Dale"), id(season, "Cedar"), :double_forfeit)
+  expect shown(Desk.new(season).press("\t\r")) == [
+    "Games among these 3 teams",
+    "#  Team   P  W  D  L  F  A  GD  Pts │ Ash  Birch  Cedar",
+    "1  Ash    2  1  0  1  6  4  +2    3 │ ░░░    3-0      ·",
+    "2  Birch  2  1  0  1  2  3  -1    3 │   ·    ░░░    2-0",
+    "3  Cedar  2  1  0  1  4  5  -1    3 │ 4-3      ·    ░░░",
+    "Ash, Birch and Cedar are level on 3 points. They are equal on head-to-head",
+    "points (3 each). Separated by head-to-head goal difference: Ash +2, Birch",
+    "-1, Cedar -1.",
+    "Restart: games among the 2 still level",
+    "#  Team   P  W  D  L  F  A  GD  Pts │ Birch  Cedar",
+    "2  Birch  1  1  0  0  2  0  +2    3 │   ░░░    2-0",
+    "3  Cedar  1  0  0  1  0  2  -2    0 │     ·    ░░░",
+    "Birch and Cedar are still level, so the tiebreakers restart with just these",
+    "teams. Separated by head-to-head points: Birch 3, Cedar 0.",
+  ]
+}
+
+test "a team that isn't level with another has no tie to open" {
+  expect Desk.new(three_way_tie()).press("\t{down}\r").contains("Dale isn't in a tie.")
+  expect Desk.new(league_of("A B", ["A 1-0 B"])).press("t").contains("No teams are level")
+}
+
+test "t goes through the ties" {
+  var screen = Desk.new(league_of("A B C D", ["A 1-0 B", "C 2-0 D"]))
+  expect screen.press("t").contains("Tie for 1st place, on 3 points")
+  expect screen.press("t").contains("Tie for 3rd place, on 0 points")
+  expect screen.press("t").contains("Tie for 1st place")
+  expect screen.press(escape).contains("Standings")
+}
+
+test "a large tie scrolls both ways" {
+  var screen = Desk.new(league_of(List.filled_by(30, n => "T{n}").join(" ")))
+  expect not shown(screen.press("t"))[1].contains("T9")
+
+  headings = shown(screen.press(right.repeat(40)))[1]
+  expect headings.starts_with("#   Team") and headings.contains("T9")
+  expect screen.press(down.repeat(40)).contains("share 1st place")
+}
