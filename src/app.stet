@@ -1,4 +1,5 @@
 // The state of the interface, and what the secretary can do to it. There are no ports here.
+import ./export
 import ./league { League, Outcome, Penalty, Refusal, TeamId }
 import ./notes
 import ./rules { Count }
@@ -7,7 +8,15 @@ import ./scorebook { Scorebook }
 // The part of the screen that takes the keys.
 pub type Pane = grid | standings | rules | tie
 
-pub type Dialog = add_team | rename_team | forfeit | penalties | add_penalty | setting(Setting)
+pub type Dialog =
+  | add_team
+  | rename_team
+  | forfeit
+  | penalties
+  | add_penalty
+  | setting(Setting)
+  | export
+  | replace_export
 
 pub table Setting | title: Str            | description: Str {
   league_name     | "League name"         | "This heads the screen and the export."
@@ -38,6 +47,8 @@ pub data App {
   // How far a tie's tables are scrolled sideways.
   tie_column: Size = 0,
   notice: Notice? = none,
+  // An export that main has yet to carry out.
+  pending_export: export.Request? = none,
   // Why the league isn't saved. It's shown for as long as that lasts.
   save_problem: Text? = none,
 }
@@ -201,6 +212,24 @@ pub fn App.change_setting(edit self, setting: Setting) {
   }
 
   if @apply(change, (edit season) => season.rules = scoring) { @dialog = none }
+}
+
+pub fn App.request_export(edit self, may_replace: Bool) {
+  @pending_export = export.Request { name: @typed.trim(), may_replace }
+}
+
+pub fn App.finish_export(edit self, answer: export.Answer) {
+  match answer {
+    :written => {
+      @dialog = none
+      @tell("Exported the standings to {@typed.trim()}")
+    }
+    :name_is_taken => @dialog = :replace_export
+    :failed(why) => {
+      @dialog = :export
+      @warn(why)
+    }
+  }
 }
 
 // Reads the dialog's field as a number, and says so if it isn't one.

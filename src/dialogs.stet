@@ -18,6 +18,10 @@ pub fn show(edit state: App, dialog: Dialog) {
     :penalties => penalties(edit state)
     :add_penalty => add_penalty(edit state)
     :setting(setting) => if prompt(edit state, setting.title) { state.change_setting(setting) }
+    :export => if prompt(edit state, "Export the standings to") {
+      state.request_export(may_replace: false)
+    }
+    :replace_export => replace_export(edit state)
   }
 }
 
@@ -63,6 +67,15 @@ fn add_penalty(edit state: App) {
     if field("Points", edit state.typed) and state.typed_count() is not none { ui.focus("Reason") }
     if field("Reason", edit state.reason) { state.add_penalty() }
     footer(edit state, "Enter accepts each line. Esc cancels.")
+  })
+}
+
+fn replace_export(edit state: App) {
+  ui.dialog("replace", "Replace the file?", () => {
+    ui.text("There's already a file called {state.typed.trim()}.")
+    if ui.is_pressed(:char('y')) { state.request_export(may_replace: true) }
+    if ui.is_pressed(:char('n')) { state.dialog = :export }
+    footer(edit state, "y replaces it. n picks another name.")
   })
 }
 

@@ -17,6 +17,8 @@ pub fn LeagueFile.open(path: Path) -> LeagueFile {
   LeagueFile { path, known: file_changes.snapshot(path) }
 }
 
+pub fn LeagueFile.exists(self) -> Bool { @known.bytes is not none }
+
 // Returns none if there was no file.
 pub fn LeagueFile.contents(self) -> League? { saved.decode(try @known.bytes) }
 

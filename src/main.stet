@@ -7,6 +7,7 @@ import screen_io { ScreenIo }
 import terminal
 import extra/term_ui as ui
 import ./app { App }
+import ./export
 import ./league { League }
 import ./league_file { LeagueFile }
 import ./report
@@ -52,6 +53,14 @@ fn autosave(edit state: State) {
   if state.app.save_problem is not none and ui.every("retry", retry_interval) { state.save() }
 }
 
+fn run_export(edit state: State) {
+  request = state.app.pending_export.take() else return
+
+  // A new league has to be in its file first, or the export could take that file's name.
+  if not state.file.exists() { state.save() }
+  state.app.finish_export(export.write(state.app.book.season, request, state.file.path))
+}
+
 // Takes over the terminal, runs the view until it ends, and then puts the terminal back.
 fn run_on_screen(edit state: State) -> ui.Ending {
   // Every command is a single key, so Esc and a quick letter are two keys and not Alt.
@@ -60,6 +69,7 @@ fn run_on_screen(edit state: State) -> ui.Ending {
     ui.run(edit state, options, (edit draft, edit provider) => with ui.View = edit provider {
       view.show(edit draft.app)
       autosave(edit draft)
+      run_export(edit draft)
     })
   })
 

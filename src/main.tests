@@ -134,3 +134,39 @@ test "the terminal is put back after q, and after SIGTERM"
   _ = main()
   expect Terminal.mode is :normal and Signals.exit_signal == :term
 }
+
+const erase_line = "\x15"
+
+test "an export asks before it replaces a file" with scenarios {
+  scenarios.run(main, autostart: false, () => {
+    program = start_league()
+    press(program, "e\r", "Exported the standings to league-standings.txt")
+    first = report.text(league_of("A B"))
+    expect read_file("league-standings.txt") == first
+
+    press(program, "2-1\re\r", "Replace the file?")
+    press(program, "n", "Export the standings to")
+    expect read_file("league-standings.txt") == first
+
+    press(program, "\ry", "Exported")
+    expect read_file("league-standings.txt") == report.text(league_of("A B", ["A 2-1 B"]))
+  })
+}
+
+test "an export never takes the league's own file, even before that's been saved" with scenarios {
+  scenarios.run(main, autostart: false, () => {
+    program = start_command("", has_terminal: true)
+    press(program, "\re{erase_line}league.json\r", "The league itself is kept in that file.")
+    expect league_in("league.json") == league_of("")
+  })
+}
+
+test "an export that fails says why" with scenarios {
+  scenarios.run(main, autostart: false, () => {
+    program = start_league()
+    press(program, "e{erase_line}../out.txt\r", "with no folder")
+    set_disk_fault(:full)
+    press(program, "{erase_line}out.txt\r", "Not exported")
+    expect read_file("out.txt") is none
+  })
+}

@@ -3,6 +3,7 @@ import extra/term_ui as ui
 import extra/tui { Style }
 import ./app { App }
 import ./dialogs
+import ./export
 import ./grid_pane
 import ./layout
 import ./report
@@ -95,6 +96,10 @@ fn league_keys(edit state: App) {
   if state.pane is not :tie {
     if ui.is_pressed(:char('u'), help: "undo") { state.undo() }
     if ui.is_pressed(:char('U')) { state.redo() }
+  }
+
+  if ui.is_pressed(:char('e'), help: "export") {
+    state.open(:export, export.suggested_name(state.book.season))
   }
 
   if ui.is_pressed(:char('q'), help: "quit") { ui.quit() }
