@@ -17,6 +17,7 @@ pub type Dialog =
   | setting(Setting)
   | export
   | replace_export
+  | help
 
 pub table Setting | title: Str            | description: Str {
   league_name     | "League name"         | "This heads the screen and the export."

@@ -7,6 +7,25 @@ import ./notes
 
 const max_listed_penalties = 10
 
+const key_list: List<(Text, Text)> = [
+  ("Arrows", "Move, as do Home, End, Page Up and Page Down"),
+  ("2-1", "Type a score, home team first, and then Enter"),
+  ("Enter", "Correct a score, or in the standings, open a tie"),
+  ("Delete", "Clear a result"),
+  ("f", "Record a forfeit. In the grid, F forfeited and W won"),
+  ("Tab", "Switch between the grid and the standings"),
+  ("t", "Go through the ties, which the standings bracket"),
+  ("a", "Add teams"),
+  ("n", "Rename the selected team (in the grid, the row's)"),
+  ("p", "Give it a penalty, or take one back"),
+  ("w", "Withdraw it, or reinstate it"),
+  ("x", "Remove it, if it has no results or penalties"),
+  ("r", "Set the league's name, points and tiebreakers"),
+  ("e", "Export the standings"),
+  ("u, U", "Undo, redo"),
+  ("q", "Quit"),
+]
+
 pub fn show(edit state: App, dialog: Dialog) {
   match dialog {
     :add_team => {
@@ -22,6 +41,7 @@ pub fn show(edit state: App, dialog: Dialog) {
       state.request_export(may_replace: false)
     }
     :replace_export => replace_export(edit state)
+    :help => help(edit state)
   }
 }
 
@@ -88,6 +108,13 @@ fn field(name: Str, edit value: Text) -> Bool {
   })
 
   is_entered
+}
+
+fn help(edit state: App) {
+  ui.dialog("help", "Keys", width: :fixed(66), () => {
+    for (key, meaning) in key_list { key_line(key, 8, meaning) }
+    footer(edit state, "Every change is saved at once. Esc closes this.")
+  })
 }
 
 fn key_line(key: Str, key_width: Size, meaning: Str) {

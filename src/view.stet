@@ -102,5 +102,6 @@ fn league_keys(edit state: App) {
     state.open(:export, export.suggested_name(state.book.season))
   }
 
+  if ui.is_pressed(:char('?'), help: "help") { state.open(:help) }
   if ui.is_pressed(:char('q'), help: "quit") { ui.quit() }
 }

@@ -93,3 +93,10 @@ test "a penalty has to be a whole number of points" {
     .contains("Type a whole number")
   expect Desk.new(league_of("A")).press("p0\r\r").contains("at least one point")
 }
+
+test "the list of keys fits an ordinary terminal" {
+  help = Desk.new(league_of("A B")).press("?")
+  expect help.contains("Withdraw it")
+    and help.contains("Esc closes this.")
+    and not help.contains("…")
+}
