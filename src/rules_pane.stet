@@ -7,7 +7,7 @@ import ./rules { Rules, Tiebreaker }
 
 type Line = setting(Setting) | tiebreaker(Tiebreaker)
 
-const title_width = 24
+const title_width = 21
 
 // The settings, then the tiebreakers in use, and then the others.
 fn lines_of(scoring: Rules) -> List<Line> {
@@ -19,7 +19,7 @@ fn lines_of(scoring: Rules) -> List<Line> {
 
 pub fn show(edit state: App) {
   lines = lines_of(state.book.season.rules)
-  ui.panel("Rules", width: :fill, height: :fill, padding: (1, 0), () => {
+  ui.panel("Points and tiebreakers", width: :fill, height: :fill, padding: (1, 0), () => {
     selected =
       ui.list("rules", lines.size, state.selected_rule, index => draw_line(state, lines[index]))
     state.selected_rule = selected
@@ -32,9 +32,9 @@ fn draw_line(state: App, line: Line) {
       ui.label("{setting.title.pad_end(title_width)}{state.setting_text(setting)}")
     :tiebreaker(tiebreaker) => {
       if state.book.season.rules.tiebreakers.find(tiebreaker) is some(index) {
-        ui.label("Tiebreaker {"{index + 1}".pad_start(2)}  {tiebreaker.title}")
+        ui.label("{notes.ordinal(index + 1).pad_end(4)} {tiebreaker.title}")
       } else {
-        ui.label("Not used       {tiebreaker.title}", style: layout.muted)
+        ui.label("off  {tiebreaker.title}", style: layout.muted)
       }
     }
   }

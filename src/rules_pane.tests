@@ -17,7 +17,7 @@ test "tiebreakers are moved, dropped and added, and the standings follow" {
   var season = three_way_tie()
   season.rules.tiebreakers = [:head_to_head_difference, :most_wins, :goals_scored]
   var screen = Desk.new(season)
-  expect screen.press("r{down.repeat(6)}<<<").contains("Tiebreaker  1  overall goals scored")
+  expect screen.press("r{down.repeat(6)}<<<").contains("1st  overall goals scored")
   expect screen.state.name_of(screen.state.book.ranked.rows[1].team) == "Cedar"
 
   expect screen.press(">{up} ").contains("Dropped head-to-head goal difference")

@@ -16,7 +16,8 @@ const page_rows = 10
 pub fn show(state: App, screen_width: Size) {
   is_focused = state.pane is :standings
   is_full = is_focused or screen_width >= wide_screen
-  lines = table_lines(state, is_full, min(screen_width / 6, layout.max_name_width))
+  name_width = min(screen_width / if is_focused { 4 } else { 6 }, layout.max_name_width)
+  lines = table_lines(state, is_full, name_width)
   width = min(margin + tui.display_width(lines[0]) + 1 + borders, screen_width)
   ui.panel(
     "Standings",
@@ -123,7 +124,9 @@ pub fn status(state: App) -> Text {
   row = state.book.ranked.rows.first_where(row => row.team == state.team)
     else return "{name} has withdrawn."
 
-  standing = "{name} is {notes.ordinal(row.place)}, with {row.points.with_noun("point", "points")}."
+  joint = if state.book.ranked.is_shared(row.place) { "joint " } else { "" }
+  standing =
+    "{name} is {joint}{notes.ordinal(row.place)}, with {row.points.with_noun("point", "points")}."
   tie = state.book.ranked.tie_of(state.team) else return standing
   "{standing} Enter opens the tie of {tie.teams.size} teams."
 }

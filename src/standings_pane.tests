@@ -38,3 +38,7 @@ test "with the focus it has every column, and the arrows follow the table's orde
   expect ui.highlighted_text(screen.render()).contains("Cedar")
   expect screen.press(down).contains("Dale is 4th, with 0 points.")
 }
+
+test "a shared place is called joint" {
+  expect Desk.new(league_of("A B")).press("\t").contains("A is joint 1st, with 0 points.")
+}
