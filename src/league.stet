@@ -1,6 +1,7 @@
 // What the secretary has recorded: the teams, their results and the rules. Nothing here is worked
 // out from anything else, so the standings can always be rebuilt from it.
 import unicode
+import ./rulebook
 import ./rules { Count, Rules }
 
 // A team's position in `League.teams`, which is also its row and its column in the grid.
@@ -75,13 +76,34 @@ fn League.has_results(self, team: TeamId) -> Bool {
 
 // Withdraws or reinstates a team. Its results stay in the grid either way.
 pub fn League.set_withdrawn(edit self, team: TeamId, is_withdrawn: Bool) {
+  claim @results == old @results and @teams[team].is_withdrawn == is_withdrawn
+
   @teams[team].is_withdrawn = is_withdrawn
+}
+
+// Withdrawing a team and then reinstating it gives back exactly the league that there was.
+pub fn reinstating_restores(before: League, team: TeamId) -> Bool {
+  require team < before.teams.size and not before.teams[team].is_withdrawn
+  claim result
+
+  var season = copy before
+  season.set_withdrawn(team, true)
+  season.set_withdrawn(team, false)
+  season == before
 }
 
 // The teams that haven't withdrawn. Only games between two of these count.
 pub fn League.active_teams(self) -> List<TeamId> {
+  claim result == rulebook.playing(self)
+  claim every id: TeamId {
+    result.count(each => each == id)
+      == if id < @teams.size and not @teams[id].is_withdrawn { 1 } else { 0 }
+  }
+
   var active = List<TeamId>()
   for id, team in @teams {
+    invariant active == rulebook.playing_among(self, id)
+
     if not team.is_withdrawn { active.push(id) }
   }
 
@@ -107,6 +129,12 @@ pub fn League.cell_refusal(self, home: TeamId, away: TeamId) -> Refusal? {
 
 // Sets one cell of the grid, or empties it if `outcome` is none.
 pub fn League.record(edit self, home: TeamId, away: TeamId, outcome: Outcome?) {
+  claim fails == (home == away or old @teams[home].is_withdrawn or old @teams[away].is_withdrawn)
+  claim if fails { self == old self } else { @results[home][away] == outcome }
+  claim every row in 0..@teams.size, column in 0..@teams.size {
+    (row == home and column == away) or @results[row][column] == (old @results)[row][column]
+  }
+
   if @cell_refusal(home, away) is some(refusal) { fail refusal }
   @results[home][away] = outcome
 }

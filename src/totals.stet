@@ -1,6 +1,7 @@
 // Adds up a team's games against some opponents. With the whole league as the opponents that gives
 // the standings, and with a few tied teams it gives their smaller table.
 import ./league { League, Outcome, TeamId }
+import ./rulebook
 import ./rules { Count, Rules, Stat }
 
 type Venue = home | away
@@ -56,12 +57,17 @@ fn one_if(condition: Bool) -> Int {
 }
 
 fn cell_amount(cell: Outcome?, venue: Venue, stat: Stat, scoring: Rules) -> Int {
+  claim result == rulebook.game_stat(scoring, stat, cell, venue is :home)
+
   outcome = cell else return 0
   side_of(outcome, venue, scoring.forfeit_goals).amount(stat, scoring)
 }
 
 // Adds up one stat over the team's home and away games against these opponents.
 pub fn total(season: League, stat: Stat, team: TeamId, opponents: [TeamId]) -> Int {
+  require team < season.teams.size, opponents.all(other => other < season.teams.size)
+  claim result == rulebook.total(season, stat, team, opponents)
+
   opponents.sum(other => {
     at_home = cell_amount(season.results[team][other], :home, stat, season.rules)
     at_home + cell_amount(season.results[other][team], :away, stat, season.rules)
@@ -74,5 +80,7 @@ pub fn penalty_points(season: League, team: TeamId) -> Int {
 
 // A team's points in the standings.
 pub fn points(season: League, team: TeamId) -> Int {
+  claim result == rulebook.points(season, team)
+
   total(season, :game_points, team, season.active_teams()) - penalty_points(season, team)
 }
