@@ -1,7 +1,7 @@
 // The competition's rules, as terms for claims. None of this is built into the program, and it
 // shares nothing with the code that it checks but the league's own record.
 import ./league { League, Outcome, TeamId }
-import ./rules { Rules, Stat }
+import ./rules { Rules, Stat, Tiebreaker }
 
 spec fn gave_up(outcome: Outcome, is_home: Bool) -> Bool {
   outcome is :double_forfeit
@@ -77,4 +77,180 @@ pub spec fn points(season: League, team: TeamId) -> Int {
   }
 
   total(season, :game_points, team, playing(season)) - deducted
+}
+
+// How a team does on a tiebreaker, among the teams that are still level. More is better.
+pub spec fn merit(season: League, tiebreaker: Tiebreaker, level: [TeamId], team: TeamId) -> Int {
+  match tiebreaker {
+    :head_to_head_points => total(season, :game_points, team, level)
+    :head_to_head_difference => total(season, :goal_difference, team, level)
+    :head_to_head_goals => total(season, :scored, team, level)
+    :head_to_head_away_goals => total(season, :away_goals, team, level)
+    :goal_difference => total(season, :goal_difference, team, playing(season))
+    :goals_scored => total(season, :scored, team, playing(season))
+    :fewest_conceded => -total(season, :conceded, team, playing(season))
+    :away_goals => total(season, :away_goals, team, playing(season))
+    :most_wins => total(season, :won, team, playing(season))
+    :fewest_forfeits => -total(season, :forfeited, team, playing(season))
+  }
+}
+
+pub spec fn separates(season: League, tiebreaker: Tiebreaker, level: [TeamId]) -> Bool {
+  any team in level {
+    merit(season, tiebreaker, level, team) != merit(season, tiebreaker, level, level[0])
+  }
+}
+
+// The first tiebreaker in the secretary's order that separates any of these teams.
+pub spec fn decider(season: League, level: [TeamId]) -> Tiebreaker? {
+  index =
+    try season.rules.tiebreakers.find_where(tiebreaker => separates(season, tiebreaker, level))
+  season.rules.tiebreakers[index]
+}
+
+pub spec fn still_level(
+  season: League,
+  tiebreaker: Tiebreaker,
+  level: [TeamId],
+  own: Int,
+) -> [TeamId] {
+  claim if separates(season, tiebreaker, level) { result.size < level.size }
+
+  level.filter(other => merit(season, tiebreaker, level, other) == own)
+}
+
+pub spec fn better(season: League, tiebreaker: Tiebreaker, level: [TeamId], own: Int) -> Int {
+  level.count(other => merit(season, tiebreaker, level, other) > own)
+}
+
+// How many of the teams that are level with this one finish above it. The recursion is the restart.
+pub spec fn above(season: League, level: [TeamId], team: TeamId) -> Int {
+  decreases level.size
+
+  tiebreaker = decider(season, level) else return 0
+  own = merit(season, tiebreaker, level, team)
+  better(season, tiebreaker, level, own)
+    + above(season, still_level(season, tiebreaker, level, own), team)
+}
+
+pub spec fn with_points(season: League, own: Int) -> [TeamId] {
+  playing(season).filter(other => points(season, other) == own)
+}
+
+pub spec fn with_more_points(season: League, own: Int) -> Int {
+  playing(season).count(other => points(season, other) > own)
+}
+
+pub spec fn place(season: League, team: TeamId) -> Int {
+  own = points(season, team)
+  1 + with_more_points(season, own) + above(season, with_points(season, own), team)
+}
+
+// The marks that reach a higher level are all among those that beat a lower one.
+pub proof fn outranking(marks: [Int], higher: Int, lower: Int) {
+  require higher > lower
+  claim marks.count(mark => mark > higher) + marks.count(mark => mark == higher)
+    <= marks.count(mark => mark > lower)
+}
+
+// What follows is what the teams themselves would check, whatever the tiebreakers are.
+
+pub proof fn more_points_is_a_better_place(season: League, first: TeamId, second: TeamId) {
+  require playing(season).has(first) and playing(season).has(second)
+  require points(season, first) > points(season, second)
+  claim place(season, first) < place(season, second)
+
+  outranking(
+    playing(season).map(team => points(season, team)),
+    points(season, first),
+    points(season, second),
+  )
+  stays_in_its_level(season, with_points(season, points(season, first)), first)
+  stays_in_its_level(season, with_points(season, points(season, second)), second)
+}
+
+// Two teams share a place only if they end up in a group that no tiebreaker in use separates.
+pub proof fn only_the_inseparable_share(season: League, first: TeamId, second: TeamId) {
+  require playing(season).has(first) and playing(season).has(second)
+  require place(season, first) == place(season, second)
+
+  spec sharers = final_level(season, with_points(season, points(season, first)), first)
+  claim points(season, first) == points(season, second)
+  claim sharers.has(first) and sharers.has(second)
+  claim every tiebreaker in season.rules.tiebreakers { not separates(season, tiebreaker, sharers) }
+
+  if points(season, first) > points(season, second) {
+    more_points_is_a_better_place(season, first, second)
+  }
+
+  if points(season, first) < points(season, second) {
+    more_points_is_a_better_place(season, second, first)
+  }
+
+  never_parted(season, with_points(season, points(season, first)), first, second)
+}
+
+// The teams that are still level with this one when the procedure ends.
+spec fn final_level(season: League, level: [TeamId], team: TeamId) -> [TeamId] {
+  claim decider(season, result) is none
+  claim if level.has(team) { result.has(team) }
+  decreases level.size
+
+  tiebreaker = decider(season, level) else return level
+  final_level(
+    season,
+    still_level(season, tiebreaker, level, merit(season, tiebreaker, level, team)),
+    team,
+  )
+}
+
+proof fn stays_in_its_level(season: League, level: [TeamId], team: TeamId) {
+  require level.has(team)
+  claim 0 <= above(season, level, team) < level.size
+  decreases level.size
+
+  tiebreaker = decider(season, level) else return
+  own = merit(season, tiebreaker, level, team)
+  outranking(level.map(other => merit(season, tiebreaker, level, other)), own, own - 1)
+  stays_in_its_level(season, still_level(season, tiebreaker, level, own), team)
+}
+
+proof fn never_parted(season: League, level: [TeamId], first: TeamId, second: TeamId) {
+  require level.has(first) and level.has(second)
+  require above(season, level, first) == above(season, level, second)
+  claim final_level(season, level, first).has(second)
+  decreases level.size
+
+  tiebreaker = decider(season, level) else return
+  (ours, theirs) =
+    (merit(season, tiebreaker, level, first), merit(season, tiebreaker, level, second))
+  if ours > theirs {
+    more_merit_is_higher(season, tiebreaker, level, first, second)
+  }
+
+  if ours < theirs {
+    more_merit_is_higher(season, tiebreaker, level, second, first)
+  }
+
+  never_parted(season, still_level(season, tiebreaker, level, ours), first, second)
+}
+
+proof fn more_merit_is_higher(
+  season: League,
+  tiebreaker: Tiebreaker,
+  level: [TeamId],
+  first: TeamId,
+  second: TeamId,
+) {
+  require level.has(first) and level.has(second) and decider(season, level) == tiebreaker
+  require merit(season, tiebreaker, level, first) > merit(season, tiebreaker, level, second)
+  claim above(season, level, first) < above(season, level, second)
+
+  (ours, theirs) =
+    (merit(season, tiebreaker, level, first), merit(season, tiebreaker, level, second))
+  outranking(level.map(team => merit(season, tiebreaker, level, team)), ours, theirs)
+  prove better(season, tiebreaker, level, ours) + still_level(season, tiebreaker, level, ours).size
+    <= better(season, tiebreaker, level, theirs)
+  stays_in_its_level(season, still_level(season, tiebreaker, level, ours), first)
+  stays_in_its_level(season, still_level(season, tiebreaker, level, theirs), second)
 }

@@ -1,6 +1,7 @@
 // Puts the teams in order, and keeps a record of how each tie was settled.
 import unicode
 import ./league { League, TeamId }
+import ./rulebook
 import ./rules { Tiebreaker }
 import ./totals
 
@@ -21,16 +22,50 @@ pub data Standings { rows: List<Row>, ties: List<Tie> }
 data Level { teams: List<TeamId>, merit: Int, ahead: Size }
 
 pub fn of(season: League) -> Standings {
-  // Every later step keeps this order among equals, so teams that share a place are listed by name.
-  teams = season.active_teams().sorted_by(team => unicode.name_key(season.teams[team].name))
+  // Each team that hasn't withdrawn is listed once, and no other is.
+  claim every id: TeamId {
+    listings(result.rows, id)
+      == if id < season.teams.size and not season.teams[id].is_withdrawn { 1 } else { 0 }
+  }
 
+  claim every row in result.rows {
+    row.points == rulebook.points(season, row.team)
+      and row.place == rulebook.place(season, row.team)
+  }
+
+  claim is_in_order(result.rows)
+
+  teams = season.active_teams()
+  points = points_of(season, teams)
   var rows = List<Row>(), ties = List<Tie>()
-  for level in levels(teams, teams.map(team => totals.points(season, team))) {
+  all_levels = levels(teams, points)
+  for index, level in all_levels {
+    invariant every id: TeamId { listings(rows, id) == members(all_levels[..index], id) }
+    invariant every row in rows {
+      row.points == rulebook.points(season, row.team)
+        and row.place == rulebook.place(season, row.team)
+    }
+
+    invariant is_in_order(rows)
+    invariant every row in rows {
+      every later in index..all_levels.size { row.place <= all_levels[later].ahead }
+    }
+
+    proof filter_same(
+      teams,
+      team => points[team] == level.merit,
+      team => rulebook.points(season, team) == level.merit,
+    )
+    proof count_same(
+      teams,
+      team => points[team] > level.merit,
+      team => rulebook.points(season, team) > level.merit,
+    )
     var rounds = List<Round>()
     place = 1 + level.ahead
     rows.append(settle(season, level.teams, place, level.merit, edit rounds))
     if not rounds.is_empty() {
-      ties.push(Tie { teams: level.teams, place, points: level.merit, rounds })
+      ties.push(Tie { teams: by_name(season, level.teams), place, points: level.merit, rounds })
     }
   }
 
@@ -45,51 +80,180 @@ fn settle(
   points: Int,
   edit rounds: List<Round>,
 ) -> List<Row> {
-  if group.size < 2 { return group.map(team => Row { team, place, points }) }
+  claim every id: TeamId { listings(result, id) == group.count(team => team == id) }
+  claim every row in result {
+    group.has(row.team)
+      and row.points == points
+      and row.place == place + rulebook.above(season, group, row.team)
+  }
+
+  claim every row in result { place <= row.place < place + group.size }
+  claim is_in_order(result)
+
+  if group.size < 2 { return sharing(season, group, place, points) }
 
   decider = first_to_separate(season, group)
-  rounds.push(Round { teams: copy group, place, decider })
-  tiebreaker = decider else return group.map(team => Row { team, place, points })
+  rounds.push(Round { teams: by_name(season, group), place, decider })
+  tiebreaker = decider else return sharing(season, group, place, points)
 
   var rows = List<Row>()
-  for level in levels(group, merits(season, tiebreaker, group)) {
+  merit_of = merits(season, tiebreaker, group)
+  all_levels = levels(group, merit_of)
+  for index, level in all_levels {
+    invariant every id: TeamId { listings(rows, id) == members(all_levels[..index], id) }
+    invariant every row in rows {
+      group.has(row.team)
+        and row.points == points
+        and row.place == place + rulebook.above(season, group, row.team)
+    }
+
+    invariant every row in rows { place <= row.place < place + group.size }
+    invariant is_in_order(rows)
+    invariant every row in rows {
+      every later in index..all_levels.size { row.place < place + all_levels[later].ahead }
+    }
+
+    proof filter_same(
+      group,
+      team => merit_of[team] == level.merit,
+      team => rulebook.merit(season, tiebreaker, group, team) == level.merit,
+    )
+    proof count_same(
+      group,
+      team => merit_of[team] > level.merit,
+      team => rulebook.merit(season, tiebreaker, group, team) > level.merit,
+    )
     rows.append(settle(season, level.teams, place + level.ahead, points, edit rounds))
   }
 
   rows
 }
 
+// The rows for teams that share a place, or for one that has it alone.
+fn sharing(season: League, group: [TeamId], place: Int, points: Int) -> List<Row> {
+  claim every id: TeamId { listings(result, id) == group.count(team => team == id) }
+  claim every row in result {
+    group.has(row.team) and row.place == place and row.points == points
+  }
+
+  by_name(season, group).map(team => Row { team, place, points })
+}
+
+fn by_name(season: League, group: [TeamId]) -> List<TeamId> {
+  claim is_permutation(result, group)
+
+  group.sorted_by(team => unicode.name_key(season.teams[team].name))
+}
+
 fn first_to_separate(season: League, group: [TeamId]) -> Tiebreaker? {
-  for tiebreaker in season.rules.tiebreakers {
-    group_merits = merits(season, tiebreaker, group)
-    if group_merits.any(merit => merit != group_merits[0]) { return tiebreaker }
+  claim result == rulebook.decider(season, group)
+
+  for index, tiebreaker in season.rules.tiebreakers {
+    invariant every earlier in season.rules.tiebreakers[..index] {
+      not rulebook.separates(season, earlier, group)
+    }
+
+    merit_of = merits(season, tiebreaker, group)
+    if group.any(team => merit_of[team] != merit_of[group[0]]) { return tiebreaker }
   }
 
   none
 }
 
-fn merits(season: League, tiebreaker: Tiebreaker, group: [TeamId]) -> List<Int> {
-  group.map(team => tiebreaker.merit(figure(season, tiebreaker, group, team)))
+fn points_of(season: League, teams: [TeamId]) -> Map<TeamId, Int> {
+  claim every team in teams { result.get(team) == rulebook.points(season, team) }
+
+  Map.of(teams, team => (team, totals.points(season, team)))
+}
+
+fn merits(season: League, tiebreaker: Tiebreaker, group: [TeamId]) -> Map<TeamId, Int> {
+  claim every team in group {
+    result.get(team) == rulebook.merit(season, tiebreaker, group, team)
+  }
+
+  Map.of(group, team => (team, tiebreaker.merit(figure(season, tiebreaker, group, team))))
 }
 
 // The number that a tiebreaker compares for one team of a group.
 pub fn figure(season: League, tiebreaker: Tiebreaker, group: [TeamId], team: TeamId) -> Int {
+  claim rulebook.merit(season, tiebreaker, group, team)
+    == if tiebreaker.prefers_fewer { -result } else { result }
+
   opponents = if tiebreaker.is_head_to_head { copy group } else { season.active_teams() }
   totals.total(season, tiebreaker.stat, team, opponents)
 }
 
-// Splits a group by merit, with the best first. `group_merits[i]` is the merit of `group[i]`.
-fn levels(group: [TeamId], group_merits: [Int]) -> List<Level> {
-  var distinct = group_merits.sorted()
-  distinct.dedup()
-  distinct.reversed().map(merit => {
-    var teams = List<TeamId>()
-    for index, team in group {
-      if group_merits[index] == merit { teams.push(team) }
+// Splits a group by merit, with the best first.
+fn levels(group: [TeamId], merit_of: Map<TeamId, Int>) -> List<Level> {
+  require group.all(team => merit_of.has(team))
+  claim every level in result {
+    level.teams == group.filter(team => merit_of[team] == level.merit)
+      and level.ahead == group.count(team => merit_of[team] > level.merit)
+      and level.ahead + level.teams.size <= group.size
+  }
+
+  claim every id: TeamId { members(result, id) == group.count(team => team == id) }
+  claim are_stacked(result)
+
+  var found = List<Level>(), rest = copy group
+  while rest.map(team => merit_of[team]).max() is some(merit) {
+    invariant every team in rest { group.has(team) }
+    invariant every team in group, other in rest {
+      rest.has(team) or merit_of[team] > merit_of[other]
     }
 
-    Level { teams, merit, ahead: group_merits.count(other => other > merit) }
-  })
+    invariant every id: TeamId {
+      members(found, id) == if rest.has(id) { 0 } else { group.count(team => team == id) }
+    }
+
+    invariant every level in found, team in rest { merit_of[team] < level.merit }
+    invariant every level in found {
+      level.teams == group.filter(team => merit_of[team] == level.merit)
+        and level.ahead == group.count(team => merit_of[team] > level.merit)
+        and level.ahead + level.teams.size <= group.size
+    }
+
+    invariant are_stacked(found)
+
+    prove every team in group { rest.has(team) == (merit_of[team] <= merit) }
+    prove every level in found { level.merit > merit }
+    prove every level in found {
+      level.ahead + level.teams.size <= group.count(team => merit_of[team] > merit)
+    } by {
+      rulebook.outranking(group.map(team => merit_of[team]), level.merit, merit)
+    }
+
+    found.push(level_at(group, merit_of, merit))
+    rest.retain(team => merit_of[team] < merit)
+  }
+
+  found
+}
+
+fn level_at(group: [TeamId], merit_of: Map<TeamId, Int>, merit: Int) -> Level {
+  require group.all(team => merit_of.has(team))
+  claim result.ahead + result.teams.size <= group.size
+
+  proof rulebook.outranking(group.map(team => merit_of[team]), merit, merit - 1)
+  teams = group.filter(team => merit_of[team] == merit)
+  Level { teams, merit, ahead: group.count(team => merit_of[team] > merit) }
+}
+
+// No two levels' places overlap.
+spec fn are_stacked(split: [Level]) -> Bool {
+  every later in 0..split.size, earlier in 0..later {
+    split[earlier].ahead + split[earlier].teams.size <= split[later].ahead
+  }
+}
+
+spec fn listings(rows: [Row], id: TeamId) -> Int { rows.count(row => row.team == id) }
+
+spec fn members(split: [Level], id: TeamId) -> Int {
+  split.sum(level => level.teams.count(team => team == id))
+}
+
+spec fn is_in_order(rows: [Row]) -> Bool {
+  every i in 1..rows.size { rows[i - 1].place <= rows[i].place }
 }
 
 // How far down the table the last of its teams is, counting from 1.
