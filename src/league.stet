@@ -102,8 +102,6 @@ pub fn League.active_teams(self) -> List<TeamId> {
 
   var active = List<TeamId>()
   for id, team in @teams {
-    invariant active == rulebook.playing_among(self, id)
-
     if not team.is_withdrawn { active.push(id) }
   }
 

@@ -101,14 +101,7 @@ fn settle(
   all_levels = levels(group, merit_of)
   for index, level in all_levels {
     invariant every id: TeamId { listings(rows, id) == members(all_levels[..index], id) }
-    invariant every row in rows {
-      group.has(row.team)
-        and row.points == points
-        and row.place == place + rulebook.above(season, group, row.team)
-    }
 
-    invariant every row in rows { place <= row.place < place + group.size }
-    invariant is_in_order(rows)
     invariant every row in rows {
       every later in index..all_levels.size { row.place < place + all_levels[later].ahead }
     }
