@@ -27,3 +27,9 @@ test "tiebreakers are moved, dropped and added, and the standings follow" {
   expect screen.state.book.season.rules.tiebreakers
     == [:goals_scored, :most_wins, :head_to_head_difference]
 }
+
+test "r opens the rules and closes them, even before there are teams" {
+  var screen = Desk.new(league_of(""))
+  expect screen.press("{escape}r").contains("Points for a win")
+  expect screen.press("r").contains("There are no teams yet")
+}
