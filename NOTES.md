@@ -18,3 +18,22 @@
 5. A withdrawn team's results count for nobody, and reinstating it restores them exactly.
 6. In the export, every broken tie has a note under it that says how it was broken.
 7. What I typed is never lost without my being told, and a file that isn't mine isn't overwritten.
+
+## Other rules
+- A new league has 3 points for a win and 1 for a draw. A loss is always worth nothing.
+- Its tiebreakers are head-to-head points, goal difference and goals scored, and then overall goal
+  difference and goals scored. Away goals, goals conceded, wins and forfeits can be added.
+- Goals and points are whole numbers up to 999,999. For half points, double them all.
+- A penalty can take a team below zero. It doesn't count in head-to-head points.
+- A forfeit's goals count in every total and tiebreaker, like any others.
+- Teams that share a place are listed by name, and the places after it are skipped: 1, 2=, 2=, 4.
+- A shared place gets a note in the export too, which says what was tried.
+- A withdrawn team's results stay in the grid, struck out. They and its penalties can't be changed
+  until it's reinstated.
+- Only a team with no results and no penalties can be removed.
+- Two teams can't have names that differ only in case.
+- Undo goes back to the start of the run, and no further.
+- An export asks before it replaces a file, and never replaces the open league's own.
+- A save that fails is shown, and tried again every two seconds. A file that another program has
+  changed is left alone. Work that's still unsaved at the end goes in unsaved-league-N.json in the
+  working folder, or failing that is printed, and the exit code is 1.
