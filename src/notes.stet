@@ -5,19 +5,19 @@ import ./standings { Round, Tie }
 
 // Returns a paragraph for each of the tie's rounds.
 pub fn explain(season: League, tie: Tie) -> List<Text> {
-  var paragraphs = List<Text>()
-  for index, round in tie.rounds {
-    teams = listed(round.teams.map(team => season.teams[team].name))
-    opening = if index == 0 {
-      "{teams} are level on {tie.points.with_noun("point", "points")}."
-    } else {
-      "{teams} are still level, so the tiebreakers restart with just these teams."
-    }
+  List.filled_by(tie.rounds.size, index => explain_round(season, tie, index))
+}
 
-    paragraphs.push("{opening}{passed_over(season, round)} {verdict(season, round)}")
+pub fn explain_round(season: League, tie: Tie, index: Size) -> Text {
+  round = tie.rounds[index]
+  teams = listed(round.teams.map(team => season.teams[team].name))
+  opening = if index == 0 {
+    "{teams} are level on {tie.points.with_noun("point", "points")}."
+  } else {
+    "{teams} are still level, so the tiebreakers restart with just these teams."
   }
 
-  paragraphs
+  "{opening}{passed_over(season, round)} {verdict(season, round)}"
 }
 
 // The tiebreakers that were tried first, and found the teams equal.

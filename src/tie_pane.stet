@@ -18,57 +18,49 @@ const sideways_step = 10
 const frame_width = 5
 
 // The games scroll sideways, and the totals stay where they are.
-data TableLine { totals: Text, games: Text, is_heading: Bool }
-
-type Line = title(Text) | table_line(TableLine) | paragraph(Text) | blank
+data TableLine { totals: Text, games: Text }
 
 pub fn show(edit state: App, screen_width: Size) {
   tie = state.book.ranked.tie_of(state.team)
     else panic("the league can't change while a tie is open")
-  lines = lines_of(state.book.season, state.book.ranked, tie)
   title = "Tie for {notes.ordinal(tie.place)} place, on {tie.points.with_noun("point", "points")}"
+
+  // A round is one item of the list, so that only those near the screen are worked out.
+  var widest = 0
   ui.component(title, () => ui.panel(title, width: :fill, height: :fill, padding: (1, 0), () => {
-    ui.scroll_list("tie", lines.size, index => draw_line(lines[index], state.tie_column))
+    ui.scroll_list(
+      "tie",
+      tie.rounds.size,
+      index => widest = max(widest, draw_round(state, tie, index)),
+    )
   }))
 
-  has_more = lines.any(line => line.width() > state.tie_column + screen_width - frame_width)
+  has_more = widest > state.tie_column + screen_width - frame_width
   if has_more and ui.is_pressed(:right, help: "more games") { state.tie_column += sideways_step }
   if ui.is_pressed(:left) { state.tie_column = max(state.tie_column - sideways_step, 0) }
 }
 
-// Only a table counts, since paragraphs wrap.
-fn Line.width(self) -> Int {
-  :table_line(line) = self else return 0
-  tui.display_width(line.totals) + tui.display_width(line.games)
-}
+// Returns the width of the round's table.
+fn draw_round(state: App, tie: Tie, index: Size) -> Int {
+  round = tie.rounds[index]
+  if index == 0 {
+    ui.label("Games among these {round.teams.size} teams", style: layout.accent)
+  } else {
+    ui.label("")
+    ui.label("Restart: games among the {round.teams.size} still level", style: layout.accent)
+  }
 
-fn draw_line(line: Line, first_column: Size) {
-  match line {
-    :title(text) => ui.label(text, style: layout.accent)
-    :table_line(parts) => ui.row(style: Style { bold: parts.is_heading }, () => {
-      ui.label(parts.totals, width: :fixed(tui.display_width(parts.totals)))
-      ui.label(parts.games, width: :fill, first_column: first_column)
+  lines = small_table(state.book.season, state.book.ranked, round)
+  for position, line in lines {
+    ui.row(style: Style { bold: position == 0 }, () => {
+      ui.label(line.totals, width: :fixed(tui.display_width(line.totals)))
+      ui.label(line.games, width: :fill, first_column: state.tie_column)
     })
-    :paragraph(text) => ui.text(text)
-    :blank => ui.label("")
-  }
-}
-
-fn lines_of(season: League, ranked: Standings, tie: Tie) -> List<Line> {
-  paragraphs = notes.explain(season, tie)
-  var lines = List<Line>()
-  for index, round in tie.rounds {
-    if index == 0 {
-      lines.push(:title("Games among these {round.teams.size} teams"))
-    } else {
-      lines.append([:blank, :title("Restart: games among the {round.teams.size} still level")])
-    }
-
-    for line in small_table(season, ranked, round) { lines.push(:table_line(line)) }
-    lines.append([:blank, :paragraph(paragraphs[index])])
   }
 
-  lines
+  ui.label("")
+  ui.text(notes.explain_round(state.book.season, tie, index))
+  tui.display_width(lines[0].totals) + tui.display_width(lines[0].games)
 }
 
 // The round's totals and the grid of its games, in the order that the teams finally stand in.
@@ -91,11 +83,7 @@ fn small_table(season: League, ranked: Standings, round: Round) -> List<TableLin
   left = report.aligned(figures)
   grid = unicode.format_table(games, List.filled(teams.size, unicode.Align.right))
   right = grid.lines()
-  List.filled_by(left.size, y => TableLine {
-    totals: "{left[y]} │ ",
-    games: right[y],
-    is_heading: y == 0,
-  })
+  List.filled_by(left.size, y => TableLine { totals: "{left[y]} │ ", games: right[y] })
 }
 
 pub fn handle_keys(edit state: App) {
