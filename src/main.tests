@@ -7,6 +7,7 @@ import server/scenarios {
   HostProcess, becomes_true, power_loss, read_file, run_command, set_disk_fault, start_command,
   write_file,
 }
+import ./desk { escape, right }
 import ./samples { league_of }
 
 fn screen(program: HostProcess) -> Text {
@@ -57,10 +58,19 @@ test "a result that's on the screen survives a power cut" with scenarios {
   })
 }
 
+test "a score that's refused isn't saved" with scenarios {
+  scenarios.run(main, autostart: false, () => {
+    program = start_league()
+    press(program, "3.5-4{right}", "Type a score such as 2-1")
+    program.type_text("{escape}q")
+    expect program.wait_for_exit(1s) == 0 and league_in("league.json") == league_of("A B")
+  })
+}
+
 test "Ctrl-C isn't a success" with scenarios {
   scenarios.run(main, autostart: false, () => {
     program = start_league()
-    program.type_text("\x03")
+    program.type_text("{each("", "2-")}\x03")
     expect program.wait_for_exit(1s) == 130
   })
 }

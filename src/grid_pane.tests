@@ -1,0 +1,71 @@
+import ./desk { Desk, after_typing, backspace, escape, right }
+import ./samples { league_of }
+
+const refusal = "Type a score such as 2-1, home team first, with numbers up to 999,999."
+
+fn three_teams(games: [Str] = []) -> League { league_of("Ash Birch Cedar", games) }
+
+// The text in the cursor's cell.
+fn Desk.cell(edit self) -> Text { ui.highlighted_text(@render()).trim() }
+
+test "a score that's typed onto the end of another is refused" {
+  var screen = Desk.new(three_teams())
+  expect screen.press("2-1\r\r3-0\r").contains(refusal) and screen.cell() == "2-13-0"
+
+  _ = screen.press(escape)
+  first = screen.state.book.ranked.rows[0]
+  expect screen.cell() == "2-1" and screen.state.name_of(first.team) == "Ash" and first.points == 3
+
+  _ = screen.press("3-0\r")
+  expect screen.state.book.season.value == three_teams(["Ash 3-0 Birch"])
+}
+
+test "a score with a shoot-out after it is refused, until that's erased" {
+  var screen = Desk.new(three_teams())
+  refused = screen.press("2-2 (4-3)\r")
+  expect refused.contains(refusal) and refused.contains("0 of 6 games played")
+
+  _ = screen.press("{backspace.repeat(6)}\r")
+  expect screen.state.book.season.value == three_teams(["Ash 2-2 Birch"])
+  expect screen.state.book.ranked.rows.map(row => row.points) == [1, 1, 0]
+}
+
+test "text that isn't two whole numbers is refused, and shown as it was typed" {
+  typed = each("3.5-4", "1o-2", "2½-1½", "1 0-2", "2-1-3", "2--1", "2-:1", "2 1 3", "2-+1", "2-１")
+  var screen = Desk.new(three_teams())
+  expect screen.press("{typed}{each("\r", right)}").contains(refusal) and screen.cell() == typed
+  expect (screen.state.team, screen.state.opponent) == (0, 1)
+  expect screen.state.book.season.value == three_teams()
+}
+
+test "a dash, a colon or spaces separate the numbers" {
+  typed = each("2-1", "2:1", "2 1", "2 - 1", "02-01", "2-1 ", "2   1", "\r 2 :1")
+  expect after_typing(three_teams(), "{typed}\r") == three_teams(["Ash 2-1 Birch"])
+}
+
+test "the largest numbers are recorded, however many zeros come first" {
+  typed = "999999-{"0".repeat(30)}999999\r"
+  expect after_typing(three_teams(), typed) == three_teams(["Ash 999999-999999 Birch"])
+}
+
+test "a letter in a score isn't a command" {
+  letter = each("w", "a", "e", "f", "n", "p", "q", "r", "t", "u", "U", "x", "?")
+  var screen = Desk.new(three_teams())
+  _ = screen.press("2-1{letter}")
+  expect screen.cell() == "2-1{letter}" and screen.state.book.season.value == three_teams()
+
+  _ = screen.press("{backspace}\r")
+  expect screen.state.book.season.value == three_teams(["Ash 2-1 Birch"])
+  expect not screen.session.has_quit()
+}
+
+test "what's pasted into a score is part of it" {
+  var screen = Desk.new(three_teams())
+  expect screen.press("3\x1b[200~.5\x1b[201~-4\r").contains(refusal) and screen.cell() == "3.5-4"
+}
+
+test "an empty entry changes nothing" {
+  var screen = Desk.new(three_teams(["Ash 2-1 Birch"]))
+  expect not screen.press("\r{backspace.repeat(4)}\r").contains(refusal)
+  expect screen.cell() == "2-1" and screen.state.score is none and screen.state.book.revision == 0
+}
