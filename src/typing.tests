@@ -1,0 +1,111 @@
+// Types at random into the grid, beside a plain model of what the secretary expects. The model
+// keeps its own copy of the text, and reads it without the program's parser.
+import random
+import extra/tui
+import ./desk { Desk }
+import ./league { League, Outcome }
+import ./rules { Count }
+import ./samples { league_of }
+
+type Token = number(Int) | symbol(Char)
+
+// Spaces only end a number. One that's too large stops growing at a million.
+fn tokens(typed: [Char]) -> List<Token> {
+  var found = List<Token>(), digits: Int? = none
+  for char in typed + [' '] {
+    if char is '0'..='9' {
+      digits = min((digits else 0) * 10 + Int(char) - Int('0'), 1_000_000)
+      continue
+    }
+
+    if digits.take() is some(number) { found.push(:number(number)) }
+    if char != ' ' { found.push(:symbol(char)) }
+  }
+
+  found
+}
+
+fn meaning(typed: [Char]) -> Outcome? {
+  match tokens(typed) {
+    [:number(home), :number(away)] | [:number(home), :symbol('-' | ':'), :number(away)] =>
+      :score(try Count.of(home), try Count.of(away))
+    else => none
+  }
+}
+
+// The cursor stays in the first row, on one of the first team's two opponents.
+type Model { season: League, opponent: Size = 1, typed: List<Char>? = none }
+
+// Returns false if the text is refused.
+fn Model.finish(edit self) -> Bool {
+  if @typed is some(typed) and not typed.is_empty() {
+    outcome = meaning(typed) else return false
+    @season.record(0, @opponent, outcome)
+  }
+
+  @typed = none
+  true
+}
+
+// Returns false if the key is refused.
+fn Model.press(edit self, key: tui.Key) -> Bool {
+  match key {
+    :char(char) => @typed = (@typed else []) + [char]
+    :backspace => if edit @typed is some(typed) { _ = typed.pop() }
+    :escape => @typed = none
+    :enter if @typed is none => {
+      shown = if @season.results[0][@opponent] is some(:score(home, away)) {
+        "{home}-{away}"
+      } else {
+        ""
+      }
+
+      @typed = shown.char_list()
+    }
+    :enter => return @finish()
+    else => {
+      if not @finish() { return false }
+      @opponent = if key is :left { 1 } else { 2 }
+    }
+  }
+
+  true
+}
+
+// Mostly the keys of a score, so that many entries are right or nearly so.
+fn random_key(edit rng: random.Rng, model: Model, stray: Char) -> tui.Key {
+  digit: tui.Key = :char(Char(u8(48 + rng.below(10))))
+  if model.typed is none {
+    return if rng.below(4) == 0 { :enter } else { digit }
+  }
+
+  match rng.below(20) {
+    0..=6 => digit
+    7..=11 => :char(['-', '-', ':', ' ', ' '][rng.below(5)])
+    12 => :char(Char(u8(32 + rng.below(95))))
+    13 if not stray.is_unsafe_to_print() => :char(stray)
+    14 | 15 => :enter
+    16 => if model.opponent == 1 { :right } else { :left }
+    17 => :escape
+    else => :backspace
+  }
+}
+
+test "a score is recorded just as it was typed, or else refused in sight" (seed: u64, stray: Char) {
+  var rng = random.new(seed), model = Model { season: league_of("A B C") }
+  var screen = Desk.new(model.season)
+  for _ in 0..60 {
+    key = random_key(edit rng, model, stray)
+    if key is :char(char) and model.typed is not none and rng.below(8) == 0 {
+      screen.session.send_event(:paste("{char}"))
+    } else {
+      screen.session.send_event(:key(key, :plain))
+    }
+
+    is_refused = not model.press(key)
+    expect screen.render().text().contains("Type a score such as 2-1") == is_refused
+    expect screen.state.score.map(text => text.char_list()) == model.typed
+    expect screen.state.book.season.value == model.season
+    expect (screen.state.team, screen.state.opponent) == (0, model.opponent)
+  }
+}
