@@ -18,12 +18,21 @@
 5. A withdrawn team's results count for nobody, and reinstating it restores them exactly.
 6. In the export, every broken tie has a note under it that says how it was broken.
 7. What I typed is never lost without my being told, and a file that isn't mine isn't overwritten.
+8. A score that's recorded is exactly the two numbers that I typed, and anything else is refused
+   where I can see it.
+9. A refused score changes nothing in the league.
 
 ## Other rules
 - A new league has 3 points for a win and 1 for a draw. A loss is always worth nothing.
 - Its tiebreakers are head-to-head points, goal difference and goals scored, and then overall goal
   difference and goals scored. Away goals, goals conceded, wins and forfeits can be added.
 - Goals and points are whole numbers up to 999,999. For half points, double them all.
+- A digit or Enter begins a score. From then on, every printable character that's typed is part of
+  it, and none is a command. So is a paste, whose tabs and line breaks become a mark that's refused.
+- Enter, or a key that moves the cursor, records a score only if the whole text is two whole numbers
+  with one dash, one colon or just spaces between them. Spaces around either number are allowed.
+- Any other text, even just spaces, is refused, and stays with the cursor until it's corrected or Esc
+  cancels it. An empty entry changes nothing.
 - A penalty can take a team below zero. It doesn't count in head-to-head points.
 - A forfeit's goals count in every total and tiebreaker, like any others.
 - Teams that share a place are listed by name, and the places after it are skipped: 1, 2=, 2=, 4.

@@ -1,4 +1,5 @@
 // The state of the interface, and what the secretary can do to it. There are no ports here.
+import printf
 import ./export
 import ./league { League, Outcome, Penalty, Refusal, TeamId }
 import ./notes
@@ -260,12 +261,14 @@ pub fn App.edit_score(edit self) {
   }
 }
 
-pub fn App.type_digit(edit self, digit: Char) {
-  if @check_cell() { @score = "{@score else ""}{digit}" }
+pub fn App.start_score(edit self, digit: Char) {
+  if @check_cell() { @score = "{digit}" }
 }
 
-pub fn App.type_dash(edit self) {
-  if edit @score is some(score) and not score.is_empty() and not score.has('-') { score.push('-') }
+// Nothing is left out, since the rest could read as a different score. A character that can't be
+// shown, such as a pasted line break, leaves a mark.
+pub fn App.add_to_score(edit self, text: Str) {
+  if edit @score is some(score) { score.add(printf.replace_control_chars(text)) }
 }
 
 pub fn App.erase_character(edit self) {
@@ -296,8 +299,10 @@ pub fn App.record(edit self, outcome: Outcome?) {
   _ = @apply(change, (edit season) => season.record(home, away, outcome))
 }
 
+// Reads two numbers with a dash, a colon or just spaces between them.
 fn parse_score(text: Str) -> Outcome? {
-  (home, away) = text.cut('-')
+  separator: Ascii = if text.has('-') { '-' } else if text.has(':') { ':' } else { ' ' }
+  (home, away) = text.trim().cut(separator)
   :score(try parse_count(home), try parse_count(try away))
 }
 

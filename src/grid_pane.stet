@@ -1,4 +1,5 @@
 // The grid of results: a row for each home team, and a column for each away team.
+import unicode
 import extra/term_ui as ui
 import extra/tui { Frame, Style }
 import ./app { App }
@@ -84,8 +85,12 @@ fn draw_cell(
 ) {
   is_cursor = state.pane is :grid and home == state.team and away == state.opponent
   if is_cursor and state.score is some(typed) {
-    frame.put(at.0, at.1, " {typed}".pad_end(width), Style { color: :yellow, reverse: true })
-    frame.cursor = (at.0 + 1 + typed.size, at.1)
+    frame.put(at.0, at.1, unicode.pad_end(" {typed}", width), Style {
+      color: :yellow,
+      reverse: true,
+    })
+
+    frame.cursor = (at.0 + 1 + tui.display_width(typed), at.1)
     return
   }
 
@@ -133,7 +138,7 @@ fn label_width_of(season: League) -> Size {
 
 // Every cell has room for the longest score, including one that's being typed.
 fn cell_width_of(state: App) -> Size {
-  var width = max(min_cell_width, (state.score else "").size + 2)
+  var width = max(min_cell_width, tui.display_width(state.score else "") + 2)
   for row in state.book.season.results {
     for cell in row {
       if cell is some(:score(home, away)) and max(home, away) > 9 {
@@ -146,24 +151,30 @@ fn cell_width_of(state: App) -> Size {
 }
 
 pub fn handle_keys(edit state: App) {
-  for digit in "0123456789".chars {
-    if ui.is_pressed(:char(digit)) { state.type_digit(digit) }
-  }
-
   // As in a spreadsheet, moving away records the score that's being typed.
   if pressed_move(state.book.season.teams.size) is some((rows, columns)) and state.finish_score() {
     state.move_cursor(rows, columns)
   }
 
   if state.score is none {
+    for digit in "0123456789".chars {
+      if ui.is_pressed(:char(digit)) { state.start_score(digit) }
+    }
+
     if ui.is_pressed(:tab, help: "standings") { state.pane = :standings }
     if ui.is_pressed(:enter) { state.edit_score() }
     if ui.is_pressed(:char('f'), help: "forfeit") and state.check_cell() { state.open(:forfeit) }
     if ui.is_pressed(:delete, help: "clear") or ui.is_pressed(:backspace) { state.record(none) }
   } else {
-    for separator in "- :".chars {
-      if ui.is_pressed(:char(separator)) { state.type_dash() }
-    }
+    ui.on_event(event => {
+      match event {
+        :key(:char(char), :plain) => state.add_to_score("{char}")
+        :paste(text) => state.add_to_score(text)
+        else => return false
+      }
+
+      true
+    })
 
     if ui.is_pressed(:backspace) { state.erase_character() }
     if ui.is_pressed(:enter, help: "record") { _ = state.finish_score() }

@@ -64,6 +64,12 @@ test "what's pasted into a score is part of it" {
   expect screen.press("3\x1b[200~.5\x1b[201~-4\r").contains(refusal) and screen.cell() == "3.5-4"
 }
 
+test "a pasted tab or line break is shown as a mark, and isn't a space" {
+  var screen = Desk.new(three_teams())
+  expect screen.press("2\x1b[200~{each("\t", "\n", "\r")}1\x1b[201~\r").contains(refusal)
+  expect screen.cell() == "2\u{fffd}1" and screen.state.book.revision == 0
+}
+
 test "an empty entry changes nothing" {
   var screen = Desk.new(three_teams(["Ash 2-1 Birch"]))
   expect not screen.press("\r{backspace.repeat(4)}\r").contains(refusal)

@@ -45,7 +45,12 @@ test "no keys, on a screen of any size, move the cursor off the grid" (
   var screen = Desk.new(random_league(seed), (Int(columns) / 2, Int(rows) / 6))
   _ = screen.render()
   for choice in choices.first_items(60) {
-    events = screen.session.active_events()
+    var events = screen.session.active_events()
+    if screen.state.score is not none {
+      // A score takes any character, so none is listed as a shortcut.
+      for char in "0123456789- :x½".chars { events.push(:key(:char(char), :plain)) }
+    }
+
     screen.session.send_event(events[choice % events.size])
     _ = screen.render()
     expect max(screen.state.team, screen.state.opponent)
