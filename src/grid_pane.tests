@@ -75,3 +75,10 @@ test "an empty entry changes nothing" {
   expect not screen.press("\r{backspace.repeat(4)}\r").contains(refusal)
   expect screen.cell() == "2-1" and screen.state.score is none and screen.state.book.revision == 0
 }
+
+test "the end of an entry that's wider than the grid is shown" {
+  var screen = Desk.new(three_teams())
+  shown = screen.press("2-1 after extra time, and a replay was ordered by the committee\r")
+  expect shown.contains(refusal) and screen.cell().ends_with("by the committee")
+  expect screen.cell().starts_with("…") and shown.lines()[3].contains("Birch")
+}
