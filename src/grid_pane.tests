@@ -82,3 +82,24 @@ test "the end of an entry that's wider than the grid is shown" {
   expect shown.contains(refusal) and screen.cell().ends_with("by the committee")
   expect screen.cell().starts_with("…") and shown.lines()[3].contains("Birch")
 }
+
+type Columns = Int where 50 <= it <= 130
+
+test "the cell shows an entry or its end, with the caret just after it" (
+  columns: Columns,
+  choices: List<u8>,
+  repeats: u8,
+) {
+  pieces = choices.first_items(8).map(choice => ["7", "-", "w", "½", "三", "e\u{301}"][choice % 6])
+  typed = "2{pieces.join("").repeat(repeats % 16)}"
+  var screen = Desk.new(three_teams(), (columns, 24))
+  _ = screen.press("{each("", right)}{typed}")
+  cell = screen.cell()
+  expect cell == typed
+    or (cell.size > "…".size and "…{typed.last_bytes(cell.size - "…".size)}" == cell)
+
+  frame = screen.render()
+  (column, row) = frame.cursor else panic("the caret is hidden")
+  before_caret = layout.abbreviated(frame.text().lines()[row], column)
+  expect before_caret.ends_with(cell)
+}
