@@ -33,6 +33,7 @@
   with one dash, one colon or just spaces between them. Spaces around either number are allowed.
 - Any other text, even just spaces, is refused, and stays with the cursor until it's corrected or Esc
   cancels it. An empty entry changes nothing.
+- An entry that's wider than the grid shows its end, after an ellipsis.
 - A penalty can take a team below zero. It doesn't count in head-to-head points.
 - A forfeit's goals count in every total and tiebreaker, like any others.
 - Teams that share a place are listed by name, and the places after it are skipped: 1, 2=, 2=, 4.

@@ -31,11 +31,11 @@ fn draw(edit frame: Frame, state: App) {
   season = state.book.season
   count = season.teams.size
   label_width = min(label_width_of(season), max(frame.columns / 3, 6))
-  cell_width = cell_width_of(state)
 
   // The last column of the frame is for the arrows that say there's more.
-  (rows, columns) =
-    (frame.rows - heading_rows, max((frame.columns - label_width - 1) / cell_width, 1))
+  room = max(frame.columns - label_width - 1, min_cell_width)
+  cell_width = min(cell_width_of(state), room)
+  (rows, columns) = (frame.rows - heading_rows, room / cell_width)
   top = layout.first_shown(count, rows, state.team)
   left = layout.first_shown(count, columns, state.opponent)
   (bottom, right) = (min(top + rows, count), min(left + columns, count))
@@ -85,12 +85,9 @@ fn draw_cell(
 ) {
   is_cursor = state.pane is :grid and home == state.team and away == state.opponent
   if is_cursor and state.score is some(typed) {
-    frame.put(at.0, at.1, unicode.pad_end(" {typed}", width), Style {
-      color: :yellow,
-      reverse: true,
-    })
-
-    frame.cursor = (at.0 + 1 + tui.display_width(typed), at.1)
+    shown = " {unicode.truncate_start(typed, width - 2)}"
+    frame.put(at.0, at.1, unicode.pad_end(shown, width), Style { color: :yellow, reverse: true })
+    frame.cursor = (at.0 + tui.display_width(shown), at.1)
     return
   }
 
