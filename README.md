@@ -50,10 +50,15 @@ For every league and every order of tiebreakers, against the rules as src/rulebo
   for it is refused. Recording a result changes no other cell.
 - The standings that the screen draws from are those of the current league, after undo and redo too.
 
+An entry that can't be read as a score is refused: that step sets a warning, and leaves the league,
+the standings, the cursor and the text as they were.
+
 These cover calculations that finish. That they finish without a crash is only tested.
 
 ## What's only tested
 - The notes, the tables of a tie, and how the screen and the export lay out the standings.
 - The keys, and the screen at any size.
+- That a recorded score is the two numbers that were typed, that other text can't be read as one, and
+  that a refused arrow key doesn't go on to move the cursor. Random typing is compared with a model.
 - Saving and reading back, including a full or failing disk, a power cut, and two copies at once.
 - Speed, on a finished league of 200 teams.

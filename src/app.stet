@@ -278,6 +278,15 @@ pub fn App.erase_character(edit self) {
 // Records the score that was typed. If that isn't a score, it stays to be corrected and this
 // returns false.
 pub fn App.finish_score(edit self) -> Bool {
+  claim if old @score is some(text) { result == (text.is_empty() or parse_score(text) is not none) }
+
+  // A refusal leaves a warning, and changes nothing else.
+  claim if not result {
+    @notice is some(notice)
+      and notice.is_problem
+      and identical(self, App { ..old self, notice: @notice })
+  }
+
   if @score is some(typed) and not typed.is_empty() {
     outcome = parse_score(typed) else {
       @warn(
