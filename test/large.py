@@ -42,7 +42,7 @@ def press(keys, expected):
     while expected.encode() not in shown:
         assert select.select([screen], [], [], 30)[0], f"it didn't show {expected}"
         shown += os.read(screen, 65536)
-    print(f"{keys!r}: {time.time() - started:.2f} s")
+    print(f"{keys[:20]!r}: {time.time() - started:.2f} s")
 
 
 try:
@@ -50,7 +50,8 @@ try:
     press("e\r", "Exported")
     press("t", "Games among these")
     press("\r", "Standings")
-    press("\t7-7\r", "7-7 Team 001")
+    press("\t7-7" + " (abandoned)" * 50 + "\r", "Type a score such as")
+    press("\x1b7-7\r", "7-7 Team 001")
     os.write(screen, b"q")
     while child.poll() is None and select.select([screen], [], [], 1)[0]:
         os.read(screen, 65536)
