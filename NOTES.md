@@ -1,12 +1,12 @@
 # Notes
 
 ## Open questions about the spec
-- **What is a penalty?** It's taken to be points deducted from a team, and not a shoot-out.
-- **What is a forfeit worth?** It's taken to be a win for the other team, by a score that the
-  secretary chooses (3-0 at first). If both teams forfeit, both lose and no goals count.
-- **Should head-to-head wait until the tied teams have all met?** It doesn't. It counts the games
-  that they have played so far.
-- **Can a team host the same opponent twice?** No, since a cell holds one result.
+- **Should a slip before a score's first digit be refused too?** It isn't, since only a digit or Enter
+  begins a score. So `l0-2`, with a letter l, records 0-2, and `-1-2` records 1-2.
+- **Should a refused entry hold out against typing that carries on?** It doesn't, since its text stays
+  to be corrected. After `2` is refused, the next card's `1-0` makes it 21-0, which Enter records.
+- **Should Tab do anything in a score?** It doesn't, as it isn't printable and moves no cursor there.
+  So `2`, Tab, `1-0` records 21-0.
 
 ## Rules that must always hold
 1. A team's totals are what its results and penalties add up to, and the standings always show the
@@ -34,8 +34,13 @@
 - Any other text, even just spaces, is refused, and stays with the cursor until it's corrected or Esc
   cancels it. An empty entry changes nothing.
 - An entry that's wider than the grid shows its end, after an ellipsis.
-- A penalty can take a team below zero. It doesn't count in head-to-head points.
-- A forfeit's goals count in every total and tiebreaker, like any others.
+- A cell holds one result, so a team hosts each opponent once.
+- A penalty is a deduction of points, and can take a team below zero. It doesn't count in
+  head-to-head points.
+- A forfeit is a win for the other team, by a score that the secretary chooses (3-0 at first). Its
+  goals count in every total and tiebreaker, like any others. If both teams forfeit, both lose and
+  no goals count.
+- Head-to-head counts the games played so far, even if the tied teams haven't all met.
 - Teams that share a place are listed by name, and the places after it are skipped: 1, 2=, 2=, 4.
 - A shared place gets a note in the export too, which says what was tried.
 - A withdrawn team's results stay in the grid, struck out. They and its penalties can't be changed
