@@ -39,7 +39,12 @@ pub League is Equal
 
 pub fn League.new() -> League { League {} }
 
-pub fn League.rename(edit self, typed: Str) { @name = tidy_name(typed) }
+pub fn League.rename(edit self, typed: Str) {
+  claim @teams == old @teams and @results == old @results and @rules == old @rules
+  claim if succeeds { @name == tidy_name(typed) }
+
+  @name = tidy_name(typed)
+}
 
 pub fn League.find_team(self, name: Str) -> TeamId? {
   key = unicode.name_key(name)
@@ -47,6 +52,18 @@ pub fn League.find_team(self, name: Str) -> TeamId? {
 }
 
 pub fn League.add_team(edit self, typed: Str) {
+  claim succeeds == (tidy_name(typed) returns name and (old self).find_team(name) is none)
+  claim if fails { self == old self }
+  claim @name == old @name and @rules == old @rules
+
+  // The new team comes last and has no results, and the others keep theirs.
+  spec added = old @teams.size
+  claim if succeeds { @teams == old @teams + [Team { name: tidy_name(typed) }] }
+  claim every home in 0..@teams.size, away in 0..@teams.size {
+    @results[home][away]
+      == if home == added or away == added { none } else { (old @results)[home][away] }
+  }
+
   name = tidy_name(typed)
   if @find_team(name) is not none { fail Refusal.name_taken }
 
@@ -56,6 +73,13 @@ pub fn League.add_team(edit self, typed: Str) {
 }
 
 pub fn League.rename_team(edit self, team: TeamId, typed: Str) {
+  claim if tidy_name(typed) returns name and (old self).find_team(name) is none { succeeds }
+  claim if fails { self == old self }
+  claim changes_only_team(old self, self, team)
+  claim if succeeds {
+    @teams[team] == Team { ..old @teams[team], name: tidy_name(typed) }
+  }
+
   name = tidy_name(typed)
   if @find_team(name) is some(other) and other != team { fail Refusal.name_taken }
   @teams[team].name = name
@@ -63,6 +87,18 @@ pub fn League.rename_team(edit self, team: TeamId, typed: Str) {
 
 // This is for a team that was added by mistake. The teams after it move up by one.
 pub fn League.remove_team(edit self, team: TeamId) {
+  // No result or penalty goes with it.
+  claim succeeds == (old @teams[team].penalties.is_empty() and has_never_played(old self, team))
+  claim if fails { self == old self }
+  claim @name == old @name and @rules == old @rules
+
+  // The others keep their results, against the same opponents.
+  claim if succeeds {
+    @teams == (old @teams).without(team) and every home in 0..@teams.size, away in 0..@teams.size {
+      @results[home][away] == (old @results)[id_before(team, home)][id_before(team, away)]
+    }
+  }
+
   if @has_results(team) or not @teams[team].penalties.is_empty() { fail Refusal.has_history }
 
   _ = @teams.remove(team)
@@ -76,7 +112,8 @@ fn League.has_results(self, team: TeamId) -> Bool {
 
 // Withdraws or reinstates a team. Its results stay in the grid either way.
 pub fn League.set_withdrawn(edit self, team: TeamId, is_withdrawn: Bool) {
-  claim @results == old @results and @teams[team].is_withdrawn == is_withdrawn
+  claim changes_only_team(old self, self, team)
+  claim @teams[team] == Team { ..old @teams[team], is_withdrawn }
 
   @teams[team].is_withdrawn = is_withdrawn
 }
@@ -109,12 +146,33 @@ pub fn League.active_teams(self) -> List<TeamId> {
 }
 
 pub fn League.add_penalty(edit self, team: TeamId, points: Count, reason: Str) {
+  claim fails == (old @teams[team].is_withdrawn or points == 0 or tidy_text(reason) fails _)
+  claim if fails { self == old self }
+  claim changes_only_team(old self, self, team)
+
+  spec before = old @teams[team]
+  claim if succeeds {
+    @teams[team] == Team {
+      ..before,
+      penalties: before.penalties + [Penalty { points, reason: tidy_text(reason) }],
+    }
+  }
+
   if @teams[team].is_withdrawn { fail Refusal.withdrawn }
   if points == 0 { fail Refusal.empty_penalty }
   @teams[team].penalties.push(Penalty { points, reason: tidy_text(reason) })
 }
 
 pub fn League.remove_penalty(edit self, team: TeamId, index: Size) {
+  claim fails == old @teams[team].is_withdrawn
+  claim if fails { self == old self }
+  claim changes_only_team(old self, self, team)
+
+  spec before = old @teams[team]
+  claim if succeeds {
+    @teams[team] == Team { ..before, penalties: before.penalties.without(index) }
+  }
+
   if @teams[team].is_withdrawn { fail Refusal.withdrawn }
   _ = @teams[team].penalties.remove(index)
 }
@@ -129,6 +187,7 @@ pub fn League.cell_refusal(self, home: TeamId, away: TeamId) -> Refusal? {
 pub fn League.record(edit self, home: TeamId, away: TeamId, outcome: Outcome?) {
   claim fails == (home == away or old @teams[home].is_withdrawn or old @teams[away].is_withdrawn)
   claim if fails { self == old self } else { @results[home][away] == outcome }
+  claim @name == old @name and @teams == old @teams and @rules == old @rules
   claim every row in 0..@teams.size, column in 0..@teams.size {
     (row == home and column == away) or @results[row][column] == (old @results)[row][column]
   }
@@ -147,4 +206,26 @@ fn tidy_name(typed: Str) -> Text {
   name = tidy_text(typed)
   if name.is_empty() { fail Refusal.blank_name }
   name
+}
+
+// Every result is as it was, and so is all else but this team's own name, penalties and withdrawal.
+spec fn changes_only_team(before: League, after: League, team: TeamId) -> Bool {
+  after.name == before.name
+    and after.rules == before.rules
+    and after.results == before.results
+    and after.teams.size == before.teams.size
+    and every other in 0..before.teams.size {
+      other == team or after.teams[other] == before.teams[other]
+    }
+}
+
+spec fn has_never_played(season: League, team: TeamId) -> Bool {
+  team < season.teams.size and every other in 0..season.teams.size {
+    season.results[team][other] is none and season.results[other][team] is none
+  }
+}
+
+// The id that a team had before another was removed.
+spec fn id_before(removed: TeamId, id: Int) -> Int {
+  if id < removed { id } else { id + 1 }
 }
