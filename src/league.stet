@@ -34,6 +34,23 @@ pub type League {
 }
   claim @results.size == @teams.size
   claim every row in @results { row.size == @teams.size }
+  // No team has a result against itself.
+  claim every team in 0..@teams.size { @results[team][team] is none }
+  // No two teams have the same name, which is how the file and the notes tell them apart.
+  claim every later in 0..@teams.size, earlier in 0..later {
+    unicode.name_key(@teams[earlier].name) != unicode.name_key(@teams[later].name)
+  }
+  // A withdrawn team's penalties and results are locked, against any method that's added later too.
+  // remove_team moves the ids, so it has claims of its own.
+  claim every method except [remove_team] {
+    every id, team in old @teams {
+      if team.is_withdrawn {
+        id < @teams.size
+          and @teams[id].penalties == team.penalties
+          and has_same_games(old @results, @results, id)
+      }
+    }
+  }
 
 pub League is Equal
 
@@ -217,6 +234,18 @@ spec fn changes_only_team(before: League, after: League, team: TeamId) -> Bool {
     and every other in 0..before.teams.size {
       other == team or after.teams[other] == before.teams[other]
     }
+}
+
+// The team has the same result in both grids against every opponent, at home and away.
+spec fn has_same_games(before: [List<Outcome?>], after: [List<Outcome?>], team: TeamId) -> Bool {
+  every other: TeamId {
+    cell(after, team, other) == cell(before, team, other)
+      and cell(after, other, team) == cell(before, other, team)
+  }
+}
+
+spec fn cell(results: [List<Outcome?>], home: TeamId, away: TeamId) -> Outcome? {
+  if home < results.size and away < results[home].size { results[home][away] } else { none }
 }
 
 spec fn has_never_played(season: League, team: TeamId) -> Bool {
