@@ -3,6 +3,7 @@ import printf
 import ./export
 import ./league { League, Outcome, Penalty, Refusal, TeamId }
 import ./notes
+import ./rulebook
 import ./rules { Count }
 import ./scorebook { Scorebook }
 
@@ -310,9 +311,21 @@ pub fn App.record(edit self, outcome: Outcome?) {
 
 // Reads two numbers with a dash, a colon or just spaces between them.
 fn parse_score(text: Str) -> Outcome? {
+  claim if result is some(outcome) {
+    outcome is :score(home, away) and rulebook.is_score(text, home, away)
+  }
+
+  claim every home: Count, away: Count {
+    if rulebook.is_score(text, home, away) { result == :score(home, away) }
+  }
+
   separator: Ascii = if text.has('-') { '-' } else if text.has(':') { ':' } else { ' ' }
   (home, away) = text.trim().cut(separator)
   :score(try parse_count(home), try parse_count(try away))
 }
 
-fn parse_count(text: Str) -> Count? { Count.of(try text.trim().parse_digits(10)) }
+fn parse_count(text: Str) -> Count? {
+  claim every count: Count { (result == count) == rulebook.is_number(text, count) }
+
+  Count.of(try text.trim().parse_digits(10))
+}

@@ -146,6 +146,28 @@ pub spec fn place(season: League, team: TeamId) -> Int {
   1 + with_more_points(season, own) + above(season, with_points(season, own), team)
 }
 
+// The text is this number in plain digits, with at most spaces around it.
+pub spec fn is_number(text: [u8], number: Int) -> Bool {
+  digits = text.trim()
+  digits.size > 0
+    and (every byte in digits { '0' <= byte <= '9' })
+    and value_of_digits(digits, 10) == number
+}
+
+// The whole text is the home team's goals, then a dash, a colon or a space, and then the away
+// team's.
+pub spec fn is_score(text: [u8], home: Int, away: Int) -> Bool {
+  any at in 0..text.trim().size { splits_at(text.trim(), at, home, away) }
+}
+
+pub spec fn splits_at(entry: [u8], at: Int, home: Int, away: Int) -> Bool {
+  0 <= at < entry.size
+    and entry[at] is '-' | ':' | ' '
+    and not entry[..at].has(entry[at])
+    and is_number(entry[..at], home)
+    and is_number(entry[at + 1..], away)
+}
+
 // The marks that reach a higher level are all among those that beat a lower one.
 pub proof fn outranking(marks: [Int], higher: Int, lower: Int) {
   require higher > lower
