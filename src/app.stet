@@ -254,6 +254,17 @@ pub fn App.check_cell(edit self) -> Bool {
 
 // Starts to edit the score that the cell already has, if any.
 pub fn App.edit_score(edit self) {
+  claim if @book.season.cell_refusal(@team, @opponent) is none { @score is not none }
+
+  // The text that opens means the score that's there, so Enter twice doesn't change it.
+  claim if old @score is none and @score is some(text) {
+    if @book.season.results[@team][@opponent] is some(:score(home, away)) {
+      rulebook.is_score(text, home, away)
+    } else {
+      text.is_empty()
+    }
+  }
+
   if not @check_cell() { return }
   @score = if @book.season.results[@team][@opponent] is some(:score(home, away)) {
     "{home}-{away}"
@@ -288,6 +299,17 @@ pub fn App.finish_score(edit self) -> Bool {
       and identical(self, App { ..old self, notice: @notice })
   }
 
+  // An accepted score goes in the cursor's cell, with the home team's goals first.
+  claim every home: Count, away: Count {
+    if old @score is some(text) and rulebook.is_score(text, home, away) {
+      result and has_entered(old self, self, :score(home, away))
+    }
+  }
+
+  // Nothing else changes the league, and an entry that's accepted is closed.
+  claim if old @score is none or old @score == "" { result and identical(@book, old @book) }
+  claim if result { @score is none }
+
   if @score is some(typed) and not typed.is_empty() {
     outcome = parse_score(typed) else {
       @warn(
@@ -304,9 +326,30 @@ pub fn App.finish_score(edit self) -> Bool {
 }
 
 pub fn App.record(edit self, outcome: Outcome?) {
+  claim has_entered(old self, self, outcome)
+
   (home, away) = (@team, @opponent)
   change = notes.game(@book.season, home, away, outcome)
   _ = @apply(change, (edit season) => season.record(home, away, outcome))
+}
+
+// The cell where the cursor was holds this outcome, and nothing else in the league has changed. If
+// that cell is locked, the league is as it was and there's a warning.
+spec fn has_entered(before: App, after: App, outcome: Outcome?) -> Bool {
+  (was, now, home, away) =
+    (before.book.season.value, after.book.season.value, before.team, before.opponent)
+  if home >= was.teams.size or away >= was.teams.size { return false }
+  if home == away or was.teams[home].is_withdrawn or was.teams[away].is_withdrawn {
+    return now == was and after.notice is some(notice) and notice.is_problem
+  }
+
+  now.name == was.name
+    and now.teams == was.teams
+    and now.rules == was.rules
+    and every row in 0..was.teams.size, column in 0..was.teams.size {
+      now.results[row][column]
+        == if row == home and column == away { outcome } else { was.results[row][column] }
+    }
 }
 
 // Reads two numbers with a dash, a colon or just spaces between them.
