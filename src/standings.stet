@@ -1,5 +1,6 @@
 // Puts the teams in order, and keeps a record of how each tie was settled.
 import unicode
+import ./accounts
 import ./league { League, TeamId }
 import ./rulebook
 import ./rules { Tiebreaker }
@@ -35,6 +36,18 @@ pub fn of(season: League) -> Standings {
 
   claim is_in_order(result.rows)
 
+  // Teams with the same points have one tie, whose rounds are those that the rulebook goes through.
+  claim every tie in result.ties { accounts.is_true(season, tie) }
+  claim every team in rulebook.playing(season) {
+    if rulebook.with_points(season, rulebook.points(season, team)).size >= 2 {
+      result.ties.any(tie => tie.points == rulebook.points(season, team))
+    }
+  }
+
+  claim every later in 0..result.ties.size, earlier in 0..later {
+    result.ties[earlier].points > result.ties[later].points
+  }
+
   teams = season.active_teams()
   points = points_of(season, teams)
   var rows = List<Row>(), ties = List<Tie>()
@@ -44,6 +57,19 @@ pub fn of(season: League) -> Standings {
     invariant every row in rows {
       row.points == rulebook.points(season, row.team)
         and row.place == rulebook.place(season, row.team)
+    }
+
+    invariant every tie in ties { accounts.is_true(season, tie) }
+    invariant every done in all_levels[..index] {
+      if done.teams.size >= 2 { ties.any(tie => tie.points == done.merit) }
+    }
+
+    invariant every tie in ties, later in index..all_levels.size {
+      tie.points > all_levels[later].merit
+    }
+
+    invariant every later in 0..ties.size, earlier in 0..later {
+      ties[earlier].points > ties[later].points
     }
 
     invariant is_in_order(rows)
@@ -64,6 +90,9 @@ pub fn of(season: League) -> Standings {
     var rounds = List<Round>()
     place = 1 + level.ahead
     rows.append(settle(season, level.teams, place, level.merit, edit rounds))
+    prove level.teams == rulebook.with_points(season, level.merit)
+    prove level.ahead == rulebook.with_more_points(season, level.merit)
+    prove accounts.settles(season, level.teams, place, rounds)
     if not rounds.is_empty() {
       ties.push(Tie { teams: by_name(season, level.teams), place, points: level.merit, rounds })
     }
@@ -90,12 +119,18 @@ fn settle(
   claim every row in result { place <= row.place < place + group.size }
   claim is_in_order(result)
 
+  // It adds this group's rounds to those that were there.
+  spec start = old rounds.size
+  claim (old rounds).is_prefix_of(rounds)
+    and accounts.settles(season, group, place, rounds[start..])
+
   if group.size < 2 { return sharing(season, group, place, points) }
 
   decider = first_to_separate(season, group)
   rounds.push(Round { teams: by_name(season, group), place, decider })
   tiebreaker = decider else return sharing(season, group, place, points)
 
+  spec opened = rounds
   var rows = List<Row>()
   merit_of = merits(season, tiebreaker, group)
   all_levels = levels(group, merit_of)
@@ -105,6 +140,16 @@ fn settle(
     invariant every row in rows {
       every later in index..all_levels.size { row.place < place + all_levels[later].ahead }
     }
+
+    invariant opened.is_prefix_of(rounds)
+    invariant accounts.has_restarted(
+      season,
+      tiebreaker,
+      group,
+      place,
+      all_levels[..index].map(done => done.merit),
+      rounds[start + 1..],
+    )
 
     proof filter_same(
       group,
@@ -116,9 +161,30 @@ fn settle(
       team => merit_of[team] > level.merit,
       team => rulebook.merit(season, tiebreaker, group, team) > level.merit,
     )
+    spec earlier = rounds
     rows.append(settle(season, level.teams, place + level.ahead, points, edit rounds))
+    prove rounds[start + 1..] == earlier[start + 1..] + rounds[earlier.size..]
+    proof accounts.one_more_restart(
+      season,
+      tiebreaker,
+      group,
+      place,
+      all_levels[..index].map(done => done.merit),
+      earlier[start + 1..],
+      level.merit,
+      rounds[earlier.size..],
+    )
   }
 
+  proof accounts.all_restarted(
+    season,
+    tiebreaker,
+    group,
+    rounds[start],
+    all_levels.map(done => done.merit),
+    rounds[start + 1..],
+  )
+  prove rounds[start..] == [rounds[start]] + rounds[start + 1..]
   rows
 }
 
@@ -187,6 +253,11 @@ fn levels(group: [TeamId], merit_of: Map<TeamId, Int>) -> List<Level> {
 
   claim every id: TeamId { members(result, id) == group.count(team => team == id) }
   claim are_stacked(result)
+  claim every later in 0..result.size, earlier in 0..later {
+    result[earlier].merit > result[later].merit
+  }
+
+  claim every team in group { result.any(level => level.merit == merit_of[team]) }
 
   var found = List<Level>(), rest = copy group
   while rest.map(team => merit_of[team]).max() is some(merit) {
