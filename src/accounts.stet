@@ -59,6 +59,136 @@ spec fn is_path(season: League, level: [TeamId], place: Int, team: TeamId, path:
   )
 }
 
+// What a team that reads a round would check: the round never contradicts the table. A note works
+// its figures out from the round's own list of teams, so this does too.
+pub proof fn agrees_with_the_table(
+  season: League,
+  tie: Tie,
+  round: Round,
+  first: TeamId,
+  second: TeamId,
+) {
+  require is_true(season, tie) and tie.rounds.has(round)
+  require round.teams.has(first) and round.teams.has(second)
+  claim rulebook.playing(season).has(first) and rulebook.points(season, first) == tie.points
+  claim round.decider == rulebook.decider(season, round.teams)
+  claim if round.decider is some(tiebreaker) {
+    if rulebook.merit(season, tiebreaker, round.teams, first)
+        > rulebook.merit(season, tiebreaker, round.teams, second) {
+      rulebook.place(season, first) < rulebook.place(season, second)
+    }
+  } else {
+    rulebook.place(season, first) == round.place
+  }
+
+  level = rulebook.with_points(season, tie.points)
+  prove settles(season, level, tie.place, tie.rounds)
+  prove level.has(first) and level.has(second)
+  keeps_its_place(season, level, tie.place, first, rounds_of(tie.rounds, first), round)
+  keeps_its_place(season, level, tie.place, second, rounds_of(tie.rounds, second), round)
+  if round.decider is some(tiebreaker)
+      and rulebook.merit(season, tiebreaker, round.teams, first)
+        > rulebook.merit(season, tiebreaker, round.teams, second) {
+    rulebook.more_merit_is_higher(season, tiebreaker, round.teams, first, second)
+  }
+}
+
+// Starting from any round on its path, a team ends in the same place.
+proof fn keeps_its_place(
+  season: League,
+  level: [TeamId],
+  place: Int,
+  team: TeamId,
+  path: [Round],
+  round: Round,
+) {
+  require is_path(season, level, place, team, path) and path.has(round)
+  claim round.decider == rulebook.decider(season, round.teams)
+  claim round.place + rulebook.above(season, round.teams, team)
+    == place + rulebook.above(season, level, team)
+  decreases path.size
+
+  if round == path[0] {
+    same_decider(season, round.teams, level)
+    same_place(season, round.teams, level, team)
+  } else if path[0].decider is some(tiebreaker) {
+    own = rulebook.merit(season, tiebreaker, level, team)
+    keeps_its_place(
+      season,
+      rulebook.still_level(season, tiebreaker, level, own),
+      place + rulebook.better(season, tiebreaker, level, own),
+      team,
+      path[1..],
+      round,
+    )
+  }
+}
+
+// A round lists its teams by name. These three show that their order makes no difference.
+
+proof fn same_merit(
+  season: League,
+  tiebreaker: Tiebreaker,
+  listed: [TeamId],
+  level: [TeamId],
+  team: TeamId,
+) {
+  require is_permutation(listed, level)
+  claim rulebook.merit(season, tiebreaker, listed, team)
+    == rulebook.merit(season, tiebreaker, level, team)
+}
+
+proof fn same_decider(season: League, listed: [TeamId], level: [TeamId]) {
+  require is_permutation(listed, level)
+  claim rulebook.decider(season, listed) == rulebook.decider(season, level)
+
+  prove every tiebreaker: Tiebreaker {
+    rulebook.separates(season, tiebreaker, listed) == rulebook.separates(season, tiebreaker, level)
+  } by {
+    prove every team: TeamId {
+      rulebook.merit(season, tiebreaker, listed, team)
+        == rulebook.merit(season, tiebreaker, level, team)
+    } by {
+      same_merit(season, tiebreaker, listed, level, team)
+    }
+
+    prove listed.is_empty() or (level.has(listed[0]) and listed.has(level[0]))
+  }
+}
+
+proof fn same_place(season: League, listed: [TeamId], level: [TeamId], team: TeamId) {
+  require is_permutation(listed, level)
+  claim rulebook.above(season, listed, team) == rulebook.above(season, level, team)
+  decreases level.size
+
+  same_decider(season, listed, level)
+  tiebreaker = rulebook.decider(season, level) else return
+  prove every other: TeamId {
+    rulebook.merit(season, tiebreaker, listed, other)
+      == rulebook.merit(season, tiebreaker, level, other)
+  } by {
+    same_merit(season, tiebreaker, listed, level, other)
+  }
+
+  own = rulebook.merit(season, tiebreaker, level, team)
+  filter_same(
+    listed,
+    other => rulebook.merit(season, tiebreaker, listed, other) == own,
+    other => rulebook.merit(season, tiebreaker, level, other) == own,
+  )
+  count_same(
+    listed,
+    other => rulebook.merit(season, tiebreaker, listed, other) > own,
+    other => rulebook.merit(season, tiebreaker, level, other) > own,
+  )
+  same_place(
+    season,
+    rulebook.still_level(season, tiebreaker, listed, own),
+    rulebook.still_level(season, tiebreaker, level, own),
+    team,
+  )
+}
+
 // What follows are the steps by which standings.stet proves its record.
 
 // These are the restarts after a tiebreaker has split a level, for the merits that are done so far.

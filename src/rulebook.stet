@@ -257,7 +257,7 @@ proof fn never_parted(season: League, level: [TeamId], first: TeamId, second: Te
   never_parted(season, still_level(season, tiebreaker, level, ours), first, second)
 }
 
-proof fn more_merit_is_higher(
+pub proof fn more_merit_is_higher(
   season: League,
   tiebreaker: Tiebreaker,
   level: [TeamId],
