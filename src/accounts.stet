@@ -189,6 +189,86 @@ proof fn same_place(season: League, listed: [TeamId], level: [TeamId], team: Tea
   )
 }
 
+// A row has a tie just if another team has its points, and the tie's rows run from its place to its
+// last position. The bracket on the screen and the note in the export are placed by those.
+pub proof fn a_tie_spans_its_rows(season: League, index: Size) {
+  spec ranked = standings.of(season)
+
+  require index < ranked.rows.size
+
+  spec row = ranked.rows[index]
+  claim (ranked.tie_of(row.team) is none) == (rulebook.with_points(season, row.points).size < 2)
+  claim if ranked.tie_of(row.team) is some(tie) { tie.points == row.points }
+  claim every tie in ranked.ties {
+    (row.points == tie.points) == (tie.place <= index + 1 <= tie.last_position())
+      and tie.last_position() <= ranked.rows.size
+  }
+
+  (listed, playing) = (ranked.rows.map(each => each.team), rulebook.playing(season))
+  prove every id: TeamId { listed.count_of(id) == playing.count_of(id) } by {
+    listed_once(season, season.teams.size, id)
+  }
+
+  prove is_permutation(listed, playing)
+  prove every each in ranked.rows { playing.has(each.team) }
+  prove every tie in ranked.ties {
+    is_permutation(tie.teams, rulebook.with_points(season, tie.points))
+      and tie.teams.size >= 2
+      and tie.place == 1 + rulebook.with_more_points(season, tie.points)
+  }
+
+  prove every tie in ranked.ties { tie.teams.has(row.team) == (tie.points == row.points) }
+
+  marks = listed.map(team => rulebook.points(season, team))
+  prove every i in 1..marks.size { marks[i - 1] >= marks[i] } by {
+    if marks[i] > marks[i - 1] {
+      rulebook.more_points_is_a_better_place(season, listed[i], listed[i - 1])
+    }
+  }
+
+  prove every tie in ranked.ties {
+    (row.points == tie.points) == (tie.place <= index + 1 < tie.place + tie.teams.size)
+      and tie.place + tie.teams.size <= ranked.rows.size + 1
+  } by {
+    prove marks.count(mark => mark > tie.points) == rulebook.with_more_points(season, tie.points)
+    prove marks.count(mark => mark == tie.points) == tie.teams.size
+    run_of_equals(marks, tie.points, index)
+  }
+}
+
+proof fn listed_once(season: League, count: Size, id: TeamId) {
+  require count <= season.teams.size
+  claim rulebook.playing_among(season, count).count_of(id)
+    == if id < count and not season.teams[id].is_withdrawn { 1 } else { 0 }
+}
+
+// In a list that never rises, the marks equal to `own` come just after the higher ones.
+proof fn run_of_equals(marks: [Int], own: Int, index: Size) {
+  require index < marks.size and every i in 1..marks.size { marks[i - 1] >= marks[i] }
+
+  spec higher = marks.count(mark => mark > own)
+  spec equal = marks.count(mark => mark == own)
+  claim (marks[index] == own) == (higher <= index < higher + equal) and higher + equal <= marks.size
+
+  higher_come_first(marks, own, index)
+  higher_come_first(marks, own - 1, index)
+  prove marks.count(mark => mark > own - 1) == higher + equal
+}
+
+proof fn higher_come_first(marks: [Int], own: Int, index: Size) {
+  require index < marks.size and every i in 1..marks.size { marks[i - 1] >= marks[i] }
+  claim (marks[index] > own) == (index < marks.count(mark => mark > own))
+
+  prove every i in 0..=index { marks[i] >= marks[index] }
+  prove every i in index..marks.size { marks[i] <= marks[index] }
+
+  if marks[index] > own {
+    prove marks[..index + 1].count(mark => mark > own) == index + 1
+  } else {
+    prove marks[index..].count(mark => mark > own) == 0
+  }
+}
+
 // What follows are the steps by which standings.stet proves its record.
 
 // These are the restarts after a tiebreaker has split a level, for the merits that are done so far.
