@@ -6,18 +6,19 @@ import ./samples { random_league }
 import ./standings
 
 // A game appears twice, once for each team.
-data Game {
+pub data Game {
   team: Size,
   opponent: Size,
   is_away: Bool,
   ours: Int,
   theirs: Int,
   is_win: Bool,
+  is_draw: Bool,
   points: Int,
   is_forfeit: Bool,
 }
 
-fn games_that_count(season: League) -> List<Game> {
+pub fn games_that_count(season: League) -> List<Game> {
   var games = List<Game>()
   for home, row in season.results {
     for away, cell in row {
@@ -55,6 +56,7 @@ fn games_that_count(season: League) -> List<Game> {
           ours,
           theirs,
           is_win,
+          is_draw,
           points,
           is_forfeit: absent[us],
         })
@@ -66,7 +68,7 @@ fn games_that_count(season: League) -> List<Game> {
 }
 
 // More is better.
-fn worth(games: [Game], tiebreaker: Tiebreaker, level: [Size], team: Size) -> Int {
+pub fn worth(games: [Game], tiebreaker: Tiebreaker, level: [Size], team: Size) -> Int {
   own = games.filter(game => game.team == team)
   mutual = own.filter(game => level.has(game.opponent))
   match tiebreaker {
@@ -109,7 +111,7 @@ fn is_above(season: League, games: [Game], teams: [Size], first: Size, second: S
 }
 
 // Returns each team's place, id and points.
-fn plain_standings(season: League) -> List<(Int, Size, Int)> {
+pub fn plain_standings(season: League) -> List<(Int, Size, Int)> {
   games = games_that_count(season)
   everyone: List<Size> = List.filled_by(season.teams.size, id => Size(id))
   teams = everyone.filter(id => not season.teams[id].is_withdrawn)

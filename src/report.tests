@@ -1,4 +1,5 @@
-import ./samples { id, random_league, three_way_tie }
+import ./plain_pages { squeezed }
+import ./samples { id, random_league, random_named_league, three_way_tie }
 
 test "the export has a note under the tie, and footnotes for all else that moved the table" {
   var season = three_way_tie()
@@ -58,5 +59,31 @@ test "under each run of teams with equal points is a note that names them all" (
     expect note.contains("Separated by") == level.any(words => words[0] != level[0][0])
     expect note.contains("share") == level.any(words => words[0].ends_with("="))
     (level, note) = ([], "")
+  }
+}
+
+test "every row and every note in the export is the plain model's, word for word" {
+  var all_notes = ""
+  for seed in 0..1500 {
+    season = random_named_league(u64(seed))
+    var expected = List<Text>()
+    for level in plain_pages.levels(season) {
+      for line in level { expected.push(plain_pages.row(season, line)) }
+      for round in plain_pages.rounds(season, level) {
+        expected.push(round.note)
+        all_notes.add(round.note)
+      }
+    }
+
+    page = text(season)
+    lines = page.lines()[4..].split_where(line => line.is_empty())[0]
+    expect squeezed(lines.join(" ")) == expected.join(" ")
+  }
+
+  // These leagues would show little if some kind of note never came up.
+  expect all_notes.count("restart") > 100 and all_notes.count("Nothing separates") > 100
+  for tiebreaker in rules.Tiebreaker.all {
+    expect all_notes.contains("Separated by {tiebreaker.title}:")
+      and all_notes.contains("{tiebreaker.title} (")
   }
 }

@@ -58,6 +58,15 @@ pub fn random_league(seed: u64) -> League {
   sample
 }
 
+// The same, with names that aren't in the order of the grid, and don't all begin with a capital.
+pub fn random_named_league(seed: u64) -> League {
+  var rng = random.new(seed), sample = random_league(seed)
+  var names = ["Ash", "birch", "Cedar", "Dale", "elm", "Fir", "Gorse"]
+  rng.shuffle(edit names)
+  for team in 0..sample.teams.size { sample.rename_team(team, names[team]) }
+  sample
+}
+
 fn random_outcome(edit rng: random.Rng) -> Outcome? {
   match rng.below(16) {
     0 => :home_forfeit
