@@ -1,5 +1,6 @@
 import ./desk { Desk, down }
-import ./samples { league_of, three_way_tie }
+import ./plain_pages { squeezed }
+import ./samples { league_of, random_named_league, three_way_tie }
 
 // The right-hand pane's lines that aren't blank, without its borders.
 fn shown(screen: Str) -> List<Text> {
@@ -41,4 +42,33 @@ test "with the focus it has every column, and the arrows follow the table's orde
 
 test "a shared place is called joint" {
   expect Desk.new(league_of("A B")).press("\t").contains("A is joint 1st, with 0 points.")
+}
+
+test "the rows are the plain model's, with a bracket around each tie" (seed: u64) {
+  season = random_named_league(seed)
+  if season.teams.is_empty() { return }
+
+  var expected: List<Text> = ["# Team P W D L F A GD Pts"]
+  for level in plain_pages.levels(season) {
+    for index, line in level {
+      edge = if level.size == 1 {
+        ""
+      } else if index == 0 {
+        "╭ "
+      } else if index == level.size - 1 {
+        "╰ "
+      } else {
+        "│ "
+      }
+
+      expected.push("{edge}{plain_pages.row(season, line)}")
+    }
+  }
+
+  for team in season.teams {
+    if team.is_withdrawn { expected.push("{team.name} (withdrawn)") }
+  }
+
+  expect shown(Desk.new(season, (130, 16)).press(each("", "\t"))).map(line => squeezed(line))
+    == expected
 }

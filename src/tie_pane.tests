@@ -1,5 +1,8 @@
 import ./desk { Desk, down, escape, right }
-import ./samples { id, league_of, three_way_tie }
+import ./league { Outcome }
+import ./model
+import ./plain_pages { squeezed }
+import ./samples { id, league_of, random_named_league, three_way_tie }
 
 // The pane's lines that aren't blank, without its borders.
 fn shown(screen: Str) -> List<Text> {
@@ -49,4 +52,61 @@ test "a large tie scrolls both ways" {
   headings = shown(screen.press(right.repeat(40)))[1]
   expect headings.starts_with("#   Team") and headings.contains("T9")
   expect screen.press(down.repeat(40)).contains("share 1st place")
+}
+
+fn plain_cell(result: Outcome?) -> Text {
+  match result {
+    some(:score(home, away)) => "{home}-{away}"
+    some(:home_forfeit) => "F-W"
+    some(:away_forfeit) => "W-F"
+    some(:double_forfeit) => "F-F"
+    none => "·"
+  }
+}
+
+fn plain_page(season: League, rounds: [plain_pages.Round]) -> Text {
+  var words = List<Text>()
+  for index, round in rounds {
+    teams = round.teams.map(line => line.team)
+    words.push(
+      if index == 0 {
+        "Games among these {teams.size} teams"
+      } else {
+        "Restart: games among the {teams.size} still level"
+      }
+    )
+    words.push("# Team P W D L F A GD Pts │")
+    for team in teams { words.push(season.teams[team].name) }
+
+    for line in round.teams {
+      figures = plain_pages.figures(season, line.team, teams)
+      points = model.worth(model.games_that_count(season), :head_to_head_points, teams, line.team)
+      words.push("{line.label} {season.teams[line.team].name} {figures} {points} │")
+      for away in teams {
+        words.push(
+          if away == line.team { "░░░" } else { plain_cell(season.results[line.team][away]) }
+        )
+      }
+    }
+
+    words.push(round.note)
+  }
+
+  words.join(" ")
+}
+
+test "t shows each tie in turn, with the plain model's tables and notes" {
+  var restarts = 0
+  for seed in 0..150 {
+    season = random_named_league(u64(seed))
+    var screen = Desk.new(season, (110, 80))
+    for level in plain_pages.levels(season) {
+      rounds = plain_pages.rounds(season, level)
+      if rounds.is_empty() { continue }
+      expect squeezed(shown(screen.press("t")).join(" ")) == plain_page(season, rounds)
+      restarts += rounds.size - 1
+    }
+  }
+
+  expect restarts > 10
 }
