@@ -1,4 +1,5 @@
 import ./desk { Desk, after_typing, backspace, escape, right }
+import ./plain_pages
 import ./samples { league_of }
 
 const refusal = "Type a score such as 2-1, home team first, with numbers up to 999,999."
@@ -102,4 +103,20 @@ test "the cell shows an entry or its end, with the caret just after it" (
   (column, row) = frame.cursor else panic("the caret is hidden")
   before_caret = layout.abbreviated(frame.text().lines()[row], column)
   expect before_caret.ends_with(cell)
+}
+
+test "each result is drawn where its home team's row meets its away team's column" {
+  var season = three_teams(["Ash 1-2 Birch", "Birch 3-4 Ash", "Cedar 5-6 Birch"])
+  season.record(0, 2, :home_forfeit)
+  lines = Desk.new(season).press("").lines()[2..7]
+  expect lines
+      .map(line => line.split_text("│").get(1) else "")
+      .map(line => plain_pages.squeezed(line))
+    == [
+      "1 2 3",
+      "Ash Birc Ceda",
+      "1 Ash ░░░ 1-2 F-W",
+      "2 Birch 3-4 ░░░ ·",
+      "3 Cedar · 5-6 ░░░",
+    ]
 }

@@ -1,0 +1,149 @@
+// Gives commands at random by their keys, beside a plain model of the league and of undo. The model
+// files results under the teams' names, so it would notice one that moved to another team.
+import random
+import ./desk { Desk, delete, down, escape, left, right, up }
+import ./league { League, Outcome, Penalty, Team }
+import ./samples { league_of }
+
+const erase_line = "\x15"
+const names = ["Ash", "ASH", "Birch", "Cedar", "Dale", "Elm"]
+
+data Game { home: Text, away: Text, outcome: Outcome }
+data Plain { teams: List<Team>, games: Set<Game> }
+
+fn plain(season: League) -> Plain {
+  var games = Set<Game>()
+  for row, home in season.teams {
+    for column, away in season.teams {
+      outcome = season.results[row][column] else continue
+      games.add(Game { home: home.name, away: away.name, outcome })
+    }
+  }
+
+  Plain { teams: season.teams, games }
+}
+
+fn Plain.has_name(self, name: Str) -> Bool {
+  @teams.any(team => team.name.equals_no_case_ascii(name))
+}
+
+// Each of the methods below does a command, unless the rules refuse it, and returns its keys.
+
+fn Plain.add(edit self, name: Str) -> Text {
+  if not @has_name(name) { @teams.push(Team { name }) }
+  "a{name}\r{escape}"
+}
+
+fn Plain.rename(edit self, row: Size, name: Str) -> Text {
+  was = copy @teams[row].name
+  if was.equals_no_case_ascii(name) or not @has_name(name) {
+    @teams[row].name = name
+    @games = Set.of(@games.map(game => Game {
+      home: if game.home == was { name } else { game.home },
+      away: if game.away == was { name } else { game.away },
+      outcome: game.outcome,
+    }))
+  }
+
+  "n{erase_line}{name}\r{escape}"
+}
+
+fn Plain.remove(edit self, row: Size) -> Text {
+  team = @teams[row]
+  has_played = @games.any(game => game.home == team.name or game.away == team.name)
+  if not has_played and team.penalties.is_empty() { _ = @teams.remove(row) }
+  "x"
+}
+
+fn Plain.toggle_withdrawal(edit self, row: Size) -> Text {
+  @teams[row].is_withdrawn = not @teams[row].is_withdrawn
+  "w"
+}
+
+fn Plain.penalize(edit self, row: Size, points: Int) -> Text {
+  edit team = @teams[row]
+  opening = if team.penalties.is_empty() { "p" } else { "pa" }
+  if team.is_withdrawn { return "{opening}{escape}" }
+  team.penalties.push(Penalty { points, reason: "late" })
+  "{opening}{points}\rlate\r"
+}
+
+fn Plain.pardon(edit self, row: Size, index: Size) -> Text {
+  if not @teams[row].is_withdrawn { _ = @teams[row].penalties.remove(index) }
+  "p{down.repeat(index)}{delete}{escape}"
+}
+
+fn Plain.record(edit self, row: Size, column: Size, outcome: Outcome?) -> Text {
+  (home, away) = (@teams[row], @teams[column])
+  is_open = row != column and not home.is_withdrawn and not away.is_withdrawn
+  if is_open {
+    @games.retain(game => (game.home, game.away) != (home.name, away.name))
+    if outcome is some(result) {
+      @games.add(Game { home: home.name, away: away.name, outcome: result })
+    }
+  }
+
+  match outcome {
+    none => delete
+    some(:score(ours, theirs)) => "{ours}-{theirs}\r"
+    some(_) if not is_open => "f"
+    some(:home_forfeit) => "fh"
+    some(:away_forfeit) => "fa"
+    some(:double_forfeit) => "fb"
+  }
+}
+
+fn Plain.random_command(edit self, edit rng: random.Rng, row: Size, column: Size) -> Text {
+  name = names[rng.below(names.size)]
+  if @teams.is_empty() { return @add(name) }
+
+  penalties = @teams[row].penalties.size
+  forfeits: [Outcome; 3] = [:home_forfeit, :away_forfeit, :double_forfeit]
+  match rng.below(14) {
+    0 | 1 => @add(name)
+    2 => @rename(row, name)
+    3 | 4 => @remove(row)
+    5 => @toggle_withdrawal(row)
+    6 | 7 => @penalize(row, 1 + rng.below(9))
+    8 if penalties > 0 => @pardon(row, rng.below(penalties))
+    9 => @record(row, column, forfeits[rng.below(3)])
+    10 => @record(row, column, none)
+    else => @record(row, column, :score(rng.below(4), rng.below(4)))
+  }
+}
+
+test "each command changes just what it says, and undo and redo retrace them" (seed: u64) {
+  var rng = random.new(seed), screen = Desk.new(league_of("Ash Birch Cedar"))
+  var history: List<Plain> = [plain(screen.state.book.season)], position = 0
+  for _ in 0..40 {
+    count = max(history[position].teams.size, 1)
+    (row, column) = (rng.below(count), rng.below(count))
+    _ = screen.press(
+      "{up.repeat(count)}{left.repeat(count)}{down.repeat(row)}{right.repeat(column)}"
+    )
+
+    times = 1 + rng.below(3)
+    match rng.below(10) {
+      0 => {
+        _ = screen.press("u".repeat(times))
+        position = max(position - times, 0)
+      }
+      1 => {
+        _ = screen.press("U".repeat(times))
+        position = min(position + times, history.size - 1)
+      }
+      else => {
+        var next = copy history[position]
+        _ = screen.press(next.random_command(edit rng, row, column))
+        if next != history[position] {
+          position += 1
+          history.truncate(position)
+          history.push(next)
+        }
+      }
+    }
+
+    expect plain(screen.state.book.season) == history[position]
+    expect screen.state.dialog is none and screen.state.score is none
+  }
+}
