@@ -19,6 +19,17 @@ pub fn suggested_name(season: League) -> Text {
 }
 
 pub fn write(season: League, request: Request, league_path: Path) -> Answer {
+  // It replaces a file only if it was told that it may, and never the league's own.
+  claim never uses files except [files.read, io.save, io.save_new]
+  claim before io.save(replaced, _, _) {
+    request.may_replace
+      and last io.is_same_file(first, second) returned false
+      and first == replaced
+      and second == league_path
+  }
+
+  claim (result is :written) == (io.save returned _ or io.save_new returned _)
+
   if request.name.is_empty() or request.name.has('/') {
     return :failed("Type a file's name, with no folder.")
   }

@@ -24,6 +24,21 @@ pub fn LeagueFile.contents(self) -> League? { saved.decode(try @known.bytes) }
 
 // Fails with `changed`, and leaves the file alone, if something else has written to it.
 pub fn LeagueFile.save(edit self, season: League) {
+  // It only replaces what this run read from the file, or itself tried to write there.
+  claim never uses files except [files.read, Snapshot.replace_if_unchanged]
+  claim before Snapshot.replace_if_unchanged(seen, path, _, _) {
+    path == old @path
+      and (seen.bytes == old @known.bytes
+        or (seen.bytes is not none and seen.bytes == old @attempted))
+  }
+
+  claim @path == old @path
+  claim if succeeds {
+    any Snapshot.replace_if_unchanged(_, _, written, _) returned _ {
+      written == saved.encode(season).bytes and @known.bytes == written
+    }
+  }
+
   if @attempted is not none {
     current = file_changes.snapshot(@path)
     if current.bytes == @attempted { @known = current }
@@ -38,6 +53,11 @@ pub fn LeagueFile.save(edit self, season: League) {
 // Saves a league that couldn't go in its own file under a free name in the working folder, and
 // returns that name.
 pub fn rescue(season: League) -> Text {
+  claim never uses files except [io.save_new]
+  claim if succeeds {
+    any io.save_new(_, written, _) returned _ { written == saved.encode(season).bytes }
+  }
+
   var number = 1
   loop {
     name = "unsaved-league-{number}.json"

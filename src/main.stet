@@ -22,6 +22,9 @@ data Options {
 
 Options is cli.Cli { file as "FILE" }
 
+// Only these three write files, and each has claims about what it may replace.
+claim never uses files except [files.read, LeagueFile.save, league_file.rescue, export.write]
+
 // How long the program has to finish after a signal such as SIGTERM.
 const time_to_stop = 5s
 const retry_interval = 2s
@@ -36,6 +39,12 @@ fn State.is_saved(self) -> Bool {
 }
 
 fn State.save(edit self) {
+  // It counts as saved only if the current league was written. Otherwise there's a problem to show.
+  claim @is_saved()
+    == any LeagueFile.save(_, written) returned _ { written == @app.book.season.value }
+  claim @is_saved() or @app.save_problem is not none
+  claim identical(@app.book, old @app.book)
+
   @tried_revision = @app.book.revision
   @app.save_problem = none
   @file.save(@app.book.season) catch e {
@@ -80,6 +89,12 @@ fn run_on_screen(edit state: State) -> ui.Ending {
 
 // Unsaved work goes in its own file if it can, or else in another, or else on the terminal.
 fn keep_work(edit state: State) {
+  claim succeeds == state.is_saved()
+  claim if fails {
+    (any league_file.rescue(kept) returned _ { kept == state.app.book.season.value })
+      or any Console.print(line) returned _ { line == saved.encode(state.app.book.season.value) }
+  }
+
   if not state.is_saved() { state.save() }
   if state.is_saved() { return }
 
@@ -92,6 +107,11 @@ fn keep_work(edit state: State) {
 }
 
 fn run(path: Path, only_prints: Bool) -> u8 {
+  // A file that doesn't hold a league is never edited, and however the screen ends, work is kept.
+  claim before run_on_screen(_) { not only_prints and LeagueFile.contents returned _ }
+  claim after run_on_screen(_) returned _ { keep_work called }
+  claim after run_on_screen(_) failed _ { keep_work called }
+
   file = LeagueFile.open(path) catch e { fail Failure { message: "can't read the league: {e}" } }
   found = file.contents() catch e {
     fail Failure { message: "{path.display()} doesn't hold a league: {e.reason}" }
