@@ -82,7 +82,6 @@ pub proof fn agrees_with_the_table(
   }
 
   level = rulebook.with_points(season, tie.points)
-  prove settles(season, level, tie.place, tie.rounds)
   prove level.has(first) and level.has(second)
   keeps_its_place(season, level, tie.place, first, rounds_of(tie.rounds, first), round)
   keeps_its_place(season, level, tie.place, second, rounds_of(tie.rounds, second), round)
@@ -148,11 +147,7 @@ proof fn same_decider(season: League, listed: [TeamId], level: [TeamId]) {
     prove every team: TeamId {
       rulebook.merit(season, tiebreaker, listed, team)
         == rulebook.merit(season, tiebreaker, level, team)
-    } by {
-      same_merit(season, tiebreaker, listed, level, team)
     }
-
-    prove listed.is_empty() or (level.has(listed[0]) and listed.has(level[0]))
   }
 }
 
@@ -171,11 +166,6 @@ proof fn same_place(season: League, listed: [TeamId], level: [TeamId], team: Tea
   }
 
   own = rulebook.merit(season, tiebreaker, level, team)
-  filter_same(
-    listed,
-    other => rulebook.merit(season, tiebreaker, listed, other) == own,
-    other => rulebook.merit(season, tiebreaker, level, other) == own,
-  )
   count_same(
     listed,
     other => rulebook.merit(season, tiebreaker, listed, other) > own,
@@ -259,14 +249,7 @@ proof fn higher_come_first(marks: [Int], own: Int, index: Size) {
   require index < marks.size and every i in 1..marks.size { marks[i - 1] >= marks[i] }
   claim (marks[index] > own) == (index < marks.count(mark => mark > own))
 
-  prove every i in 0..=index { marks[i] >= marks[index] }
   prove every i in index..marks.size { marks[i] <= marks[index] }
-
-  if marks[index] > own {
-    prove marks[..index + 1].count(mark => mark > own) == index + 1
-  } else {
-    prove marks[index..].count(mark => mark > own) == 0
-  }
 }
 
 // What follows are the steps by which standings.stet proves its record.
@@ -317,10 +300,6 @@ pub proof fn one_more_restart(
   claim has_restarted(season, tiebreaker, level, place, done + [own], earlier + added)
 
   prove every team in level {
-    rounds_of(earlier + added, team) == rounds_of(earlier, team) + rounds_of(added, team)
-  }
-
-  prove every team in level {
     rulebook.merit(season, tiebreaker, level, team) == own or rounds_of(added, team).is_empty()
   }
 }
@@ -338,8 +317,4 @@ pub proof fn all_restarted(
   require has_restarted(season, tiebreaker, level, first.place, done, later)
   require every team in level { done.has(rulebook.merit(season, tiebreaker, level, team)) }
   claim settles(season, level, first.place, [first] + later)
-
-  prove every team in level {
-    rounds_of([first] + later, team) == [first] + rounds_of(later, team)
-  }
 }

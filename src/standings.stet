@@ -54,11 +54,15 @@ pub fn of(season: League) -> Standings {
   all_levels = levels(teams, points)
   for index, level in all_levels {
     invariant every id: TeamId { listings(rows, id) == members(all_levels[..index], id) }
+
+    // Each level of points adds its own rows and its own tie, and those are right when they're
+    // added.
     invariant every row in rows {
       row.points == rulebook.points(season, row.team)
         and row.place == rulebook.place(season, row.team)
     }
 
+    // No later level changes a tie.
     invariant every tie in ties { accounts.is_true(season, tie) }
     invariant every done in all_levels[..index] {
       if done.teams.size >= 2 { ties.any(tie => tie.points == done.merit) }
@@ -68,31 +72,15 @@ pub fn of(season: League) -> Standings {
       tie.points > all_levels[later].merit
     }
 
-    invariant every later in 0..ties.size, earlier in 0..later {
-      ties[earlier].points > ties[later].points
-    }
-
-    invariant is_in_order(rows)
     invariant every row in rows {
       every later in index..all_levels.size { row.place <= all_levels[later].ahead }
     }
 
-    proof filter_same(
-      teams,
-      team => points[team] == level.merit,
-      team => rulebook.points(season, team) == level.merit,
-    )
-    proof count_same(
-      teams,
-      team => points[team] > level.merit,
-      team => rulebook.points(season, team) > level.merit,
-    )
     var rounds = List<Round>()
     place = 1 + level.ahead
     rows.append(settle(season, level.teams, place, level.merit, edit rounds))
     prove level.teams == rulebook.with_points(season, level.merit)
     prove level.ahead == rulebook.with_more_points(season, level.merit)
-    prove accounts.settles(season, level.teams, place, rounds)
     if not rounds.is_empty() {
       ties.push(Tie { teams: by_name(season, level.teams), place, points: level.merit, rounds })
     }
@@ -130,7 +118,6 @@ fn settle(
   rounds.push(Round { teams: by_name(season, group), place, decider })
   tiebreaker = decider else return sharing(season, group, place, points)
 
-  spec opened = rounds
   var rows = List<Row>()
   merit_of = merits(season, tiebreaker, group)
   all_levels = levels(group, merit_of)
@@ -141,7 +128,6 @@ fn settle(
       every later in index..all_levels.size { row.place < place + all_levels[later].ahead }
     }
 
-    invariant opened.is_prefix_of(rounds)
     invariant accounts.has_restarted(
       season,
       tiebreaker,
@@ -151,11 +137,6 @@ fn settle(
       rounds[start + 1..],
     )
 
-    proof filter_same(
-      group,
-      team => merit_of[team] == level.merit,
-      team => rulebook.merit(season, tiebreaker, group, team) == level.merit,
-    )
     proof count_same(
       group,
       team => merit_of[team] > level.merit,
@@ -163,7 +144,6 @@ fn settle(
     )
     spec earlier = rounds
     rows.append(settle(season, level.teams, place + level.ahead, points, edit rounds))
-    prove rounds[start + 1..] == earlier[start + 1..] + rounds[earlier.size..]
     proof accounts.one_more_restart(
       season,
       tiebreaker,
@@ -184,7 +164,6 @@ fn settle(
     all_levels.map(done => done.merit),
     rounds[start + 1..],
   )
-  prove rounds[start..] == [rounds[start]] + rounds[start + 1..]
   rows
 }
 
