@@ -88,6 +88,8 @@ pub fn App.apply(edit self, change: Str, make: fn(edit League) fails Refusal) ->
 }
 
 pub fn App.undo(edit self) {
+  claim @book.season.value == (old @book).timeline()[max(old @book.position() - 1, 0)]
+
   if @book.undo() is some(change) {
     @tell("Undone: {change}")
   } else {
@@ -98,6 +100,9 @@ pub fn App.undo(edit self) {
 }
 
 pub fn App.redo(edit self) {
+  spec timeline = (old @book).timeline()
+  claim @book.season.value == timeline[min(old @book.position() + 1, timeline.size - 1)]
+
   if @book.redo() is some(change) {
     @tell("Redone: {change}")
   } else {
@@ -147,6 +152,8 @@ pub fn App.add_team(edit self) {
 }
 
 pub fn App.rename_team(edit self) {
+  claim league.changes_only_team(old @book.season.value, @book.season.value, old @team)
+
   (team, name) = (@team, copy @typed)
   change = "Renamed {@name_of(team)} to {name.trim()}"
   if @apply(change, (edit season) => season.rename_team(team, name)) { @dialog = none }
@@ -160,6 +167,9 @@ pub fn App.remove_team(edit self) {
 pub fn App.is_withdrawn(self) -> Bool { @book.season.teams[@team].is_withdrawn }
 
 pub fn App.toggle_withdrawal(edit self) {
+  claim league.changes_only_team(old @book.season.value, @book.season.value, old @team)
+  claim @book.season.teams[old @team].is_withdrawn != old @is_withdrawn()
+
   (team, withdraws) = (@team, not @is_withdrawn())
   change = if withdraws { "Withdrew {@name_of(team)}" } else { "Reinstated {@name_of(team)}" }
   _ = @apply(change, (edit season) => season.set_withdrawn(team, withdraws))
@@ -180,6 +190,8 @@ pub fn App.start_penalty(edit self) {
 }
 
 pub fn App.add_penalty(edit self) {
+  claim league.changes_only_team(old @book.season.value, @book.season.value, old @team)
+
   points = @typed_count() else return
   (team, reason) = (@team, copy @reason)
   change = "Took {points.with_noun("point", "points")} from {@name_of(team)}"
@@ -187,6 +199,11 @@ pub fn App.add_penalty(edit self) {
 }
 
 pub fn App.remove_penalty(edit self) {
+  claim league.changes_only_team(old @book.season.value, @book.season.value, old @team)
+  claim if not old @is_withdrawn() {
+    @book.season.teams[old @team].penalties == (old @penalties()).without(old @selected_penalty)
+  }
+
   (team, index) = (@team, @selected_penalty)
   change = "Gave {@penalties()[index].points.with_noun("point", "points")} back to {@name_of(team)}"
   if @apply(change, (edit season) => season.remove_penalty(team, index)) { @dialog = none }

@@ -113,7 +113,11 @@ fn Plain.random_command(edit self, edit rng: random.Rng, row: Size, column: Size
 }
 
 test "each command changes just what it says, and undo and redo retrace them" (seed: u64) {
-  var rng = random.new(seed), screen = Desk.new(league_of("Ash Birch Cedar"))
+  // One team starts with several penalties, or a pardon would seldom have a choice.
+  var season = league_of("Ash Birch Cedar")
+  for points in 1..=3 { season.add_penalty(1, points, "") }
+
+  var rng = random.new(seed), screen = Desk.new(season)
   var history: List<Plain> = [plain(screen.state.book.season)], position = 0
   for _ in 0..40 {
     count = max(history[position].teams.size, 1)

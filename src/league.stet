@@ -226,7 +226,7 @@ fn tidy_name(typed: Str) -> Text {
 }
 
 // Every result is as it was, and so is all else but this team's own name, penalties and withdrawal.
-spec fn changes_only_team(before: League, after: League, team: TeamId) -> Bool {
+pub spec fn changes_only_team(before: League, after: League, team: TeamId) -> Bool {
   after.name == before.name
     and after.rules == before.rules
     and after.results == before.results
