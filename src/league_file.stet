@@ -20,7 +20,11 @@ pub fn LeagueFile.open(path: Path) -> LeagueFile {
 pub fn LeagueFile.exists(self) -> Bool { @known.bytes is not none }
 
 // Returns none if there was no file.
-pub fn LeagueFile.contents(self) -> League? { saved.decode(try @known.bytes) }
+pub fn LeagueFile.contents(self) -> League? {
+  claim if succeeds and @known.bytes is not none { result is not none and saved.decode returned _ }
+
+  saved.decode(try @known.bytes)
+}
 
 // Fails with `changed`, and leaves the file alone, if something else has written to it.
 pub fn LeagueFile.save(edit self, season: League) {
@@ -32,7 +36,15 @@ pub fn LeagueFile.save(edit self, season: League) {
         or (seen.bytes is not none and seen.bytes == old @attempted))
   }
 
-  claim @path == old @path
+  // A failure doesn't make anyone else's version count as this run's.
+  claim if fails {
+    (@known.bytes == old @known.bytes
+        or (old @attempted is not none and @known.bytes == old @attempted))
+      and (@attempted == old @attempted
+        or (@attempted is some(bytes) and bytes == saved.encode(season).bytes))
+  }
+
+  claim @path == old @path and (fails or @attempted is none)
   claim if succeeds {
     any Snapshot.replace_if_unchanged(_, _, written, _) returned _ {
       written == saved.encode(season).bytes and @known.bytes == written
