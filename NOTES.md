@@ -2,7 +2,8 @@
 
 ## Open questions about the spec
 - **Should a slip before a score's first digit be refused too?** It isn't, since only a digit or Enter
-  begins a score. So `l0-2`, with a letter l, records 0-2, and `-1-2` records 1-2.
+  begins a score. So `l0-2`, with a letter l, records 0-2, and `-1-2` records 1-2. The
+  points in the rules pane begin in the same way, so `.5` and Enter there sets 5.
 - **Should a refused entry hold out against typing that carries on?** It doesn't, since its text stays
   to be corrected. After `2` is refused, the next card's `1-0` makes it 21-0, which Enter records.
 - **Should Tab do anything in a score?** It doesn't, as it isn't printable and moves no cursor there.
@@ -21,6 +22,8 @@
 8. A score that's recorded is exactly the two numbers that I typed, and anything else is refused
    where I can see it.
 9. A refused score changes nothing in the league.
+10. Adding, renaming or removing a team, or changing a penalty, leaves every result as it was.
+11. Undo gives back exactly the earlier league, and redo the later one.
 
 ## Other rules
 - A new league has 3 points for a win and 1 for a draw. A loss is always worth nothing.

@@ -39,26 +39,68 @@ The export has a note under each tie:
            these teams. Separated by head-to-head points: Birch 3, Cedar 0.
 
 ## What's proved
-For every league and every order of tiebreakers, against the rules as src/rulebook.stet states them:
+The proofs cover calls that finish. That they finish without a crash is only tested.
+
+**The standings,** for every league and every order of tiebreakers, against the rules as
+src/rulebook.stet states them:
 - A team's totals are the sum of its games, and its points are those from games against teams that
   haven't withdrawn, less its penalties.
 - The standings list each team once, in order of place, and no withdrawn team.
 - Each place is the one that the tiebreakers give, in order, with a restart among teams still level.
 - More points always means a better place.
 - Teams share a place only if they end up in a group that no tiebreaker in use separates.
-- Withdrawing a team and reinstating it gives back the same league. In between, recording a result
-  for it is refused. Recording a result changes no other cell.
 - The standings that the screen draws from are those of the current league, after undo and redo too.
 
-An entry that can't be read as a score is refused: that step sets a warning, and leaves the league,
-the standings, the cursor and the text as they were.
+**The ties** that the notes and the tie pages are drawn from, against src/accounts.stet:
+- Teams with equal points have exactly one tie, which spans just their rows of the table.
+- A tie records every round that each of its teams went through, in that order, and no others. Each
+  has the right teams, place and deciding tiebreaker.
+- No round contradicts the table. A better figure on its deciding tiebreaker means a better place,
+  and teams that it can't separate all have the place that it names.
 
-These cover calculations that finish. That they finish without a crash is only tested.
+These stop at the record of a tie. Turning that into words and tables is only tested, and so is the
+order of rounds that have no team in common.
+
+**Changes to the league:**
+- Adding, renaming, removing, withdrawing or reinstating a team, or changing a penalty, leaves every
+  result between the same two teams, and every other team's name and penalties as they were.
+- A team can be removed just when it has no results and no penalties.
+- A withdrawn team's results and penalties can't be changed. Withdrawing a team and reinstating it
+  gives back the same league.
+- No team has a result against itself, and no two names differ only in case. That relies on the
+  library's way of comparing names.
+- Undo gives back exactly the league before the last change, and redo the one after it, however many
+  steps are taken. A new change drops only what could have been redone. One that's refused, or that
+  changes nothing, leaves the league and its history as they were.
+
+**Entering a result,** from the text in the cell onward:
+- Text is read as a score just when it's two whole numbers up to 999,999, with a dash, a colon or
+  spaces between them.
+- That score goes in the cursor's cell with the home team's goals first, and nothing else in the
+  league changes. The same goes for a forfeit, or clearing a cell. If the cell is locked, there's a
+  warning and no change.
+- An empty entry leaves the league alone. Any other text is refused: that step sets a warning, and
+  leaves the league, the standings, the cursor and the text as they were.
+
+**Files,** as far as the calls to the file library, which is trusted to do what it says:
+- Only a save, an export and the rescue of unsaved work write files. The rescue never replaces one.
+- A save replaces the league's file only on condition that it holds what this run read or wrote. A
+  file that can't be read as a league isn't opened for editing.
+- An export replaces a file only if its request allows that, and after checking that it isn't the
+  league's own. That the request allows it only after `y` is tested.
+- A save counts as done only if it wrote the current league. When the screen closes or fails, a
+  league that's marked as unsaved is saved, put in a new file or printed. That every change marks it
+  is tested.
 
 ## What's only tested
-- The notes, the tables of a tie, and how the screen and the export lay out the standings.
-- The keys, and the screen at any size.
-- That a recorded score is the two numbers that were typed, that other text can't be read as one, and
-  that a refused arrow key doesn't go on to move the cursor. Random typing is compared with a model.
-- Saving and reading back, including a full or failing disk, a power cut, and two copies at once.
+- The words and figures of the notes, the tables of a tie, and the rows on the screen and in the
+  export, including that tied teams are listed by name. These are compared with a plain model on
+  random leagues of up to seven teams. The export's footnotes and the grid have examples.
+- That each key gives the right command. Random commands, undo and redo are compared with a model.
+  The keys that set the points and order the tiebreakers have examples.
+- That the text in a cell is what was typed, and that a refused arrow key doesn't go on to move the
+  cursor. Random typing is compared with a model.
+- The screen at any size.
+- That each change is saved at once and reads back, including a full or failing disk, a power cut, a
+  signal, and two copies at once.
 - Speed, on a finished league of 200 teams.
