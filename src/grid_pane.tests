@@ -39,6 +39,18 @@ test "text that isn't two whole numbers is refused, and shown as it was typed" {
   expect screen.state.book.season.value == three_teams()
 }
 
+test "a slip before the first digit is refused with the rest" {
+  typed = each("l0-2", "-1-2", ".5-1", "½1-2")
+  var screen = Desk.new(three_teams())
+  expect screen.press("{typed}\r").contains(refusal) and screen.cell() == typed
+  expect screen.state.book.season.value == three_teams()
+}
+
+test "a paste begins a score" {
+  typed = each("\x1b[200~10-2\x1b[201~", "\x1b[200~1\x1b[201~0-2")
+  expect after_typing(three_teams(), "{typed}\r") == three_teams(["Ash 10-2 Birch"])
+}
+
 test "a dash, a colon or spaces separate the numbers" {
   typed = each("2-1", "2:1", "2 1", "2 - 1", "02-01", "2-1 ", "2   1", "\r 2 :1")
   expect after_typing(three_teams(), "{typed}\r") == three_teams(["Ash 2-1 Birch"])

@@ -13,6 +13,12 @@ test "points that aren't a number are refused" {
   expect screen.press("{escape}{escape}").contains("Results") and screen.state.book.revision == 0
 }
 
+test "half a point for a draw is refused, and isn't read as 5" {
+  var screen = Desk.new(league_of("A"))
+  expect screen.press("r{down}{down}.5\r").contains("Type a whole number")
+  expect screen.state.book.revision == 0
+}
+
 test "tiebreakers are moved, dropped and added, and the standings follow" {
   var season = three_way_tie()
   season.rules.tiebreakers = [:head_to_head_difference, :most_wins, :goals_scored]
