@@ -2,7 +2,7 @@
 // keeps its own copy of the text, and reads it without the program's parser.
 import random
 import extra/tui
-import ./desk { Desk }
+import ./desk { Desk, down }
 import ./league { League, Outcome }
 import ./rules { Count }
 import ./samples { league_of }
@@ -107,5 +107,33 @@ test "a score is recorded just as it was typed, or else refused in sight" (seed:
     expect screen.state.score.map(text => text.char_list()) == model.typed
     expect screen.state.book.season.value == model.season
     expect (screen.state.team, screen.state.opponent) == (0, model.opponent)
+  }
+}
+
+// The characters that README.md gives a meaning to.
+const grid_commands = "aefnpqrtuUwx?"
+const rules_commands = "eqruU?"
+
+test "a character that isn't a command begins a number, as does any paste" (stray: Char) {
+  (way_there, commands) = each(
+    ("", grid_commands),
+    ("r{down}", rules_commands),
+    ("r{down}{down}", rules_commands),
+    ("r{down}{down}{down}", rules_commands),
+  )
+  var start = Desk.new(league_of("A B"))
+  _ = start.press(way_there)
+
+  for char in List.filled_by(95, n => Char(u8(32 + n))) + [stray] {
+    var events: List<tui.Event> = [:paste("{char}")]
+    if not commands.contains("{char}") { events.push(:key(:char(char), :plain)) }
+
+    for event in events {
+      var screen = copy start
+      screen.session.send_event(event)
+      _ = screen.press("7")
+      kept = if char.is_unsafe_to_print() { '\u{fffd}' } else { char }
+      expect (screen.state.score else screen.state.typed) == "{kept}7"
+    }
   }
 }
