@@ -1,9 +1,6 @@
 # Notes
 
 ## Open questions about the spec
-- **Should a slip before a score's first digit be refused too?** It isn't, since only a digit or Enter
-  begins a score. So `l0-2`, with a letter l, records 0-2, and `-1-2` records 1-2. The
-  points in the rules pane begin in the same way, so `.5` and Enter there sets 5.
 - **Should a refused entry hold out against typing that carries on?** It doesn't, since its text stays
   to be corrected. After `2` is refused, the next card's `1-0` makes it 21-0, which Enter records.
 - **Should Tab do anything in a score?** It doesn't, as it isn't printable and moves no cursor there.
@@ -30,8 +27,9 @@
 - Its tiebreakers are head-to-head points, goal difference and goals scored, and then overall goal
   difference and goals scored. Away goals, goals conceded, wins and forfeits can be added.
 - Goals and points are whole numbers up to 999,999. For half points, double them all.
-- A digit or Enter begins a score. From then on, every printable character that's typed is part of
-  it, and none is a command. So is a paste, whose tabs and line breaks become a mark that's refused.
+- Enter, a paste or any character that isn't a command begins a score, or a line of points in the
+  rules. From then on, every printable character that's typed is part of it, and none is a command.
+  So is a paste, whose tabs and line breaks become a mark that's refused.
 - Enter, or a key that moves the cursor, records a score only if the whole text is two whole numbers
   with one dash, one colon or just spaces between them. Spaces around either number are allowed.
 - Any other text, even just spaces, is refused, and stays with the cursor until it's corrected or Esc

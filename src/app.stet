@@ -290,8 +290,10 @@ pub fn App.edit_score(edit self) {
   }
 }
 
-pub fn App.start_score(edit self, digit: Char) {
-  if @check_cell() { @score = "{digit}" }
+pub fn App.start_score(edit self, text: Str) {
+  if not @check_cell() { return }
+  @score = ""
+  @add_to_score(text)
 }
 
 // Nothing is left out, since the rest could read as a different score. A character that can't be

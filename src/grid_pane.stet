@@ -154,29 +154,20 @@ pub fn handle_keys(edit state: App) {
   }
 
   if state.score is none {
-    for digit in "0123456789".chars {
-      if ui.is_pressed(:char(digit)) { state.start_score(digit) }
-    }
-
     if ui.is_pressed(:tab, help: "standings") { state.pane = :standings }
     if ui.is_pressed(:enter) { state.edit_score() }
     if ui.is_pressed(:char('f'), help: "forfeit") and state.check_cell() { state.open(:forfeit) }
     if ui.is_pressed(:delete, help: "clear") or ui.is_pressed(:backspace) { state.record(none) }
   } else {
-    ui.on_event(event => {
-      match event {
-        :key(:char(char), :plain) => state.add_to_score("{char}")
-        :paste(text) => state.add_to_score(text)
-        else => return false
-      }
-
-      true
-    })
-
     if ui.is_pressed(:backspace) { state.erase_character() }
     if ui.is_pressed(:enter, help: "record") { _ = state.finish_score() }
     if ui.is_pressed(:escape, help: "cancel") { state.score = none }
   }
+}
+
+// Takes what's typed or pasted, other than commands.
+pub fn take_text(edit state: App, text: Str) {
+  if state.score is none { state.start_score(text) } else { state.add_to_score(text) }
 }
 
 // Returns how many rows and columns the key that was pressed moves the cursor by.

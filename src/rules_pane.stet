@@ -1,4 +1,5 @@
 // The league's rules. This takes the grid's place, so the standings are seen to follow each change.
+import printf
 import extra/term_ui as ui
 import ./app { App, Setting }
 import ./layout
@@ -48,17 +49,18 @@ pub fn handle_keys(edit state: App) {
       if ui.is_pressed(:enter, help: "change") {
         state.open(:setting(setting), state.setting_text(setting))
       }
-
-      for digit in "0123456789".chars {
-        if setting is not :league_name and ui.is_pressed(:char(digit)) {
-          state.open(:setting(setting), "{digit}")
-        }
-      }
     }
     :tiebreaker(tiebreaker) => tiebreaker_keys(edit state, tiebreaker)
   }
 
   if ui.is_pressed(:escape, help: "back") or ui.is_pressed(:char('r')) { state.pane = :grid }
+}
+
+// Takes what's typed or pasted, other than commands.
+pub fn take_text(edit state: App, text: Str) {
+  if selected_line(state) is :setting(setting) and setting is not :league_name {
+    state.open(:setting(setting), printf.replace_control_chars(text))
+  }
 }
 
 fn tiebreaker_keys(edit state: App, tiebreaker: Tiebreaker) {

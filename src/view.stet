@@ -30,6 +30,7 @@ pub fn show(edit state: App) {
 
   pane_keys(edit state)
   if state.score is none { league_keys(edit state) }
+  text_keys(edit state)
   if state.dialog is some(dialog) { dialogs.show(edit state, dialog) }
 }
 
@@ -104,4 +105,24 @@ fn league_keys(edit state: App) {
 
   if ui.is_pressed(:char('?'), help: "help") { state.open(:help) }
   if ui.is_pressed(:char('q'), help: "quit") { ui.quit() }
+}
+
+// This comes after the commands, and takes every character that they leave. If one were dropped,
+// the rest could read as a different number.
+fn text_keys(edit state: App) {
+  ui.on_event(event => {
+    text = match event {
+      :key(:char(char), :plain) => "{char}"
+      :paste(pasted) => pasted
+      else => return false
+    }
+
+    match state.pane {
+      :grid => if state.has_teams() { grid_pane.take_text(edit state, text) }
+      :rules => rules_pane.take_text(edit state, text)
+      :standings | :tie => {}
+    }
+
+    true
+  })
 }

@@ -46,10 +46,9 @@ test "no keys, on a screen of any size, move the cursor off the grid" (
   _ = screen.render()
   for choice in choices.first_items(60) {
     var events = screen.session.active_events()
-    if screen.state.score is not none {
-      // A score takes any character, so none is listed as a shortcut.
-      for char in "0123456789- :x½".chars { events.push(:key(:char(char), :plain)) }
-    }
+
+    // A number takes any character, so none is listed as a shortcut.
+    for char in "0123456789- :x½".chars { events.push(:key(:char(char), :plain)) }
 
     screen.session.send_event(events[choice % events.size])
     _ = screen.render()
@@ -104,4 +103,10 @@ test "the list of keys fits an ordinary terminal" {
   expect help.contains("Withdraw it")
     and help.contains("Esc closes this.")
     and not help.contains("…")
+}
+
+test "text that a dialog doesn't want doesn't begin a score behind it" {
+  var screen = Desk.new(league_of("A B"))
+  _ = screen.press("{each("f", "?", "p1\r\rp")}2-1\x1b[200~3\x1b[201~")
+  expect screen.state.dialog is not none and screen.state.score is none
 }
