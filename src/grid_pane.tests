@@ -83,6 +83,17 @@ test "a pasted tab or line break is shown as a mark, and isn't a space" {
   expect screen.cell() == "2\u{fffd}1" and screen.state.book.revision == 0
 }
 
+test "a key that has no use in a score doesn't join the digits on either side of it" {
+  (tab, shift_right, ctrl_j, ctrl_u) = ("\t", "\x1b[1;2C", "\n", "\x15")
+  var screen = Desk.new(three_teams())
+  expect screen.press("2{each(tab, shift_right, ctrl_j, ctrl_u)}1-0\r").contains(refusal)
+  expect screen.cell() == "2\u{fffd}1-0" and screen.state.book.revision == 0
+}
+
+test "Backspace works on a terminal that sends it as Ctrl-H" {
+  expect after_typing(three_teams(), "2\x083-1\r") == three_teams(["Ash 3-1 Birch"])
+}
+
 test "an empty entry changes nothing" {
   var screen = Desk.new(three_teams(["Ash 2-1 Birch"]))
   expect not screen.press("\r{backspace.repeat(4)}\r").contains(refusal)
