@@ -137,3 +137,22 @@ test "a character that isn't a command begins a number, as does any paste" (stra
     }
   }
 }
+
+test "no key in a score passes without a trace, except those that work the terminal" (number: u8) {
+  var keys: List<tui.Key> = [:enter, :tab, :backspace, :escape, :insert, :delete, :function(number)]
+  keys.extend([:up, :down, :left, :right, :home, :end, :page_up, :page_down])
+  keys.push(:char(Char(32 + number % 95)))
+
+  var start = Desk.new(league_of("A B"))
+  _ = start.press("2")
+  for key in keys {
+    for mods in tui.Mods.all {
+      if mods is :ctrl and key is :char('c' | 'l' | 'z') { continue }
+
+      var screen = copy start
+      screen.session.send_event(:key(key, mods))
+      is_refused = screen.render().text().contains("Type a score such as 2-1")
+      expect is_refused or screen.state.score != start.state.score
+    }
+  }
+}
