@@ -3,8 +3,6 @@
 ## Open questions about the spec
 - **Should a refused entry hold out against typing that carries on?** It doesn't, since its text stays
   to be corrected. After `2` is refused, the next card's `1-0` makes it 21-0, which Enter records.
-- **Should Tab do anything in a score?** It doesn't, as it isn't printable and moves no cursor there.
-  So `2`, Tab, `1-0` records 21-0.
 
 ## Rules that must always hold
 1. A team's totals are what its results and penalties add up to, and the standings always show the
@@ -30,6 +28,7 @@
 - Enter, a paste or any character that isn't a command begins a score, or a line of points in the
   rules. From then on, every printable character that's typed is part of it, and none is a command.
   So is a paste, whose tabs and line breaks become a mark that's refused.
+- In a score, a key that has no use there, such as Tab or Delete, leaves that mark too.
 - Enter, or a key that moves the cursor, records a score only if the whole text is two whole numbers
   with one dash, one colon or just spaces between them. Spaces around either number are allowed.
 - Any other text, even just spaces, is refused, and stays with the cursor until it's corrected or Esc

@@ -28,6 +28,9 @@ pub table Setting | title: Str            | description: Str {
   forfeit_goals   | "Goals for a forfeit" | "The other team wins by this many goals to none."
 }
 
+// Stands in a score for a slip that has no character of its own, so that the score is refused.
+pub const slip_mark = "\u{fffd}"
+
 // A message that stays until the next key.
 pub data Notice { text: Text, is_problem: Bool = false }
 

@@ -159,7 +159,11 @@ pub fn handle_keys(edit state: App) {
     if ui.is_pressed(:char('f'), help: "forfeit") and state.check_cell() { state.open(:forfeit) }
     if ui.is_pressed(:delete, help: "clear") or ui.is_pressed(:backspace) { state.record(none) }
   } else {
-    if ui.is_pressed(:backspace) { state.erase_character() }
+    // Some terminals send Backspace as Ctrl-H.
+    if ui.is_pressed(:backspace) or ui.is_pressed(:char('h'), mods: :ctrl) {
+      state.erase_character()
+    }
+
     if ui.is_pressed(:enter, help: "record") { _ = state.finish_score() }
     if ui.is_pressed(:escape, help: "cancel") { state.score = none }
   }

@@ -107,13 +107,16 @@ fn league_keys(edit state: App) {
   if ui.is_pressed(:char('q'), help: "quit") { ui.quit() }
 }
 
-// This comes after the commands, and takes every character that they leave. If one were dropped,
+// This comes after the commands, and takes the keys that they leave. If one were dropped,
 // the rest could read as a different number.
 fn text_keys(edit state: App) {
   ui.on_event(event => {
     text = match event {
       :key(:char(char), :plain) => "{char}"
       :paste(pasted) => pasted
+      // These quit, redraw and suspend.
+      :key(:char('c' | 'l' | 'z'), :ctrl) => return false
+      :key(_, _) if state.score is not none => app.slip_mark
       else => return false
     }
 
