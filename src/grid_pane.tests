@@ -1,4 +1,4 @@
-import ./desk { Desk, after_typing, backspace, escape, right }
+import ./desk { Desk, after_typing, backspace, escape, left, right }
 import ./plain_pages
 import ./samples { league_of }
 
@@ -70,6 +70,18 @@ test "a letter in a score isn't a command" {
   _ = screen.press("{backspace}\r")
   expect screen.state.book.season.value == three_teams(["Ash 2-1 Birch"])
   expect not screen.session.has_quit()
+}
+
+test "a letter in a score isn't a command in a locked cell either" {
+  var season = three_teams()
+  season.set_withdrawn(1, true)
+  expect after_typing(season, "{each("", left)}{each("3-0 w/o", "2-1 aet")}\r") == season
+}
+
+test "a score in a locked cell stays there, refused, when the cursor is moved" {
+  var screen = Desk.new(three_teams())
+  expect screen.press("{left}2-1{right}").contains("A team doesn't play itself.")
+  expect screen.cell() == "2-1" and screen.state.opponent == 0
 }
 
 test "what's pasted into a score is part of it" {
