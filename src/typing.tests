@@ -33,12 +33,21 @@ fn meaning(typed: [Char]) -> Outcome? {
   }
 }
 
-// The cursor stays in the first row, on one of the first team's two opponents.
+// The cursor stays in the first row, of three cells.
 type Model { season: League, opponent: Size = 1, typed: List<Char>? = none }
+
+fn Model.is_locked(self) -> Bool { @opponent == 0 or @season.teams[@opponent].is_withdrawn }
+
+// What a refusal in the cursor's cell says.
+fn Model.warning(self) -> Str {
+  if @opponent == 0 { return "A team doesn't play itself." }
+  if @is_locked() { "locked until it's reinstated" } else { "Type a score such as 2-1" }
+}
 
 // Returns false if the text is refused.
 fn Model.finish(edit self) -> Bool {
   if @typed is some(typed) and not typed.is_empty() {
+    if @is_locked() { return false }
     outcome = meaning(typed) else return false
     @season.record(0, @opponent, outcome)
   }
@@ -50,10 +59,14 @@ fn Model.finish(edit self) -> Bool {
 // Returns false if the key is refused.
 fn Model.press(edit self, key: tui.Key) -> Bool {
   match key {
-    :char(char) => @typed = (@typed else []) + [char]
+    :char(char) => {
+      @typed = (@typed else []) + [char]
+      return not @is_locked()
+    }
     :backspace => if edit @typed is some(typed) { _ = typed.pop() }
     :escape => @typed = none
     :enter if @typed is none => {
+      if @is_locked() { return false }
       shown = if @season.results[0][@opponent] is some(:score(home, away)) {
         "{home}-{away}"
       } else {
@@ -65,7 +78,7 @@ fn Model.press(edit self, key: tui.Key) -> Bool {
     :enter => return @finish()
     else => {
       if not @finish() { return false }
-      @opponent = if key is :left { 1 } else { 2 }
+      @opponent = if key is :left { max(@opponent - 1, 0) } else { min(@opponent + 1, 2) }
     }
   }
 
@@ -85,7 +98,7 @@ fn random_key(edit rng: random.Rng, model: Model, stray: Char) -> tui.Key {
     12 => :char(Char(u8(32 + rng.below(95))))
     13 if not stray.is_unsafe_to_print() => :char(stray)
     14 | 15 => :enter
-    16 => if model.opponent == 1 { :right } else { :left }
+    16 => if rng.below(2) == 0 { :right } else { :left }
     17 => :escape
     else => :backspace
   }
@@ -93,6 +106,8 @@ fn random_key(edit rng: random.Rng, model: Model, stray: Char) -> tui.Key {
 
 test "a score is recorded just as it was typed, or else refused in sight" (seed: u64, stray: Char) {
   var rng = random.new(seed), model = Model { season: league_of("A B C") }
+  model.season.set_withdrawn(1, each(false, true))
+
   var screen = Desk.new(model.season)
   for _ in 0..60 {
     key = random_key(edit rng, model, stray)
@@ -103,7 +118,7 @@ test "a score is recorded just as it was typed, or else refused in sight" (seed:
     }
 
     is_refused = not model.press(key)
-    expect screen.render().text().contains("Type a score such as 2-1") == is_refused
+    expect screen.render().text().contains(model.warning()) == is_refused
     expect screen.state.score.map(text => text.char_list()) == model.typed
     expect screen.state.book.season.value == model.season
     expect (screen.state.team, screen.state.opponent) == (0, model.opponent)
