@@ -33,6 +33,7 @@
   with one dash, one colon or just spaces between them. Spaces around either number are allowed.
 - Any other text, even just spaces, is refused, and stays with the cursor until it's corrected or Esc
   cancels it. An empty entry changes nothing.
+- A locked cell, on the diagonal or of a withdrawn team, takes text like any other, and refuses it.
 - An entry that's wider than the grid shows its end, after an ellipsis.
 - A cell holds one result, so a team hosts each opponent once.
 - A penalty is a deduction of points, and can take a team below zero. It doesn't count in

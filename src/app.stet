@@ -293,26 +293,25 @@ pub fn App.edit_score(edit self) {
   }
 }
 
-pub fn App.start_score(edit self, text: Str) {
-  if not @check_cell() { return }
-  @score = ""
-  @add_to_score(text)
-}
-
-// Nothing is left out, since the rest could read as a different score. A character that can't be
-// shown, such as a pasted line break, leaves a mark.
+// Begins a score, or adds to one. Nothing is left out, since the rest could read as a different
+// score. A character that can't be shown, such as a pasted line break, leaves a mark.
 pub fn App.add_to_score(edit self, text: Str) {
-  if edit @score is some(score) { score.add(printf.replace_control_chars(text)) }
+  @score = (@score else "") + printf.replace_control_chars(text)
+
+  // A locked cell warns, but takes the text too, or its letters would be run as commands.
+  _ = @check_cell()
 }
 
 pub fn App.erase_character(edit self) {
   if edit @score is some(score) { _ = score.pop() }
 }
 
-// Records the score that was typed. If that isn't a score, it stays to be corrected and this
-// returns false.
+// Records the score that was typed. If that isn't a score, or the cell is locked, the text stays
+// and this returns false.
 pub fn App.finish_score(edit self) -> Bool {
-  claim if old @score is some(text) { result == (text.is_empty() or parse_score(text) is not none) }
+  claim if old @score is some(text) {
+    result == (text.is_empty() or (parse_score(text) is not none and not is_locked(old self)))
+  }
 
   // A refusal leaves a warning, and changes nothing else.
   claim if not result {
@@ -323,7 +322,9 @@ pub fn App.finish_score(edit self) -> Bool {
 
   // An accepted score goes in the cursor's cell, with the home team's goals first.
   claim every home: Count, away: Count {
-    if old @score is some(text) and rulebook.is_score(text, home, away) {
+    if old @score is some(text)
+        and rulebook.is_score(text, home, away)
+        and not is_locked(old self) {
       result and has_entered(old self, self, :score(home, away))
     }
   }
@@ -333,7 +334,9 @@ pub fn App.finish_score(edit self) -> Bool {
   claim if result { @score is none }
 
   if @score is some(typed) and not typed.is_empty() {
-    outcome = parse_score(typed) else {
+    parsed = parse_score(typed)
+    if not @check_cell() { return false }
+    outcome = parsed else {
       @warn(
         "Type a score such as 2-1, home team first, with numbers up to {rules.max_count.with_commas()}."
       )
@@ -361,7 +364,7 @@ spec fn has_entered(before: App, after: App, outcome: Outcome?) -> Bool {
   (was, now, home, away) =
     (before.book.season.value, after.book.season.value, before.team, before.opponent)
   if home >= was.teams.size or away >= was.teams.size { return false }
-  if home == away or was.teams[home].is_withdrawn or was.teams[away].is_withdrawn {
+  if is_locked(before) {
     return now == was and after.notice is some(notice) and notice.is_problem
   }
 
@@ -372,6 +375,13 @@ spec fn has_entered(before: App, after: App, outcome: Outcome?) -> Bool {
       now.results[row][column]
         == if row == home and column == away { outcome } else { was.results[row][column] }
     }
+}
+
+// The cursor is where a team meets itself, or on a game of a team that has withdrawn.
+spec fn is_locked(state: App) -> Bool {
+  state.team == state.opponent or any id, team in state.book.season.teams {
+    team.is_withdrawn and (id == state.team or id == state.opponent)
+  }
 }
 
 // Reads two numbers with a dash, a colon or just spaces between them.

@@ -85,7 +85,7 @@ fn Plain.record(edit self, row: Size, column: Size, outcome: Outcome?) -> Text {
 
   match outcome {
     none => delete
-    some(:score(ours, theirs)) => "{ours}-{theirs}\r"
+    some(:score(ours, theirs)) => "{ours}-{theirs}\r{if is_open { "" } else { escape }}"
     some(_) if not is_open => "f"
     some(:home_forfeit) => "fh"
     some(:away_forfeit) => "fa"

@@ -169,11 +169,6 @@ pub fn handle_keys(edit state: App) {
   }
 }
 
-// Takes what's typed or pasted, other than commands.
-pub fn take_text(edit state: App, text: Str) {
-  if state.score is none { state.start_score(text) } else { state.add_to_score(text) }
-}
-
 // Returns how many rows and columns the key that was pressed moves the cursor by.
 fn pressed_move(count: Size) -> (Int, Int)? {
   moves: [(tui.Key, Int, Int); 8] = [

@@ -121,7 +121,7 @@ fn text_keys(edit state: App) {
     }
 
     match state.pane {
-      :grid => if state.has_teams() { grid_pane.take_text(edit state, text) }
+      :grid => if state.has_teams() { state.add_to_score(text) }
       :rules => rules_pane.take_text(edit state, text)
       :standings | :tie => {}
     }

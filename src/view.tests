@@ -71,7 +71,8 @@ test "w withdraws the selected team, locks its results, and reinstates it" {
   withdrawn = screen.press("w")
   expect withdrawn.contains("A (withdrawn)") and withdrawn.contains("1 of 2 games played")
   expect screen.press(each("5", "f", "\r", delete)).contains("locked until it's reinstated")
-  expect screen.press("\tw").contains("Reinstated A") and screen.state.book.season.value == played
+  expect screen.press("{escape}\tw").contains("Reinstated A")
+    and screen.state.book.season.value == played
 }
 
 test "a team can be renamed, or removed if it hasn't played" {
