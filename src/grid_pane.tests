@@ -21,6 +21,18 @@ test "a score that's typed onto the end of another is refused" {
   expect screen.state.book.season.value == three_teams(["Ash 3-0 Birch"])
 }
 
+test "the next card doesn't run on from a number that was refused" {
+  var screen = Desk.new(three_teams())
+  expect screen.press("21{each("\r", right)}0-3\r").contains(refusal)
+  expect screen.cell() == "21\u{fffd}0-3" and screen.state.book.revision == 0
+}
+
+test "a refused score can be completed or corrected" {
+  typed = each("2\r-1", "2\r 1", "2-\r1", "3\r{backspace}2-1", "21\r{backspace}-1")
+  expect after_typing(three_teams(), "{typed}\r") == three_teams(["Ash 2-1 Birch"])
+  expect after_typing(three_teams(), "15\r{backspace}0-2\r") == three_teams(["Ash 10-2 Birch"])
+}
+
 test "a score with a shoot-out after it is refused, until that's erased" {
   var screen = Desk.new(three_teams())
   refused = screen.press("2-2 (4-3)\r")
