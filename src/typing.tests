@@ -2,7 +2,7 @@
 // keeps its own copy of the text, and reads it without the program's parser.
 import random
 import extra/tui
-import ./desk { Desk, down }
+import ./desk { Desk, down, right }
 import ./league { League, Outcome }
 import ./rules { Count }
 import ./samples { league_of }
@@ -168,6 +168,33 @@ test "no key in a score passes without a trace, except those that work the termi
       screen.session.send_event(:key(key, mods))
       is_refused = screen.render().text().contains("Type a score such as 2-1")
       expect is_refused or screen.state.score != start.state.score
+    }
+  }
+}
+
+// This knows nothing of the text in the cell, but only what was on the cards.
+test "typing cards without looking records no score that wasn't on one" {
+  seed = each(0..200)
+  var rng = random.new(u64(seed)), screen = Desk.new(league_of("A B C D E F"))
+  var on_cards = List<Outcome>()
+  for index in 0..5 {
+    var card = "{rng.below(12)}{["-", ":", " "][rng.below(3)]}{rng.below(12)}".char_list()
+
+    // One card has a character missed or mistyped.
+    if index == seed % 4 {
+      at = rng.below(card.size)
+      if rng.below(2) == 0 {
+        _ = card.remove(at)
+      } else {
+        card[at] = ['l', '.', '0', ' '][rng.below(4)]
+      }
+    }
+
+    if meaning(card) is some(outcome) { on_cards.push(outcome) }
+    for char in card { screen.session.send_event(:key(:char(char), :plain)) }
+    _ = screen.press(if rng.below(2) == 0 { right } else { "\r{right}" })
+    for cell in screen.state.book.season.results[0] {
+      if cell is some(outcome) { expect on_cards.has(outcome) }
     }
   }
 }
