@@ -1,8 +1,6 @@
 # Notes
 
 ## Open questions about the spec
-- **Should a refused entry hold out against typing that carries on?** It doesn't, since its text stays
-  to be corrected. After `2` is refused, the next card's `1-0` makes it 21-0, which Enter records.
 
 ## Rules that must always hold
 1. A team's totals are what its results and penalties add up to, and the standings always show the
@@ -33,6 +31,8 @@
   with one dash, one colon or just spaces between them. Spaces around either number are allowed.
 - Any other text, even just spaces, is refused, and stays with the cursor until it's corrected or Esc
   cancels it. An empty entry changes nothing.
+- A digit that's typed straight after a refused number gets the mark before it, so `21`, Enter, `0-3`
+  isn't 210-3. Anything else carries on as usual, so `2`, Enter, `-1` is 2-1.
 - A locked cell, on the diagonal or of a withdrawn team, takes text like any other, and refuses it.
 - An entry that's wider than the grid shows its end, after an ellipsis.
 - A cell holds one result, so a team hosts each opponent once.

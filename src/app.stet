@@ -34,6 +34,9 @@ pub const slip_mark = "\u{fffd}"
 // A message that stays until the next key.
 pub data Notice { text: Text, is_problem: Bool = false }
 
+// The text in the cursor's cell. `was_refused` lasts until the text is next changed.
+pub data Entry { text: Text = "", was_refused: Bool = false }
+
 pub data App {
   book: Scorebook,
   pane: Pane = :grid,
@@ -42,7 +45,7 @@ pub data App {
   // The cursor's column.
   opponent: TeamId = 0,
   // The score that's being typed into the cursor's cell.
-  score: Text? = none,
+  score: Entry? = none,
   dialog: Dialog? = none,
   // The text in the dialog's field.
   typed: Text = "",
@@ -277,64 +280,74 @@ pub fn App.edit_score(edit self) {
   claim if @book.season.cell_refusal(@team, @opponent) is none { @score is not none }
 
   // The text that opens means the score that's there, so Enter twice doesn't change it.
-  claim if old @score is none and @score is some(text) {
+  claim if old @score is none and @score is some(entry) {
     if @book.season.results[@team][@opponent] is some(:score(home, away)) {
-      rulebook.is_score(text, home, away)
+      rulebook.is_score(entry.text, home, away)
     } else {
-      text.is_empty()
+      entry.text.is_empty()
     }
   }
 
   if not @check_cell() { return }
   @score = if @book.season.results[@team][@opponent] is some(:score(home, away)) {
-    "{home}-{away}"
+    Entry { text: "{home}-{away}" }
   } else {
-    ""
+    Entry {}
   }
 }
 
 // Begins a score, or adds to one. Nothing is left out, since the rest could read as a different
 // score. A character that can't be shown, such as a pasted line break, leaves a mark.
 pub fn App.add_to_score(edit self, text: Str) {
-  @score = (@score else "") + printf.replace_control_chars(text)
+  entry = @score else Entry {}
+
+  // A digit just after a refused number is more likely the next card than the rest of that number.
+  runs_on = entry.was_refused and is_digit(entry.text.bytes.last()) and is_digit(text.get(0))
+  mark = if runs_on { slip_mark } else { "" }
+  @score = Entry { text: "{entry.text}{mark}{printf.replace_control_chars(text)}" }
 
   // A locked cell warns, but takes the text too, or its letters would be run as commands.
   _ = @check_cell()
 }
 
+fn is_digit(byte: u8?) -> Bool { byte is some('0'..='9') }
+
 pub fn App.erase_character(edit self) {
-  if edit @score is some(score) { _ = score.pop() }
+  if edit @score is some(entry) {
+    _ = entry.text.pop()
+    entry.was_refused = false
+  }
 }
 
 // Records the score that was typed. If that isn't a score, or the cell is locked, the text stays
 // and this returns false.
 pub fn App.finish_score(edit self) -> Bool {
-  claim if old @score is some(text) {
-    result == (text.is_empty() or (parse_score(text) is not none and not is_locked(old self)))
-  }
+  spec typed = (old @score)?.text else ""
+  claim result == (typed.is_empty() or (parse_score(typed) is not none and not is_locked(old self)))
 
-  // A refusal leaves a warning, and changes nothing else.
+  // A refusal leaves a warning, keeps the text, and changes nothing else.
   claim if not result {
     @notice is some(notice)
       and notice.is_problem
-      and identical(self, App { ..old self, notice: @notice })
+      and @score == Entry { text: typed, was_refused: true }
+      and identical(self, App { ..old self, notice: @notice, score: @score })
   }
 
   // An accepted score goes in the cursor's cell, with the home team's goals first.
   claim every home: Count, away: Count {
-    if old @score is some(text)
-        and rulebook.is_score(text, home, away)
-        and not is_locked(old self) {
+    if rulebook.is_score(typed, home, away) and not is_locked(old self) {
       result and has_entered(old self, self, :score(home, away))
     }
   }
 
   // Nothing else changes the league, and an entry that's accepted is closed.
-  claim if old @score is none or old @score == "" { result and identical(@book, old @book) }
+  claim if typed.is_empty() { result and identical(@book, old @book) }
   claim if result { @score is none }
 
-  if @score is some(typed) and not typed.is_empty() {
-    parsed = parse_score(typed)
+  if edit @score is some(entry) and not entry.text.is_empty() {
+    // The entry outlasts this call only if it's refused.
+    entry.was_refused = true
+    parsed = parse_score(entry.text)
     if not @check_cell() { return false }
     outcome = parsed else {
       @warn(

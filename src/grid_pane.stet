@@ -84,8 +84,8 @@ fn draw_cell(
   width: Size,
 ) {
   is_cursor = state.pane is :grid and home == state.team and away == state.opponent
-  if is_cursor and state.score is some(typed) {
-    shown = " {unicode.truncate_start(typed, width - 2)}"
+  if is_cursor and state.score is some(entry) {
+    shown = " {unicode.truncate_start(entry.text, width - 2)}"
     frame.put(at.0, at.1, unicode.pad_end(shown, width), Style { color: :yellow, reverse: true })
     frame.cursor = (at.0 + tui.display_width(shown), at.1)
     return
@@ -135,7 +135,7 @@ fn label_width_of(season: League) -> Size {
 
 // Every cell has room for the longest score, including one that's being typed.
 fn cell_width_of(state: App) -> Size {
-  var width = max(min_cell_width, tui.display_width(state.score else "") + 2)
+  var width = max(min_cell_width, tui.display_width(state.score?.text else "") + 2)
   for row in state.book.season.results {
     for cell in row {
       if cell is some(:score(home, away)) and max(home, away) > 9 {

@@ -34,7 +34,12 @@ fn meaning(typed: [Char]) -> Outcome? {
 }
 
 // The cursor stays in the first row, of three cells.
-type Model { season: League, opponent: Size = 1, typed: List<Char>? = none }
+type Model {
+  season: League,
+  opponent: Size = 1,
+  typed: List<Char>? = none,
+  was_refused: Bool = false,
+}
 
 fn Model.is_locked(self) -> Bool { @opponent == 0 or @season.teams[@opponent].is_withdrawn }
 
@@ -60,7 +65,12 @@ fn Model.finish(edit self) -> Bool {
 fn Model.press(edit self, key: tui.Key) -> Bool {
   match key {
     :char(char) => {
-      @typed = (@typed else []) + [char]
+      var text: List<Char> = @typed else []
+      if @was_refused and char is '0'..='9' and text.last() is some('0'..='9') {
+        text.push('\u{fffd}')
+      }
+
+      @typed = text + [char]
       return not @is_locked()
     }
     :backspace => if edit @typed is some(typed) { _ = typed.pop() }
@@ -118,8 +128,9 @@ test "a score is recorded just as it was typed, or else refused in sight" (seed:
     }
 
     is_refused = not model.press(key)
+    model.was_refused = is_refused and key is not :char(_)
     expect screen.render().text().contains(model.warning()) == is_refused
-    expect screen.state.score.map(text => text.char_list()) == model.typed
+    expect screen.state.score.map(entry => entry.text.char_list()) == model.typed
     expect screen.state.book.season.value == model.season
     expect (screen.state.team, screen.state.opponent) == (0, model.opponent)
   }
@@ -148,7 +159,7 @@ test "a character that isn't a command begins a number, as does any paste" (stra
       screen.session.send_event(event)
       _ = screen.press("7")
       kept = if char.is_unsafe_to_print() { '\u{fffd}' } else { char }
-      expect (screen.state.score else screen.state.typed) == "{kept}7"
+      expect (screen.state.score?.text else screen.state.typed) == "{kept}7"
     }
   }
 }
@@ -167,7 +178,7 @@ test "no key in a score passes without a trace, except those that work the termi
       var screen = copy start
       screen.session.send_event(:key(key, mods))
       is_refused = screen.render().text().contains("Type a score such as 2-1")
-      expect is_refused or screen.state.score != start.state.score
+      expect is_refused or screen.state.score?.text != "2"
     }
   }
 }
