@@ -140,22 +140,21 @@ test "a score is recorded just as it was typed, or else refused in sight" (seed:
 const grid_commands = "aefnpqrtuUwx?"
 const rules_commands = "eqruU?"
 
-test "a character that isn't a command begins a number, as does any paste" (stray: Char) {
-  (way_there, commands) = each(
+fn check_as_first(char: Char) {
+  places: [(Text, Str); 4] = [
     ("", grid_commands),
     ("r{down}", rules_commands),
     ("r{down}{down}", rules_commands),
     ("r{down}{down}{down}", rules_commands),
-  )
-  var start = Desk.new(league_of("A B"))
-  _ = start.press(way_there)
+  ]
 
-  for char in List.filled_by(95, n => Char(u8(32 + n))) + [stray] {
+  for (way_there, commands) in places {
     var events: List<tui.Event> = [:paste("{char}")]
     if not commands.contains("{char}") { events.push(:key(:char(char), :plain)) }
 
     for event in events {
-      var screen = copy start
+      var screen = Desk.new(league_of("A B"))
+      _ = screen.press(way_there)
       screen.session.send_event(event)
       _ = screen.press("7")
       kept = if char.is_unsafe_to_print() { '\u{fffd}' } else { char }
@@ -163,6 +162,12 @@ test "a character that isn't a command begins a number, as does any paste" (stra
     }
   }
 }
+
+test "a character that isn't a command begins a number, as does any paste" {
+  check_as_first(Char(u8(each(32..127))))
+}
+
+test "a character from outside ASCII begins a number too" (stray: Char) { check_as_first(stray) }
 
 test "no key in a score passes without a trace, except those that work the terminal" (number: u8) {
   var keys: List<tui.Key> = [:enter, :tab, :backspace, :escape, :insert, :delete, :function(number)]
