@@ -167,3 +167,12 @@ test "each result is drawn where its home team's row meets its away team's colum
       "3 Cedar · 5-6 ░░░",
     ]
 }
+
+test "on a narrow screen, a score is whole or visibly cut" {
+  season = three_teams(["Ash 21-150 Birch"])
+  for columns in 30..45 {
+    var screen = Desk.new(season, (columns, 24))
+    cell = screen.cell()
+    expect cell == "21-150" or cell == "" or cell.ends_with("…")
+  }
+}

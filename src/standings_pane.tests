@@ -40,6 +40,21 @@ test "with the focus it has every column, and the arrows follow the table's orde
   expect screen.press(down).contains("Dale is 4th, with 0 points.")
 }
 
+test "on a narrow screen, a team's points are whole or visibly cut" {
+  var season = league_of("A B", ["A 1-0 B"])
+  season.rules.win_points = 248
+  for columns in 30..45 {
+    words = Desk.new(season, (columns, 24)).press("\t").lines()[3].replace("│", " ").words().list()
+    expect not words.has("2") and not words.has("24")
+  }
+}
+
+test "a withdrawn team's line isn't cut short when there's room for it" {
+  var season = league_of("A Wanderers")
+  season.set_withdrawn(1, true)
+  expect Desk.new(season).press("").contains("Wanderers (withdrawn)")
+}
+
 test "a shared place is called joint" {
   expect Desk.new(league_of("A B")).press("\t").contains("A is joint 1st, with 0 points.")
 }

@@ -54,6 +54,14 @@ test "a large tie scrolls both ways" {
   expect screen.press(down.repeat(40)).contains("share 1st place")
 }
 
+test "scrolling sideways doesn't cut the start off a score" {
+  var season = league_of("A B C D E F G H I J K L", ["A 121-99 B", "B 121-99 A"])
+  season.rules.win_points = 0
+
+  scrolled = Desk.new(season).press("t{right}")
+  expect scrolled.contains(" 121-99 ") and not scrolled.contains(" 1-99 ")
+}
+
 fn plain_cell(result: Outcome?) -> Text {
   match result {
     some(:score(home, away)) => "{home}-{away}"
