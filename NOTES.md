@@ -35,6 +35,7 @@
   isn't 210-3. Anything else carries on as usual, so `2`, Enter, `-1` is 2-1.
 - A locked cell, on the diagonal or of a withdrawn team, takes text like any other, and refuses it.
 - An entry that's wider than the grid shows its end, after an ellipsis.
+- Anything else that doesn't fit ends in an ellipsis. A tie's games scroll by whole columns.
 - A cell holds one result, so a team hosts each opponent once.
 - A penalty is a deduction of points, and can take a team below zero. It doesn't count in
   head-to-head points.

@@ -53,7 +53,7 @@ pub data App {
   reason: Text = "",
   selected_penalty: Size = 0,
   selected_rule: Size = 0,
-  // How far a tie's tables are scrolled sideways.
+  // How many columns of a tie's games are scrolled out of sight.
   tie_column: Size = 0,
   notice: Notice? = none,
   // An export that main has yet to carry out.

@@ -44,14 +44,14 @@ fn draw(edit frame: Frame, state: App) {
     x = label_width + (away - left) * cell_width
     style = name_style(season, away, away == state.opponent)
     short_name = layout.abbreviated(state.name_of(away), cell_width - 1)
-    frame.put(x, 0, layout.centered("{away + 1}", cell_width), style)
-    frame.put(x, 1, layout.centered(short_name, cell_width), style)
+    layout.put(edit frame, x, 0, layout.centered("{away + 1}", cell_width), style)
+    layout.put(edit frame, x, 1, layout.centered(short_name, cell_width), style)
   }
 
   for home in top..bottom {
     y = heading_rows + home - top
     label = tui.truncate(row_label(season, home), label_width - 1)
-    frame.put(0, y, label, name_style(season, home, home == state.team))
+    layout.put(edit frame, 0, y, label, name_style(season, home, home == state.team))
     for away in left..right {
       draw_cell(
         edit frame,
@@ -86,7 +86,11 @@ fn draw_cell(
   is_cursor = state.pane is :grid and home == state.team and away == state.opponent
   if is_cursor and state.score is some(entry) {
     shown = " {unicode.truncate_start(entry.text, width - 2)}"
-    frame.put(at.0, at.1, unicode.pad_end(shown, width), Style { color: :yellow, reverse: true })
+    layout.put(edit frame, at.0, at.1, unicode.pad_end(shown, width), Style {
+      color: :yellow,
+      reverse: true,
+    })
+
     frame.cursor = (at.0 + tui.display_width(shown), at.1)
     return
   }
@@ -94,7 +98,7 @@ fn draw_cell(
   season = state.book.season
   text = cell_text(season, home, away)
   style = if is_cursor { Style { reverse: true } } else { cell_style(season, home, away) }
-  frame.put(at.0, at.1, layout.centered(text, width), style)
+  layout.put(edit frame, at.0, at.1, layout.centered(text, width), style)
 }
 
 pub fn cell_text(season: League, home: TeamId, away: TeamId) -> Text {

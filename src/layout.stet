@@ -1,5 +1,6 @@
 // Small helpers that the panes share.
-import extra/tui { Style }
+import unicode
+import extra/tui { Frame, Style }
 
 pub const muted = Style { dim: true }
 pub const heading = Style { bold: true }
@@ -17,6 +18,12 @@ pub fn border(is_focused: Bool) -> Style {
 pub fn first_shown(count: Size, room: Int, selected: Size) -> Size {
   if room <= 1 { return selected }
   (selected - room / 2).clamp(0, max(count - room, 0))
+}
+
+// Draws text short of the frame's last column, which is for the arrows that say there's more. If it
+// doesn't fit it ends in an ellipsis, so that part of a number isn't taken for the whole.
+pub fn put(edit frame: Frame, column: Int, row: Int, text: Str, style: Style) {
+  frame.put(column, row, unicode.truncate(text, frame.columns - 1 - column), style)
 }
 
 // Pads text on both sides to this many columns.

@@ -18,7 +18,8 @@ pub fn show(state: App, screen_width: Size) {
   is_full = is_focused or screen_width >= wide_screen
   name_width = min(screen_width / if is_focused { 4 } else { 6 }, layout.max_name_width)
   lines = table_lines(state, is_full, name_width)
-  width = min(margin + tui.display_width(lines[0]) + 1 + borders, screen_width)
+  widest = lines.map(line => tui.display_width(line)).max() else panic("the headings are a line")
+  width = min(margin + widest + 1 + borders, screen_width)
   ui.panel(
     "Standings",
     width: :fixed(width),
@@ -66,7 +67,7 @@ fn table_lines(state: App, is_full: Bool, name_width: Size) -> List<Text> {
 }
 
 fn draw(edit frame: Frame, state: App, lines: [Text]) {
-  frame.put(margin, 0, lines[0], layout.heading)
+  layout.put(edit frame, margin, 0, lines[0], layout.heading)
   if not state.has_teams() { return }
 
   teams = listed_teams(state)
@@ -75,7 +76,7 @@ fn draw(edit frame: Frame, state: App, lines: [Text]) {
   for position in top..bottom {
     y = 1 + position - top
     frame.put(0, y, bracket(state, teams[position], position), Style { color: :yellow })
-    frame.put(margin, y, lines[1 + position], row_style(state, teams[position]))
+    layout.put(edit frame, margin, y, lines[1 + position], row_style(state, teams[position]))
   }
 
   if top > 0 { frame.put(frame.columns - 1, 1, "▴", layout.accent) }

@@ -12,13 +12,14 @@ import ./standings { Round, Standings, Tie }
 import ./totals
 
 const opponent_width = 5
-const sideways_step = 10
+const column_gap = 2
 
 // The columns that the panel's borders, its padding and the scroll bar take.
 const frame_width = 5
 
-// The games scroll sideways, and the totals stay where they are.
-data TableLine { totals: Text, games: Text }
+// Each has a row of headings, and then one for each team. The games scroll sideways by whole
+// columns, so that no score loses its first digits, and the totals stay where they are.
+data SmallTable { totals: List<Text>, games: List<List<Text>> }
 
 pub fn show(edit state: App, screen_width: Size) {
   tie = state.book.ranked.tie_of(state.team)
@@ -26,22 +27,24 @@ pub fn show(edit state: App, screen_width: Size) {
   title = "Tie for {notes.ordinal(tie.place)} place, on {tie.points.with_noun("point", "points")}"
 
   // A round is one item of the list, so that only those near the screen are worked out.
-  var widest = 0
+  var furthest = 0
   ui.component(title, () => ui.panel(title, width: :fill, height: :fill, padding: (1, 0), () => {
     ui.scroll_list(
       "tie",
       tie.rounds.size,
-      index => widest = max(widest, draw_round(state, tie, index)),
+      index => furthest = max(furthest, draw_round(state, tie, index, screen_width - frame_width)),
     )
   }))
 
-  has_more = widest > state.tie_column + screen_width - frame_width
-  if has_more and ui.is_pressed(:right, help: "more games") { state.tie_column += sideways_step }
-  if ui.is_pressed(:left) { state.tie_column = max(state.tie_column - sideways_step, 0) }
+  has_more = state.tie_column < furthest
+  if has_more and ui.is_pressed(:right, help: "more games") { state.tie_column += 1 }
+  if ui.is_pressed(:left) {
+    state.tie_column = max(min(state.tie_column, furthest) - 1, 0)
+  }
 }
 
-// Returns the width of the round's table.
-fn draw_round(state: App, tie: Tie, index: Size) -> Int {
+// Returns how many columns the round's games can scroll by.
+fn draw_round(state: App, tie: Tie, index: Size, width: Int) -> Size {
   round = tie.rounds[index]
   if index == 0 {
     ui.label("Games among these {round.teams.size} teams", style: layout.accent)
@@ -50,21 +53,38 @@ fn draw_round(state: App, tie: Tie, index: Size) -> Int {
     ui.label("Restart: games among the {round.teams.size} still level", style: layout.accent)
   }
 
-  lines = small_table(state.book.season, state.book.ranked, round)
-  for position, line in lines {
-    ui.row(style: Style { bold: position == 0 }, () => {
-      ui.label(line.totals, width: :fixed(tui.display_width(line.totals)))
-      ui.label(line.games, width: :fill, first_column: state.tie_column)
-    })
+  small = small_table(state.book.season, state.book.ranked, round)
+  furthest = columns_to_scroll(small.games, width - tui.display_width(small.totals[0]))
+  first = min(state.tie_column, furthest)
+  grid = unicode.format_table(
+    small.games.map(cells => copy cells[first..]),
+    List.filled(round.teams.size - first, unicode.Align.right),
+  )
+  for y, games in grid.lines() {
+    ui.label("{small.totals[y]}{games}", style: Style { bold: y == 0 })
   }
 
   ui.label("")
   ui.text(notes.explain_round(state.book.season, tie, index))
-  tui.display_width(lines[0].totals) + tui.display_width(lines[0].games)
+  furthest
+}
+
+// How many columns have to be left out for the rest to fit the room. The last one always stays.
+fn columns_to_scroll(games: [List<Text>], room: Int) -> Size {
+  count = games[0].size
+  var needed = -column_gap
+  for column in reverse 0..count {
+    var widest = 0
+    for cells in games { widest = max(widest, tui.display_width(cells[column])) }
+    needed += column_gap + widest
+    if needed > room { return min(column + 1, count - 1) }
+  }
+
+  0
 }
 
 // The round's totals and the grid of its games, in the order that the teams finally stand in.
-fn small_table(season: League, ranked: Standings, round: Round) -> List<TableLine> {
+fn small_table(season: League, ranked: Standings, round: Round) -> SmallTable {
   placed = ranked.rows.filter(row => round.teams.has(row.team))
   teams = placed.map(row => row.team)
 
@@ -80,10 +100,7 @@ fn small_table(season: League, ranked: Standings, round: Round) -> List<TableLin
     games.push(teams.map(away => grid_pane.cell_text(season, row.team, away)))
   }
 
-  left = report.aligned(figures)
-  grid = unicode.format_table(games, List.filled(teams.size, unicode.Align.right))
-  right = grid.lines()
-  List.filled_by(left.size, y => TableLine { totals: "{left[y]} │ ", games: right[y] })
+  SmallTable { totals: report.aligned(figures).map(line => "{line} │ "), games }
 }
 
 pub fn handle_keys(edit state: App) {
