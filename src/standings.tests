@@ -40,6 +40,10 @@ test "teams that nothing separates share a place, in order of their names" {
   expect order(unbroken) == "1 Ash, 1 Birch, 1 Cedar, 4 Dale"
 }
 
+test "an accent doesn't send a team to the end of those that share a place" {
+  expect order(league_of("Zebra Étoile Everton Ash")) == "1 Ash, 1 Étoile, 1 Everton, 1 Zebra"
+}
+
 test "a penalty can make a tie, but doesn't count in its head-to-head games" {
   var season = league_of("A B", ["B 1-0 A"])
   season.add_penalty(1, 3, "")
