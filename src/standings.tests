@@ -1,3 +1,4 @@
+import random
 import ./samples { league_of, three_way_tie }
 
 fn order(season: League) -> Text {
@@ -42,6 +43,23 @@ test "teams that nothing separates share a place, in order of their names" {
 
 test "an accent doesn't send a team to the end of those that share a place" {
   expect order(league_of("Zebra Étoile Everton Ash")) == "1 Ash, 1 Étoile, 1 Everton, 1 Zebra"
+}
+
+test "teams that share a place are in the order that they'd have with no accents" (seed: u64) {
+  spellings = [
+    ["a", "A", "à", "Å"],
+    ["c", "C", "ç", "Č"],
+    ["e", "É", "e\u{301}", "ë"],
+    ["z", "Z", "ž", "Ż"],
+  ]
+  var rng = random.new(seed), season = league_of(""), plain = List<Text>()
+  for team in 0..8 {
+    letters = List.filled_by(3, _ => rng.below(4))
+    season.add_team("{letters.map(letter => spellings[letter][rng.below(4)]).join("")}{team}")
+    plain.push("{letters.map(letter => spellings[letter][0]).join("")}{team}")
+  }
+
+  expect of(season).rows.map(row => plain[row.team]) == plain.sorted()
 }
 
 test "a penalty can make a tie, but doesn't count in its head-to-head games" {
