@@ -44,6 +44,7 @@
   no goals count.
 - Head-to-head counts the games played so far, even if the tied teams haven't all met.
 - Teams that share a place are listed by name, and the places after it are skipped: 1, 2=, 2=, 4.
+  That order ignores case and accents, and follows no one language's alphabet.
 - A shared place gets a note in the export too, which says what was tried.
 - A withdrawn team's results stay in the grid, struck out. They and its penalties can't be changed
   until it's reinstated.

@@ -180,7 +180,18 @@ fn sharing(season: League, group: [TeamId], place: Int, points: Int) -> List<Row
 fn by_name(season: League, group: [TeamId]) -> List<TeamId> {
   claim is_permutation(result, group)
 
-  group.sorted_by(team => unicode.name_key(season.teams[team].name))
+  group.sorted_by(team => alphabetical_key(season.teams[team].name))
+}
+
+// Case doesn't count, and accents count only between names that are otherwise the same.
+fn alphabetical_key(name: Str) -> (Text, Text) {
+  key = unicode.name_key(name)
+  var letters = ""
+  for char in unicode.nfd(key).chars {
+    if unicode.category(char) is not :nonspacing_mark { letters.push_char(char) }
+  }
+
+  (letters, key)
 }
 
 fn first_to_separate(season: League, group: [TeamId]) -> Tiebreaker? {
