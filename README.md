@@ -64,6 +64,9 @@ order of rounds that have no team in common.
 **Changes to the league:**
 - Adding, renaming, removing, withdrawing or reinstating a team, or changing a penalty, leaves every
   result between the same two teams, and every other team's name and penalties as they were.
+- A penalty takes off just the points that were typed, or else there's a warning and no change.
+- The points for a win or a draw, and the goals for a forfeit, become the number that was typed for
+  that rule. No other rule, team or result changes, and text that isn't a number changes no rule.
 - A team can be removed just when it has no results and no penalties.
 - A withdrawn team's results and penalties can't be changed. Withdrawing a team and reinstating it
   gives back the same league.
@@ -79,8 +82,9 @@ order of rounds that have no team in common.
 - That score goes in the cursor's cell with the home team's goals first, and nothing else in the
   league changes. The same goes for a forfeit, or clearing a cell. If the cell is locked, there's a
   warning and no change.
-- An empty entry leaves the league alone. Any other text is refused: that step sets a warning, and
-  leaves the league, the standings, the cursor and the text as they were.
+- An empty entry leaves the league alone. Any other text is refused, as is a score in a locked cell:
+  that step sets a warning, and leaves the league, the standings, the cursor and the text as they
+  were.
 
 **Files,** as far as the calls to the file library, which is trusted to do what it says:
 - Only a save, an export and the rescue of unsaved work write files. The rescue never replaces one.

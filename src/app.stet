@@ -4,7 +4,7 @@ import ./export
 import ./league { League, Outcome, Penalty, Refusal, TeamId }
 import ./notes
 import ./rulebook
-import ./rules { Count }
+import ./rules { Count, Rules }
 import ./scorebook { Scorebook }
 
 // The part of the screen that takes the keys.
@@ -198,6 +198,15 @@ pub fn App.start_penalty(edit self) {
 pub fn App.add_penalty(edit self) {
   claim league.changes_only_team(old @book.season.value, @book.season.value, old @team)
 
+  // Either there's a warning and no change, or the team loses just the points that were typed.
+  spec was = old @penalties()
+  claim if not has_warned(old self, self) {
+    now = @book.season.teams[old @team].penalties
+    now.size == was.size + 1
+      and was.is_prefix_of(now)
+      and rulebook.is_number(old @typed, now[was.size].points)
+  }
+
   points = @typed_count() else return
   (team, reason) = (@team, copy @reason)
   change = "Took {points.with_noun("point", "points")} from {@name_of(team)}"
@@ -225,6 +234,23 @@ pub fn App.setting_text(self, setting: Setting) -> Text {
 }
 
 pub fn App.change_setting(edit self, setting: Setting) {
+  // A number that's typed goes in that rule, and in no other.
+  spec was = old @book.season.rules
+  claim @book.season.teams == old @book.season.teams
+    and @book.season.results == old @book.season.results
+  claim every count: Count {
+    if rulebook.is_number(old @typed, count) {
+      @book.season.rules == match setting {
+        :league_name => was
+        :win_points => Rules { ..was, win_points: count }
+        :draw_points => Rules { ..was, draw_points: count }
+        :forfeit_goals => Rules { ..was, forfeit_goals: count }
+      }
+    }
+  }
+
+  claim @book.season.rules == was or parse_count(old @typed) is not none
+
   (name, change) = (copy @typed, "{setting.title}: {@typed.trim()}")
   var scoring = copy @book.season.rules
   match setting {
@@ -377,9 +403,7 @@ spec fn has_entered(before: App, after: App, outcome: Outcome?) -> Bool {
   (was, now, home, away) =
     (before.book.season.value, after.book.season.value, before.team, before.opponent)
   if home >= was.teams.size or away >= was.teams.size { return false }
-  if is_locked(before) {
-    return now == was and after.notice is some(notice) and notice.is_problem
-  }
+  if is_locked(before) { return has_warned(before, after) }
 
   now.name == was.name
     and now.teams == was.teams
@@ -388,6 +412,13 @@ spec fn has_entered(before: App, after: App, outcome: Outcome?) -> Bool {
       now.results[row][column]
         == if row == home and column == away { outcome } else { was.results[row][column] }
     }
+}
+
+// There's a warning, and the league is as it was.
+spec fn has_warned(before: App, after: App) -> Bool {
+  after.book.season.value == before.book.season.value
+    and after.notice is some(notice)
+    and notice.is_problem
 }
 
 // The cursor is where a team meets itself, or on a game of a team that has withdrawn.
