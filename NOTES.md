@@ -1,6 +1,16 @@
 # Notes
 
 ## Open questions about the spec
+- **Should `w`, `u` and `x` ask first?** They act at once, and are next to the digits. So `w-1`, as a
+  slip for `2-1`, withdraws the row's team before the rest is refused. Undo takes it back.
+- **Should the list of penalties stay open after Delete?** It closes, so a second Delete, meant for
+  the next penalty, clears the result under the grid's cursor. Undo takes it back.
+- **Should quitting check that the file still has my work?** Only a save checks. So if another
+  program removes or replaces the file after the last change, nothing is said. A check would also
+  complain whenever a second copy had rightly carried on from this one.
+- **Should long names keep their ends on the screen?** They keep their starts, so in 80 columns
+  "Red Lion Wanderers A" and "B" look the same in the tables. The status line and the export have
+  them in full.
 
 ## Rules that must always hold
 1. A team's totals are what its results and penalties add up to, and the standings always show the
@@ -26,7 +36,8 @@
 - Enter, a paste or any character that isn't a command begins a score, or a line of points in the
   rules. From then on, every printable character that's typed is part of it, and none is a command.
   So is a paste, whose tabs and line breaks become a mark that's refused.
-- In a score, a key that has no use there, such as Tab or Delete, leaves that mark too.
+- In a score, a key that has no use there, such as Tab or Delete, leaves that mark too. A dialog's
+  field is an ordinary line of text, which ignores such a key.
 - Enter, or a key that moves the cursor, records a score only if the whole text is two whole numbers
   with one dash, one colon or just spaces between them. Spaces around either number are allowed.
 - Any other text, even just spaces, is refused, and stays with the cursor until it's corrected or Esc
@@ -52,6 +63,7 @@
 - Two teams can't have names that differ only in case.
 - Undo goes back to the start of the run, and no further.
 - An export asks before it replaces a file, and never replaces the open league's own.
+- A league's file in the working folder can't be a link to somewhere outside it. Name the real file.
 - A save that fails is shown, and tried again every two seconds. A file that another program has
   changed is left alone. Work that's still unsaved at the end goes in unsaved-league-N.json in the
   working folder, or failing that is printed, and the exit code is 1.

@@ -15,7 +15,7 @@ where the home team's row meets the away team's column, and type the score.
 | Key | Does |
 |-|-|
 | `2-1` Enter | Records a score, as do `2:1` and `2 1`. Anything else is refused: Backspace corrects it, and Esc cancels it |
-| Enter, Delete | Opens a result for correcting, with its score already typed, or clears it |
+| Enter, Delete | Opens a result for correcting, with its score already typed, or clears it. Backspace clears it too |
 | `f` | Records a forfeit. In the grid, F forfeited and W won |
 | Tab | Switches between the grid and the standings, where a bracket joins tied teams |
 | Enter, in the standings | Opens the selected team's tie: the table of games among just those teams, and another for each restart |
@@ -100,11 +100,13 @@ order of rounds that have no team in common.
 - The words and figures of the notes, the tables of a tie, and the rows on the screen and in the
   export, including that tied teams are listed by name. These are compared with a plain model on
   random leagues of up to seven teams. The export's footnotes and the grid have examples.
-- That each key gives the right command. Random commands, undo and redo are compared with a model.
-  The keys that set the points and order the tiebreakers have examples.
-- That the text in a cell is what was typed, and that a refused arrow key doesn't go on to move the
-  cursor. Random typing is compared with a model.
-- The screen at any size.
+- That each key gives the right command, and that adding, renaming, removing or penalizing a team
+  goes ahead when it should. Random commands, undo and redo are compared with a model. Setting the
+  points, ordering the tiebreakers and writing an export have examples.
+- That the text in a cell is what was typed, with no key dropped before or within it, and that a
+  refused arrow key doesn't go on to move the cursor. Random typing is compared with a model, and
+  cards with a slip are typed without regard to the warnings.
+- The screen at any size, and that from 20 columns up, a number is whole or ends in an ellipsis.
 - That each change is saved at once and reads back, including a full or failing disk, a power cut, a
   signal, and two copies at once.
 - Speed, on a finished league of 200 teams.
