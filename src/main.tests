@@ -67,10 +67,18 @@ test "a score that's refused isn't saved" with scenarios {
   })
 }
 
+test "a slip for a score's first digit leaves the file as it was" with scenarios {
+  scenarios.run(main, autostart: false, () => {
+    program = start_league()
+    press(program, "2-1\r{right}u-1\r", `Undo "A 2-1 B"?`)
+    expect league_in("league.json") == league_of("A B", ["A 2-1 B"])
+  })
+}
+
 test "Ctrl-C isn't a success" with scenarios {
   scenarios.run(main, autostart: false, () => {
     program = start_league()
-    program.type_text("{each("", "2-")}\x03")
+    program.type_text("{each("", "2-", "w")}\x03")
     expect program.wait_for_exit(1s) == 130
   })
 }

@@ -1,0 +1,84 @@
+import ./desk { Desk, down, escape, right }
+import ./league { League }
+import ./samples { league_of }
+
+const question_hint = "y goes ahead. n or Esc cancels."
+
+fn three_teams(games: [Str] = []) -> League { league_of("Ash Birch Cedar", games) }
+
+fn Desk.season(self) -> League { @state.book.season.value }
+
+fn Desk.points_of_ash(self) -> Int {
+  (@state.book.ranked.rows.first_where(row => row.team == 0) else panic("Ash isn't listed")).points
+}
+
+test "u as a slip for 7 asks, and undoes nothing" {
+  var screen = Desk.new(three_teams())
+  expect screen.press("2-1\r{right}u-1\r").contains(`Undo "Ash 2-1 Birch"?`)
+  expect screen.season() == three_teams(["Ash 2-1 Birch"])
+
+  _ = screen.press("{escape}7-1\r")
+  expect screen.season() == three_teams(["Ash 2-1 Birch", "Ash 7-1 Cedar"])
+  expect screen.points_of_ash() == 6
+}
+
+test "w and x ask first, in the grid and in the standings" {
+  var screen = Desk.new(three_teams())
+  asked = screen.press("{each("", "\t")}w-1\r")
+  expect asked.contains("Withdraw Ash?") and asked.contains("0 of 6 games")
+  expect screen.press("n").contains("0 of 6 games") and screen.state.dialog is none
+
+  expect screen.press("wy").contains("0 of 2 games")
+  expect screen.press("w").contains("Reinstate Ash?")
+  expect screen.press("y").contains("0 of 6 games")
+
+  expect screen.press("x").contains("Remove Ash?")
+  _ = screen.press(escape)
+  expect screen.season() == three_teams()
+  _ = screen.press("xy")
+  expect screen.season() == league_of("Birch Cedar")
+}
+
+test "only the first of a run of undos asks, and redo never does" {
+  games = ["Ash 2-1 Birch", "Ash 7-1 Cedar", "Birch 0-0 Cedar"]
+  var screen = Desk.new(three_teams())
+  _ = screen.press("2-1{right}7-1{down}0-0\ruyu")
+  expect screen.season() == three_teams(games[..1])
+  _ = screen.press("U")
+  expect screen.season() == three_teams(games[..2])
+  _ = screen.press("u")
+  expect screen.season() == three_teams(games[..1])
+
+  expect screen.press("{down}u").contains(`Undo "Ash 2-1 Birch"?`)
+  _ = screen.press("{escape}UU")
+  expect screen.season() == three_teams(games)
+
+  // A redo that's refused hasn't been carried out.
+  expect screen.press("Uu").contains(`Undo "Birch 0-0 Cedar"?`)
+}
+
+test "u asks in the rules too" {
+  var screen = Desk.new(three_teams())
+  expect screen.press("r{down}2\ru{down}5\r").contains(`Undo "Points for a win: 2"?`)
+  expect screen.season().rules.win_points == 2 and screen.state.selected_rule == 1
+  _ = screen.press("y")
+  expect screen.season() == three_teams()
+}
+
+test "what would be refused is refused with no question" {
+  (keys, refusal) = each(
+    ("u", "There's nothing to undo."),
+    ("2-1\ruyu", "There's nothing to undo."),
+    ("2-1\rx", "That team has results or penalties."),
+    ("p1\r\rx", "That team has results or penalties."),
+  )
+  var screen = Desk.new(three_teams())
+  expect screen.press(keys).contains(refusal) and screen.state.dialog is none
+}
+
+test "a question has a long name in full" {
+  var season = three_teams()
+  season.rename_team(0, "Red Lion and Station Road Working Men's Club Wanderers Reserves")
+  asked = Desk.new(season).press(each("w", "x"))
+  expect asked.contains("Reserves?") and asked.contains(question_hint)
+}
