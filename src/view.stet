@@ -6,6 +6,7 @@ import ./dialogs
 import ./export
 import ./grid_pane
 import ./layout
+import ./league { League }
 import ./report
 import ./rules_pane
 import ./standings_pane
@@ -13,6 +14,15 @@ import ./tie_pane
 
 // This runs again after every key or timer, so change the state only inside a handler.
 pub fn show(edit state: App) {
+  // In every pane and dialog, it takes a y to withdraw, reinstate or remove a team.
+  claim before League.set_withdrawn(_, _, _) {
+    last ui.is_pressed(key, _, _) returned true and key is :char('y')
+  }
+
+  claim before League.remove_team(_, _) {
+    last ui.is_pressed(key, _, _) returned true and key is :char('y')
+  }
+
   ui.intercept_keys(_ => {
     state.notice = none
     false

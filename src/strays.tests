@@ -1,0 +1,95 @@
+// Presses keys at random, in every pane and dialog, and looks for the harm that a stray one could
+// do. It goes by the keys, the screen and the scorebook, and knows nothing of how a key is handled.
+import random
+import extra/tui
+import ./desk { Desk }
+import ./samples { league_of }
+import ./scorebook { Scorebook }
+
+const question_hint = "y goes ahead. n or Esc cancels."
+
+fn typed(char: Char) -> tui.Event { :key(:char(char), :plain) }
+
+// Any key or paste, though mostly the likely ones.
+fn stray(edit rng: random.Rng, likely: [tui.Event]) -> tui.Event {
+  named: [tui.Key; 10] = [
+    :enter,
+    :escape,
+    :tab,
+    :delete,
+    :backspace,
+    :up,
+    :down,
+    :left,
+    :right,
+    :page_down,
+  ]
+  match rng.below(10) {
+    0 => :paste(["y", "n", "u", "2-1"][rng.below(4)])
+    1 => :key(:char(['y', 'n', 'u', 'h'][rng.below(4)]), tui.Mods.all[rng.below(tui.Mods.all.size)])
+    2 => typed(Char(u8(32 + rng.below(95))))
+    3 | 4 => :key(named[rng.below(named.size)], :plain)
+    else => likely[rng.below(likely.size)]
+  }
+}
+
+// What one key did, if it's something that has to be asked about or that goes through the history.
+type Step = undid(change: Text) | redid | changed_team(question: Text) | other
+
+fn step_between(before: Scorebook, after: Scorebook) -> Step {
+  var undone = copy before, redone = copy before
+  if undone.undo() is some(change) and undone == after { return :undid(change) }
+  if redone.redo() is not none and redone == after { return :redid }
+
+  for id, team in before.season.teams {
+    if after.season.teams.size < before.season.teams.size {
+      if after.season.find_team(team.name) is none { return :changed_team("Remove {team.name}?") }
+    } else if after.season.teams[id].is_withdrawn != team.is_withdrawn {
+      return :changed_team(
+        "{if team.is_withdrawn { "Reinstate" } else { "Withdraw" }} {team.name}?"
+      )
+    }
+  }
+
+  :other
+}
+
+test "only y, to a question that says so, withdraws, reinstates, removes or begins to undo" {
+  var likely = "wwxuuuUyyyyr".chars.map(char => typed(char))
+  likely.extend([:key(:escape, :plain), :key(:escape, :plain), :key(:escape, :plain)])
+
+  var agreed = 0, repeated = 0
+  for seed in 0..60 {
+    var rng = random.new(u64(seed)), screen = Desk.new(league_of("A B C D", ["B 1-0 C"]))
+    var shown = screen.press(""), previous: Step = :other
+    for _ in 0..80 {
+      (before, asked, event) = (screen.state.book, shown, stray(edit rng, likely))
+      screen.session.send_event(event)
+      shown = screen.press("")
+      if screen.session.has_quit() { break }
+
+      step = step_between(before, screen.state.book)
+      match step {
+        :undid(_) if event == typed('u') and previous is :undid(_) | :redid => repeated += 1
+        :undid(change) => expect event == typed('y') and asked.contains("Undo \"{change}\"?")
+        :changed_team(question) => expect event == typed('y') and asked.contains(question)
+        :redid | :other => {}
+      }
+
+      if asked.contains(question_hint) {
+        if event == typed('y') {
+          expect step is :undid(_) | :changed_team(_) and screen.state.dialog is none
+          agreed += 1
+        } else if event == typed('n') or event == :key(:escape, :plain) {
+          expect screen.state.book == before and screen.state.dialog is none
+        } else {
+          expect screen.state.book == before and shown == asked
+        }
+      }
+
+      previous = step
+    }
+  }
+
+  expect agreed > 100 and repeated > 10
+}
