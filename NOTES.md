@@ -1,8 +1,6 @@
 # Notes
 
 ## Open questions about the spec
-- **Should `w`, `u` and `x` ask first?** They act at once, and are next to the digits. So `w-1`, as a
-  slip for `2-1`, withdraws the row's team before the rest is refused. Undo takes it back.
 - **Should the list of penalties stay open after Delete?** It closes, so a second Delete, meant for
   the next penalty, clears the result under the grid's cursor. Undo takes it back.
 - **Should quitting check that the file still has my work?** Only a save checks. So if another
@@ -27,6 +25,8 @@
 9. A refused score changes nothing in the league.
 10. Adding, renaming or removing a team, or changing a penalty, leaves every result as it was.
 11. Undo gives back exactly the earlier league, and redo the later one.
+12. A team is withdrawn, reinstated or removed, or a run of undos begun, only after I answer `y`.
+    Cancelling leaves the league, undo and redo as they were.
 
 ## Other rules
 - A new league has 3 points for a win and 1 for a draw. A loss is always worth nothing.
@@ -62,6 +62,10 @@
 - Only a team with no results and no penalties can be removed.
 - Two teams can't have names that differ only in case.
 - Undo goes back to the start of the run, and no further.
+- The question for `w`, `x` or `u` names the team and what would happen to it, or the change that
+  would be undone. What would be refused anyway is refused with no question.
+- Undo and redo can take back or repeat a withdrawal or a removal, with no question of its own.
+- Any other key or a paste ends a run of undos, and so does an undo or a redo that's refused.
 - An export asks before it replaces a file, and never replaces the open league's own.
 - A league's file in the working folder can't be a link to somewhere outside it. Name the real file.
 - A save that fails is shown, and tried again every two seconds. A file that another program has

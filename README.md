@@ -26,6 +26,10 @@ where the home team's row meets the away team's column, and type the score.
 | `e` | Exports the standings to a text file in the working folder |
 | `u` `U` `?` `q` | Undo, redo, help, quit |
 
+`w`, `x` and `u` ask first. `y` goes ahead, Esc or `n` cancels, and other keys but Ctrl-C leave the
+question open. A `u` straight after an undo or a redo doesn't ask, so three steps back is `u` `y` `u`
+`u`. Redo never asks.
+
 The export has a note under each tie:
 
     Pos  Team    P  W  D  L  F  A  GD  Pts
@@ -68,6 +72,7 @@ order of rounds that have no team in common.
 - The points for a win or a draw, and the goals for a forfeit, become the number that was typed for
   that rule. No other rule, team or result changes, and text that isn't a number changes no rule.
 - A team can be removed just when it has no results and no penalties.
+- On any screen, nothing but `y` withdraws, reinstates or removes a team, apart from undo and redo.
 - A withdrawn team's results and penalties can't be changed. Withdrawing a team and reinstating it
   gives back the same league.
 - No team has a result against itself, and no two names differ only in case. That relies on the
@@ -103,6 +108,8 @@ order of rounds that have no team in common.
 - That each key gives the right command, and that adding, renaming, removing or penalizing a team
   goes ahead when it should. Random commands, undo and redo are compared with a model. Setting the
   points, ordering the tiebreakers and writing an export have examples.
+- That the `y` answers a question that names the right team or change, that a run of undos needs
+  one, and that any other answer changes nothing. Keys are pressed at random in every pane.
 - That the text in a cell is what was typed, with no key dropped before or within it, and that a
   refused arrow key doesn't go on to move the cursor. Random typing is compared with a model, and
   cards with a slip are typed without regard to the warnings.

@@ -19,7 +19,11 @@ pub type Dialog =
   | setting(Setting)
   | export
   | replace_export
+  | confirm(Command)
   | help
+
+// These wait for a y, since their keys are easy to hit by mistake for a score's first digit.
+pub type Command = toggle_withdrawal | remove_team | undo
 
 pub table Setting | title: Str            | description: Str {
   league_name     | "League name"         | "This heads the screen and the export."
@@ -56,6 +60,9 @@ pub data App {
   // How many columns of a tie's games are scrolled out of sight.
   tie_column: Size = 0,
   notice: Notice? = none,
+  // Whether the latest key carried out an undo or a redo, and whether the one before it did.
+  has_retraced: Bool = false,
+  had_retraced: Bool = false,
   // An export that main has yet to carry out.
   pending_export: export.Request? = none,
   // Why the league isn't saved. It's shown for as long as that lasts.
@@ -77,6 +84,12 @@ pub fn App.open(edit self, dialog: Dialog, typed: Str = "") {
   @typed = typed
 }
 
+// This comes before anything else handles a key or a paste.
+pub fn App.begin_key(edit self) {
+  @notice = none
+  @had_retraced = replace(edit @has_retraced, false)
+}
+
 pub fn App.tell(edit self, text: Str) { @notice = Notice { text } }
 
 pub fn App.warn(edit self, text: Str) { @notice = Notice { text, is_problem: true } }
@@ -93,11 +106,19 @@ pub fn App.apply(edit self, change: Str, make: fn(edit League) fails Refusal) ->
   true
 }
 
+// Asks first, unless this carries on a run of undos and redos, or there's nothing to undo.
+pub fn App.request_undo(edit self) {
+  claim old @had_retraced or @book.season.value == old @book.season.value
+
+  if @had_retraced or @book.last_change() is none { @undo() } else { @open(:confirm(:undo)) }
+}
+
 pub fn App.undo(edit self) {
   claim @book.season.value == (old @book).timeline()[max(old @book.position() - 1, 0)]
 
   if @book.undo() is some(change) {
     @tell("Undone: {change}")
+    @has_retraced = true
   } else {
     @warn("There's nothing to undo.")
   }
@@ -111,6 +132,7 @@ pub fn App.redo(edit self) {
 
   if @book.redo() is some(change) {
     @tell("Redone: {change}")
+    @has_retraced = true
   } else {
     @warn("There's nothing to redo.")
   }
@@ -163,6 +185,11 @@ pub fn App.rename_team(edit self) {
   (team, name) = (@team, copy @typed)
   change = "Renamed {@name_of(team)} to {name.trim()}"
   if @apply(change, (edit season) => season.rename_team(team, name)) { @dialog = none }
+}
+
+pub fn App.request_removal(edit self) {
+  if @book.season.has_history(@team) { return @warn(Refusal.has_history.message) }
+  @open(:confirm(:remove_team))
 }
 
 pub fn App.remove_team(edit self) {

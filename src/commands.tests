@@ -51,13 +51,14 @@ fn Plain.rename(edit self, row: Size, name: Str) -> Text {
 fn Plain.remove(edit self, row: Size) -> Text {
   team = @teams[row]
   has_played = @games.any(game => game.home == team.name or game.away == team.name)
-  if not has_played and team.penalties.is_empty() { _ = @teams.remove(row) }
-  "x"
+  if has_played or not team.penalties.is_empty() { return "x" }
+  _ = @teams.remove(row)
+  "xy"
 }
 
 fn Plain.toggle_withdrawal(edit self, row: Size) -> Text {
   @teams[row].is_withdrawn = not @teams[row].is_withdrawn
-  "w"
+  "wy"
 }
 
 fn Plain.penalize(edit self, row: Size, points: Int) -> Text {
@@ -129,7 +130,8 @@ test "each command changes just what it says, and undo and redo retrace them" (s
     times = 1 + rng.below(3)
     match rng.below(10) {
       0 => {
-        _ = screen.press("u".repeat(times))
+        answer = if position > 0 { "y" } else { "" }
+        _ = screen.press("u{answer}{"u".repeat(times - 1)}")
         position = max(position - times, 0)
       }
       1 => {

@@ -1,6 +1,6 @@
 // The questions that open over the panes.
 import extra/term_ui as ui
-import ./app { App, Dialog }
+import ./app { App, Command, Dialog }
 import ./layout
 import ./league { Outcome }
 import ./notes
@@ -41,6 +41,7 @@ pub fn show(edit state: App, dialog: Dialog) {
       state.request_export(may_replace: false)
     }
     :replace_export => replace_export(edit state)
+    :confirm(command) => confirm(edit state, command)
     :help => help(edit state)
   }
 }
@@ -97,6 +98,35 @@ fn replace_export(edit state: App) {
     if ui.is_pressed(:char('n')) { state.dialog = :export }
     footer(edit state, "y replaces it. n picks another name.")
   })
+}
+
+fn confirm(edit state: App, command: Command) {
+  ui.dialog("confirm", "Are you sure?", () => {
+    ui.text(question(state, command))
+    if ui.is_pressed(:char('y')) {
+      state.dialog = none
+      match command {
+        :toggle_withdrawal => state.toggle_withdrawal()
+        :remove_team => state.remove_team()
+        :undo => state.undo()
+      }
+    }
+
+    if ui.is_pressed(:char('n')) { state.dialog = none }
+    footer(edit state, "y goes ahead. n or Esc cancels.")
+  })
+}
+
+fn question(state: App, command: Command) -> Text {
+  match command {
+    :toggle_withdrawal if state.is_withdrawn() => "Reinstate {state.name_of(state.team)}?"
+    :toggle_withdrawal => "Withdraw {state.name_of(state.team)}?"
+    :remove_team => "Remove {state.name_of(state.team)}?"
+    :undo => {
+      change = state.book.last_change() else panic("it only asks if there's a change to undo")
+      "Undo \"{change}\"?"
+    }
+  }
 }
 
 // A line of a form. Returns true at Enter.

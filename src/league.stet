@@ -116,15 +116,18 @@ pub fn League.remove_team(edit self, team: TeamId) {
     }
   }
 
-  if @has_results(team) or not @teams[team].penalties.is_empty() { fail Refusal.has_history }
+  if @has_history(team) { fail Refusal.has_history }
 
   _ = @teams.remove(team)
   _ = @results.remove(team)
   for edit row in @results { _ = row.remove(team) }
 }
 
-fn League.has_results(self, team: TeamId) -> Bool {
-  @results[team].any(cell => cell is not none) or @results.any(row => row[team] is not none)
+// Whether the team has a result or a penalty.
+pub fn League.has_history(self, team: TeamId) -> Bool {
+  @results[team].any(cell => cell is not none)
+    or @results.any(row => row[team] is not none)
+    or not @teams[team].penalties.is_empty()
 }
 
 // Withdraws or reinstates a team. Its results stay in the grid either way.

@@ -56,6 +56,9 @@ pub fn Scorebook.apply(edit self, change: Str, make: fn(edit League) fails Refus
   @switch_to(Frozen.of(draft))
 }
 
+// The change that would be undone next.
+pub fn Scorebook.last_change(self) -> Text? { @past.last()?.change }
+
 // Returns the change that was undone, or none if there wasn't one.
 pub fn Scorebook.undo(edit self) -> Text? {
   claim (result is none) == (old @position() == 0)

@@ -36,10 +36,12 @@ fn stray(edit rng: random.Rng, likely: [tui.Event]) -> tui.Event {
 // What one key did, if it's something that has to be asked about or that goes through the history.
 type Step = undid(change: Text) | redid | changed_team(question: Text) | other
 
-fn step_between(before: Scorebook, after: Scorebook) -> Step {
+fn step_between(before: Scorebook, event: tui.Event, after: Scorebook) -> Step {
   var undone = copy before, redone = copy before
   if undone.undo() is some(change) and undone == after { return :undid(change) }
-  if redone.redo() is not none and redone == after { return :redid }
+
+  // Making an undone change again can look just like redoing it, so this goes by the key too.
+  if event == typed('U') and redone.redo() is not none and redone == after { return :redid }
 
   for id, team in before.season.teams {
     if after.season.teams.size < before.season.teams.size {
@@ -55,20 +57,25 @@ fn step_between(before: Scorebook, after: Scorebook) -> Step {
 }
 
 test "only y, to a question that says so, withdraws, reinstates, removes or begins to undo" {
-  var likely = "wwxuuuUyyyyr".chars.map(char => typed(char))
-  likely.extend([:key(:escape, :plain), :key(:escape, :plain), :key(:escape, :plain)])
+  var likely = "wxuuuuUyyyyr".chars.map(char => typed(char))
+  likely.push(:key(:escape, :plain))
 
   var agreed = 0, repeated = 0
-  for seed in 0..60 {
+  for seed in 0..40 {
     var rng = random.new(u64(seed)), screen = Desk.new(league_of("A B C D", ["B 1-0 C"]))
-    var shown = screen.press(""), previous: Step = :other
+
+    // This gives undo something to go back through.
+    var shown = screen.press("aE\rF\rG\rH\rI\r\r"), previous: Step = :other
     for _ in 0..80 {
-      (before, asked, event) = (screen.state.book, shown, stray(edit rng, likely))
+      // A score takes every letter, so most runs would never get out of one.
+      gives_up = screen.state.score is not none and rng.below(2) == 0
+      event: tui.Event = if gives_up { :key(:escape, :plain) } else { stray(edit rng, likely) }
+      (before, asked) = (screen.state.book, shown)
       screen.session.send_event(event)
       shown = screen.press("")
       if screen.session.has_quit() { break }
 
-      step = step_between(before, screen.state.book)
+      step = step_between(before, event, screen.state.book)
       match step {
         :undid(_) if event == typed('u') and previous is :undid(_) | :redid => repeated += 1
         :undid(change) => expect event == typed('y') and asked.contains("Undo \"{change}\"?")

@@ -24,7 +24,7 @@ pub fn show(edit state: App) {
   }
 
   ui.intercept_keys(_ => {
-    state.notice = none
+    state.begin_key()
     false
   })
 
@@ -96,16 +96,16 @@ fn pane_keys(edit state: App) {
 fn team_keys(edit state: App) {
   if ui.is_pressed(:char('p'), help: "penalty") { state.open_penalties() }
   if ui.is_pressed(:char('w'), help: if state.is_withdrawn() { "reinstate" } else { "withdraw" }) {
-    state.toggle_withdrawal()
+    state.open(:confirm(:toggle_withdrawal))
   }
 
   if ui.is_pressed(:char('n')) { state.open(:rename_team, copy state.name_of(state.team)) }
-  if ui.is_pressed(:char('x')) { state.remove_team() }
+  if ui.is_pressed(:char('x')) { state.request_removal() }
 }
 
 fn league_keys(edit state: App) {
   if state.pane is not :tie {
-    if ui.is_pressed(:char('u'), help: "undo") { state.undo() }
+    if ui.is_pressed(:char('u'), help: "undo") { state.request_undo() }
     if ui.is_pressed(:char('U')) { state.redo() }
   }
 

@@ -15,8 +15,8 @@ test "a result can be corrected, cleared and brought back" {
   played = league_of("A B", ["A 2-1 B"])
   expect after_typing(played, "\r{backspace}5\r") == league_of("A B", ["A 2-5 B"])
   expect after_typing(played, "7-7{escape}") == played
-  expect after_typing(played, each(delete, "{delete}uU")) == league_of("A B")
-  expect after_typing(played, "{delete}u") == played
+  expect after_typing(played, each(delete, "{delete}uyU")) == league_of("A B")
+  expect after_typing(played, "{delete}uy") == played
 }
 
 test "what isn't a score stays in its cell to be corrected" {
@@ -68,18 +68,18 @@ test "a forfeit is recorded for either team, or both" {
 test "w withdraws the selected team, locks its results, and reinstates it" {
   played = league_of("A B C", ["A 2-1 B", "B 1-1 C"])
   var screen = Desk.new(played)
-  withdrawn = screen.press("w")
+  withdrawn = screen.press("wy")
   expect withdrawn.contains("A (withdrawn)") and withdrawn.contains("1 of 2 games played")
   expect screen.press(each("5", "f", "\r", delete)).contains("locked until it's reinstated")
-  expect screen.press("{escape}\tw").contains("Reinstated A")
+  expect screen.press("{escape}\twy").contains("Reinstated A")
     and screen.state.book.season.value == played
 }
 
 test "a team can be renamed, or removed if it hasn't played" {
   played = league_of("A B C", ["A 2-1 B"])
   expect after_typing(played, "nsh\r") == league_of("Ash B C", ["Ash 2-1 B"])
-  expect after_typing(played, "x{down}{down}x") == league_of("A B", ["A 2-1 B"])
-  expect Desk.new(league_of("A")).press("\tx").contains("There are no teams yet")
+  expect after_typing(played, "x{down}{down}xy") == league_of("A B", ["A 2-1 B"])
+  expect Desk.new(league_of("A")).press("\txy").contains("There are no teams yet")
 }
 
 test "penalties are added with a reason, listed and removed" {
