@@ -1,4 +1,4 @@
-import ./desk { Desk, down, escape, right }
+import ./desk { Desk, backspace, delete, down, escape, right }
 import ./league { League }
 import ./samples { league_of }
 
@@ -81,4 +81,26 @@ test "a question has a long name in full" {
   season.rename_team(0, "Red Lion and Station Road Working Men's Club Wanderers Reserves")
   asked = Desk.new(season).press(each("w", "x"))
   expect asked.contains("Reserves?") and asked.contains(question_hint)
+}
+
+test "the list of penalties stays open as they're removed, and the result stays" {
+  var screen = Desk.new(three_teams())
+  _ = screen.press("2-1\rp1\rlate\rpa2\rcards\r")
+  expect screen.points_of_ash() == 0
+
+  _ = screen.press("p{delete}")
+  expect ui.highlighted_text(screen.render()).contains("2 points deducted (cards)")
+  expect screen.points_of_ash() == 1
+
+  expect screen.press("{delete}{delete}{backspace}").contains("No penalties are left.")
+  expect screen.season() == three_teams(["Ash 2-1 Birch"]) and screen.points_of_ash() == 3
+
+  _ = screen.press("{escape}uy")
+  expect screen.state.penalties().map(penalty => penalty.reason) == ["cards"]
+}
+
+test "a penalty can be added to a list that has been emptied" {
+  var screen = Desk.new(three_teams())
+  _ = screen.press("p1\rlate\rp{delete}a2\rcards\r")
+  expect screen.state.penalties().map(penalty => penalty.reason) == ["cards"]
 }
