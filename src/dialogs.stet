@@ -67,6 +67,12 @@ fn forfeit(edit state: App) {
 }
 
 fn penalties(edit state: App) {
+  // No key here changes a result. Only Esc leads back to the grid, where the next key could.
+  claim state.book.season.results == old state.book.season.results
+  claim if old state.dialog is not none and state.dialog is none {
+    any ui.is_pressed(key, _, _) returned true { key is :escape }
+  }
+
   lines = state.penalties().map(penalty => notes.penalty(penalty))
   ui.dialog("penalties", "Penalties for {state.name_of(state.team)}", () => {
     height: ui.Length = :fixed(min(lines.size, max_listed_penalties))

@@ -1,6 +1,7 @@
 // Presses keys at random, in every pane and dialog, and looks for the harm that a stray one could
 // do. It goes by the keys, the screen and the scorebook, and knows nothing of how a key is handled.
 import random
+import extra/term_ui as ui
 import extra/tui
 import ./desk { Desk }
 import ./samples { league_of }
@@ -99,4 +100,52 @@ test "only y, to a question that says so, withdraws, reinstates, removes or begi
   }
 
   expect agreed > 100 and repeated > 10
+}
+
+test "keys in the list of penalties remove just the selected one, and never reach the grid" (
+  seed: u64,
+) {
+  var rng = random.new(seed), season = league_of("A B", ["A 2-1 B"])
+
+  // There may be more than fit in the list.
+  var points = List.filled_by(1 + rng.below(14), index => index + 1), selected = 0
+  for taken in points { season.add_penalty(0, taken, "no. {taken}") }
+  is_locked = rng.below(8) == 0
+  season.set_withdrawn(0, is_locked)
+
+  var screen = Desk.new(season), versions: List<List<Int>> = []
+  _ = screen.press("p")
+  likely: [tui.Event; 3] = [:key(:delete, :plain), :key(:backspace, :plain), :key(:down, :plain)]
+  for _ in 0..30 {
+    event = stray(edit rng, likely)
+    match event {
+      // These leave the list, as they're meant to.
+      :key(:escape | :char('a'), :plain) => continue
+      :key(:delete | :backspace, :plain) => if not points.is_empty() and not is_locked {
+        versions.push(points)
+        _ = points.remove(selected)
+      }
+      :key(:up, :plain) => selected -= 1
+      :key(:down, :plain) => selected += 1
+      :key(:page_down, :plain) => selected += 10
+      else => {}
+    }
+
+    selected = selected.clamp(0, max(points.size - 1, 0))
+    screen.session.send_event(event)
+    frame = screen.render()
+    expect frame.text().contains("Penalties for A")
+    expect screen.state.book.season.results == season.results
+    expect screen.state.penalties().map(penalty => Int(penalty.points)) == points
+    expect frame.text().contains("No penalties are left.") == points.is_empty()
+    if points.get(selected) is some(taken) {
+      expect ui.highlighted_text(frame).contains("(no. {taken})")
+    }
+  }
+
+  // Each removal is its own step of undo.
+  for version in reverse versions {
+    screen.state.undo()
+    expect screen.state.penalties().map(penalty => Int(penalty.points)) == version
+  }
 }
