@@ -1,8 +1,6 @@
 # Notes
 
 ## Open questions about the spec
-- **Should the list of penalties stay open after Delete?** It closes, so a second Delete, meant for
-  the next penalty, clears the result under the grid's cursor. Undo takes it back.
 - **Should quitting check that the file still has my work?** Only a save checks. So if another
   program removes or replaces the file after the last change, nothing is said. A check would also
   complain whenever a second copy had rightly carried on from this one.
@@ -27,6 +25,7 @@
 11. Undo gives back exactly the earlier league, and redo the later one.
 12. A team is withdrawn, reinstated or removed, or a run of undos begun, only after I answer `y`.
     Cancelling leaves the league, undo and redo as they were.
+13. No key pressed in the list of penalties changes a result.
 
 ## Other rules
 - A new league has 3 points for a win and 1 for a draw. A loss is always worth nothing.
@@ -50,6 +49,8 @@
 - A cell holds one result, so a team hosts each opponent once.
 - A penalty is a deduction of points, and can take a team below zero. It doesn't count in
   head-to-head points.
+- The list of penalties stays open after Delete or Backspace, even when none is left. The next one is
+  selected, or the one before if the last was removed. Each removal is its own step of undo.
 - A forfeit is a win for the other team, by a score that the secretary chooses (3-0 at first). Its
   goals count in every total and tiebreaker, like any others. If both teams forfeit, both lose and
   no goals count.

@@ -69,6 +69,7 @@ order of rounds that have no team in common.
 - Adding, renaming, removing, withdrawing or reinstating a team, or changing a penalty, leaves every
   result between the same two teams, and every other team's name and penalties as they were.
 - A penalty takes off just the points that were typed, or else there's a warning and no change.
+- No key in the list of penalties changes a result, and only Esc closes it onto the pane behind.
 - The points for a win or a draw, and the goals for a forfeit, become the number that was typed for
   that rule. No other rule, team or result changes, and text that isn't a number changes no rule.
 - A team can be removed just when it has no results and no penalties.
@@ -110,6 +111,8 @@ order of rounds that have no team in common.
   points, ordering the tiebreakers and writing an export have examples.
 - That the `y` answers a question that names the right team or change, that a run of undos needs
   one, and that any other answer changes nothing. Keys are pressed at random in every pane.
+- That an open dialog keeps its keys from the pane behind it, and which penalty is selected after
+  one is removed.
 - That the text in a cell is what was typed, with no key dropped before or within it, and that a
   refused arrow key doesn't go on to move the cursor. Random typing is compared with a model, and
   cards with a slip are typed without regard to the warnings.

@@ -248,7 +248,9 @@ pub fn App.remove_penalty(edit self) {
 
   (team, index) = (@team, @selected_penalty)
   change = "Gave {@penalties()[index].points.with_noun("point", "points")} back to {@name_of(team)}"
-  if @apply(change, (edit season) => season.remove_penalty(team, index)) { @dialog = none }
+  if @apply(change, (edit season) => season.remove_penalty(team, index)) {
+    @selected_penalty = min(index, max(@penalties().size - 1, 0))
+  }
 }
 
 pub fn App.setting_text(self, setting: Setting) -> Text {

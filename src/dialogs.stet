@@ -75,6 +75,12 @@ fn penalties(edit state: App) {
 
   lines = state.penalties().map(penalty => notes.penalty(penalty))
   ui.dialog("penalties", "Penalties for {state.name_of(state.team)}", () => {
+    if ui.is_pressed(:char('a')) { state.start_penalty() }
+    if lines.is_empty() {
+      ui.text("No penalties are left.")
+      return footer(edit state, "a adds one. Esc closes.")
+    }
+
     height: ui.Length = :fixed(min(lines.size, max_listed_penalties))
     state.selected_penalty = ui.list(
       "list",
@@ -83,7 +89,6 @@ fn penalties(edit state: App) {
       height: height,
       index => ui.label(lines[index]),
     )
-    if ui.is_pressed(:char('a')) { state.start_penalty() }
     if ui.is_pressed(:delete) or ui.is_pressed(:backspace) { state.remove_penalty() }
     footer(edit state, "a adds one. Delete removes one. Esc closes.")
   })
