@@ -4,10 +4,10 @@ import system { FakeDisk, FakeEnv, FakeLog, FakeStdin, FakeStdout }
 import unix { FakeTerminal }
 import extra/tui
 import server/scenarios {
-  HostProcess, becomes_true, power_loss, read_file, run_command, set_disk_fault, start_command,
-  write_file,
+  HostProcess, becomes_true, power_loss, read_file, remove_file, run_command, set_disk_fault,
+  start_command, write_file,
 }
-import ./desk { escape, right }
+import ./desk { down, escape, left, right }
 import ./samples { league_of }
 
 fn screen(program: HostProcess) -> Text {
@@ -94,6 +94,53 @@ test "two copies that edit one file lose nothing of each other's" with scenarios
     kept = [league_in("league.json"), league_in("unsaved-league-2.json")]
     expect codes.sorted() == [0, 1] and read_file("unsaved-league-1.json") == "from another day"
     expect kept.has(league_of("A B", ["A 2-1 B"])) and kept.has(league_of("A B", ["A 0-5 B"]))
+  })
+}
+
+test "work that has gone from the file is kept at the end" with scenarios {
+  scenarios.run(main, autostart: false, () => {
+    program = start_league()
+    older = each(read_file("league.json"), none)
+    press(program, "2-1\r", "A 2-1 B")
+    if older is some(text) { write_file("league.json", text) } else { remove_file("league.json") }
+
+    program.type_text("q")
+    expect program.wait_for_exit(5s) == 1
+    expect program.terminal_output().contains("unsaved-league-1.json")
+    expect league_in("unsaved-league-1.json") == league_of("A B", ["A 2-1 B"])
+    expect read_file("league.json") == older
+  })
+}
+
+test "quitting says nothing if I changed nothing, or if the file has my work" with scenarios {
+  scenarios.run(main, autostart: false, () => {
+    reader = start_league()
+    theirs = saved.encode(league_of("C D"))
+    write_file("league.json", theirs)
+    reader.type_text("q")
+    expect reader.wait_for_exit(5s) == 0 and not reader.terminal_output().contains("crosstable:")
+    expect read_file("league.json") == theirs
+
+    writer = start_command("", has_terminal: true)
+    press(writer, "2-1\r", "C 2-1 D")
+    writer.type_text("q")
+    expect writer.wait_for_exit(5s) == 0 and not writer.terminal_output().contains("crosstable:")
+    expect read_file("unsaved-league-1.json") is none
+  })
+}
+
+test "my version is kept even if a second copy has rightly carried on from it" with scenarios {
+  scenarios.run(main, autostart: false, () => {
+    first = start_league()
+    press(first, "2-1\r", "A 2-1 B")
+    second = start_command("", has_terminal: true)
+    press(second, "{down}{left}0-5\r", "B 0-5 A")
+    first.type_text("q")
+    second.type_text("q")
+
+    expect first.wait_for_exit(5s) == 1 and second.wait_for_exit(5s) == 0
+    expect league_in("unsaved-league-1.json") == league_of("A B", ["A 2-1 B"])
+    expect league_in("league.json") == league_of("A B", ["A 2-1 B", "B 0-5 A"])
   })
 }
 
