@@ -2,6 +2,7 @@
 //
 // Keeps a league's results in a grid, with the standings beside it. Each change is saved in FILE.
 import cli
+import file_changes
 import io
 import screen_io { ScreenIo }
 import terminal
@@ -89,6 +90,13 @@ fn run_on_screen(edit state: State) -> ui.Ending {
 
 // Unsaved work goes in its own file if it can, or else in another, or else on the terminal.
 fn keep_work(edit state: State) {
+  // It only lets a changed league go in silence after reading it back from its file.
+  claim if succeeds and state.app.book.revision > 0 {
+    last file_changes.snapshot(path, _) returned found
+      and path == state.file.path
+      and found.bytes == saved.encode(state.app.book.season.value).bytes
+  }
+
   claim succeeds == state.is_saved()
   claim if fails {
     (any league_file.rescue(kept) returned _ { kept == state.app.book.season.value })

@@ -4,8 +4,8 @@ import system { FakeDisk, FakeEnv, FakeLog, FakeStdin, FakeStdout }
 import unix { FakeTerminal }
 import extra/tui
 import server/scenarios {
-  HostProcess, becomes_true, power_loss, read_file, remove_file, run_command, set_disk_fault,
-  start_command, write_file,
+  HostProcess, becomes_true, main_host, power_loss, read_file, remove_file, run_command,
+  set_disk_fault, start_command, write_file,
 }
 import ./desk { down, escape, left, right }
 import ./samples { league_of }
@@ -141,6 +141,66 @@ test "my version is kept even if a second copy has rightly carried on from it" w
     expect first.wait_for_exit(5s) == 1 and second.wait_for_exit(5s) == 0
     expect league_in("unsaved-league-1.json") == league_of("A B", ["A 2-1 B"])
     expect league_in("league.json") == league_of("A B", ["A 2-1 B", "B 0-5 A"])
+  })
+}
+
+type Meddling = untouched | rewritten | older | emptied | lengthened | removed | unreadable
+
+fn meddle(how: Meddling) {
+  held = read_file("league.json") else panic("league.json is missing")
+  match how {
+    :untouched => {}
+    :rewritten => write_file("league.json", held)
+    :older => write_file("league.json", saved.encode(league_of("A B")))
+    :emptied => write_file("league.json", "")
+    :lengthened => write_file("league.json", "{held}and more")
+    :removed => remove_file("league.json")
+    :unreadable => main_host().edit_disk(disk => disk.denied.push("league.json"))
+  }
+}
+
+type WayOut = quit | ctrl_c | term | hangup | interrupt
+
+// Ends the program, and returns its exit code.
+fn end(program: HostProcess, how: WayOut) -> Int {
+  match how {
+    :quit => program.type_text("q")
+    :ctrl_c => program.type_text("\x03")
+    :term => program.signal(:term)
+    :hangup => program.signal(:hup)
+    :interrupt => program.signal(:int)
+  }
+
+  program.wait_for_exit(10s) else panic("it didn't end")
+}
+
+test "however a run ends, my changes are in the file, or I'm told where they are" with scenarios {
+  scenarios.run(main, autostart: false, () => {
+    unchanged: League? = none
+    (keys, shown, mine) = each(
+      ("", "A v B", unchanged),
+      ("e\r", "Exported", unchanged),
+      ("2-1\r", "A 2-1 B", some(league_of("A B", ["A 2-1 B"]))),
+      ("2-1\ruy", "Undone", some(league_of("A B"))),
+    )
+    (meddling, way_out) = (each(Meddling.all), each(WayOut.all))
+
+    program = start_league()
+    press(program, keys, shown)
+    meddle(meddling)
+    left_there = read_file("league.json")
+    code = end(program, way_out)
+    expect read_file("league.json") == left_there
+
+    if mine is some(season) and (meddling is :unreadable or left_there != saved.encode(season)) {
+      expect league_in("unsaved-league-1.json") == season
+      expect program.terminal_output().contains("unsaved-league-1.json")
+      if way_out is :quit | :ctrl_c { expect code == 1 }
+    } else {
+      expect read_file("unsaved-league-1.json") is none
+      expect not program.terminal_output().contains("crosstable:")
+      if way_out is :quit { expect code == 0 }
+    }
   })
 }
 
