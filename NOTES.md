@@ -1,9 +1,6 @@
 # Notes
 
 ## Open questions about the spec
-- **Should quitting check that the file still has my work?** Only a save checks. So if another
-  program removes or replaces the file after the last change, nothing is said. A check would also
-  complain whenever a second copy had rightly carried on from this one.
 - **Should long names keep their ends on the screen?** They keep their starts, so in 80 columns
   "Red Lion Wanderers A" and "B" look the same in the tables. The status line and the export have
   them in full.
@@ -26,6 +23,7 @@
 12. A team is withdrawn, reinstated or removed, or a run of undos begun, only after I answer `y`.
     Cancelling leaves the league, undo and redo as they were.
 13. No key pressed in the list of penalties changes a result.
+14. When a run ends, the changes that I made are in the league's file, or I'm told where they are.
 
 ## Other rules
 - A new league has 3 points for a win and 1 for a draw. A loss is always worth nothing.
@@ -72,3 +70,7 @@
 - A save that fails is shown, and tried again every two seconds. A file that another program has
   changed is left alone. Work that's still unsaved at the end goes in unsaved-league-N.json in the
   working folder, or failing that is printed, and the exit code is 1.
+- A run that changed the league reads its file back at the end, even after Ctrl-C or a signal. If it
+  differs by a byte, is missing or can't be read, it's left alone and the work counts as unsaved.
+- A run that changed nothing neither checks nor writes at the end. A change that was undone counts
+  as a change, and an export doesn't.

@@ -9,6 +9,11 @@ beside it follow each score, and every tie is explained.
 
 With no file named, it uses league.json. Every change is saved at once.
 
+If you changed anything, it checks at the end that the file still holds what it last saved. If not,
+it leaves the file alone, keeps your version in unsaved-league-N.json, says so and exits with 1. It
+can't tell why the file changed, so this also happens when a second copy has rightly carried on from
+yours. A kill or a power cut leaves no time for the check.
+
 A new league asks for its teams: type each name and Enter, and Enter again to finish. Then move to
 where the home team's row meets the away team's column, and type the score.
 
@@ -99,8 +104,8 @@ order of rounds that have no team in common.
 - An export replaces a file only if its request allows that, and after checking that it isn't the
   league's own. That the request allows it only after `y` is tested.
 - A save counts as done only if it wrote the current league. When the screen closes or fails, a
-  league that's marked as unsaved is saved, put in a new file or printed. That every change marks it
-  is tested.
+  league that this run has changed is read back from its file just as it would be saved, or else put
+  in a new file or printed. If the run changed nothing, that step neither reads nor writes the file.
 
 ## What's only tested
 - The words and figures of the notes, the tables of a tie, and the rows on the screen and in the
@@ -119,4 +124,5 @@ order of rounds that have no team in common.
 - The screen at any size, and that from 20 columns up, a number is whole or ends in an ellipsis.
 - That each change is saved at once and reads back, including a full or failing disk, a power cut, a
   signal, and two copies at once.
+- The message and the exit code when work has gone from the file, for each way of ending a run.
 - Speed, on a finished league of 200 teams.

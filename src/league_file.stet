@@ -26,6 +26,14 @@ pub fn LeagueFile.contents(self) -> League? {
   saved.decode(try @known.bytes)
 }
 
+// Reads the file again, and says whether it's just what saving this league wrote. One that can't be
+// read doesn't count, whatever the reason.
+pub fn LeagueFile.holds(self, season: League) -> Bool {
+  encoded = saved.encode(season).into_bytes()
+  current = file_changes.snapshot(@path, max_bytes: encoded.size) catch _ { return false }
+  current.bytes == encoded
+}
+
 // Fails with `changed`, and leaves the file alone, if something else has written to it.
 pub fn LeagueFile.save(edit self, season: League) {
   // It only replaces what this run read from the file, or itself tried to write there.

@@ -88,23 +88,34 @@ fn run_on_screen(edit state: State) -> ui.Ending {
   ending
 }
 
-// Unsaved work goes in its own file if it can, or else in another, or else on the terminal.
+// Unsaved work goes in its own file if it can. Work that isn't there in the end goes in another, or
+// else on the terminal.
 fn keep_work(edit state: State) {
   // It only lets a changed league go in silence after reading it back from its file.
-  claim if succeeds and state.app.book.revision > 0 {
+  spec has_changed = old state.app.book.revision != 0
+  claim if succeeds and has_changed {
     last file_changes.snapshot(path, _) returned found
       and path == state.file.path
       and found.bytes == saved.encode(state.app.book.season.value).bytes
   }
 
-  claim succeeds == state.is_saved()
+  claim if has_changed {
+    succeeds == (state.is_saved() and LeagueFile.holds returned true)
+  } else {
+    succeeds
+      and file_changes.snapshot never called
+      and LeagueFile.save never called
+      and league_file.rescue never called
+  }
+
   claim if fails {
     (any league_file.rescue(kept) returned _ { kept == state.app.book.season.value })
       or any Console.print(line) returned _ { line == saved.encode(state.app.book.season.value) }
   }
 
+  if state.app.book.revision == 0 { return }
   if not state.is_saved() { state.save() }
-  if state.is_saved() { return }
+  if state.is_saved() and state.file.holds(state.app.book.season) { return }
 
   name = league_file.rescue(state.app.book.season) catch e {
     Console.print(saved.encode(state.app.book.season))

@@ -286,6 +286,17 @@ test "an export never takes the league's own file, even before that's been saved
   })
 }
 
+test "a new league that was only exported isn't rescued" with scenarios {
+  scenarios.run(main, autostart: false, () => {
+    program = start_command("", has_terminal: true)
+    press(program, "\r", "There are no teams yet")
+    write_file("league.json", "theirs")
+    press(program, "e\r", "Exported")
+    program.type_text("q")
+    expect program.wait_for_exit(5s) == 0 and read_file("unsaved-league-1.json") is none
+  })
+}
+
 test "an export that fails says why" with scenarios {
   scenarios.run(main, autostart: false, () => {
     program = start_league()
