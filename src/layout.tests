@@ -1,6 +1,8 @@
 import random
 import ./desk { Desk, right }
 import ./league { League }
+import ./plain_pages { squeezed }
+import ./report
 
 // Every team has the same points, and the scores have three digits.
 fn high_scoring_league(edit rng: random.Rng) -> League {
@@ -49,4 +51,32 @@ test "a number on a screen of any width is one that a very wide screen has too" 
 
   // On an ordinary terminal, each of a tie's games can be scrolled into sight.
   if keys == "t" and columns >= 80 { expect whole.difference(seen).keys() == [] }
+}
+
+fn league_with(names: [Text]) -> League {
+  var season = League.new()
+  for name in names { season.add_team(name) }
+  season
+}
+
+test "a club's two teams keep the ends of their names" {
+  names: List<Text> = [
+    "Red Lion Wanderers A",
+    "Red Lion Wanderers B",
+    "Kings Head Rovers",
+    "Plough",
+  ]
+  var screen = Desk.new(league_with(names))
+  lines = screen.press("2-1\r").lines().map(line => squeezed(line))
+  expect lines[3].contains("1 Red Lion …s A 1 +1 3")
+  expect lines[4].contains("2= Kings Head R… 0 0 0")
+  expect lines[6].contains("4 Red Lion …s B 1 -1 0")
+
+  expect lines[3].starts_with("│ Red Red King Plou │")
+  expect lines[4].starts_with("│1 Red Lio…s A ░░░")
+  expect lines[5].starts_with("│2 Red Lio…s B ·")
+  expect lines[6].starts_with("│3 Kings Head… ·")
+
+  exported = report.text(screen.state.book.season)
+  expect names.all(name => exported.contains(name)) and not exported.contains("…")
 }
