@@ -80,3 +80,68 @@ test "a club's two teams keep the ends of their names" {
   exported = report.text(screen.state.book.season)
   expect names.all(name => exported.contains(name)) and not exported.contains("…")
 }
+
+// Names of one word that begin with Q, and are often alike at the start, the end or both.
+fn similar_names(edit rng: random.Rng) -> List<Text> {
+  var names = List<Text>()
+  for _ in 0..7 {
+    stem = "Queensbury-and-District-Wanderers".first_bytes([2, 5, 9, 12, 19, 33][rng.below(6)])
+    names.push_unique("{stem}{["", "-A", "-B", "-Old-Boys", "-New-Boys"][rng.below(5)]}")
+  }
+
+  names
+}
+
+// The names that come after a row's number or place, from top to bottom.
+fn row_names(lines: [Str]) -> List<Text> {
+  var found = List<Text>()
+  for line in lines {
+    words =
+      line.replace("│", " ").replace("╭", " ").replace("╰", " ").words().map(word => Text(word))
+    if words is [_, "(withdrawn)", ..] { found.push(words[0]) }
+    if words is [number, name, ..] and number[0].is_digit() and name.starts_with("Q") {
+      found.push(name)
+    }
+  }
+
+  found
+}
+
+// How the ticket says that one of these names looks in this many columns.
+fn plain_label(name: Str, names: [Text], width: Size) -> Text {
+  if name.size <= width { return name }
+
+  start = name.first_bytes(width - 1)
+  if names.count(other => other.size > width and other.starts_with(start)) == 1 {
+    "{start}…"
+  } else {
+    "{name.first_bytes(width - 4)}…{name.last_bytes(3)}"
+  }
+}
+
+test "in every table, names that would look the same keep their ends, and no others do" {
+  columns = each(60..=140)
+  var rng = random.new(u64(columns))
+  names = similar_names(edit rng)
+  var season = league_with(names)
+  if names.size > 2 { season.set_withdrawn(0, rng.below(2) == 0) }
+
+  var screen = Desk.new(season, (columns, 30))
+  ranked = screen.state.book.ranked.rows.map(row => names[row.team])
+  withdrawn = names.filter(name => not ranked.has(name))
+  panes = screen.press("").lines().map(line => line.cut_text("││"))
+  focused =
+    screen.press("\t").lines().filter_map(line => line.cut_text("││").1).map(part => Text(part))
+  tie = screen.press("t")
+
+  tables: [(List<Text>, List<Text>); 4] = [
+    (row_names(panes.map(pane => pane.0)), names),
+    (row_names(panes.filter_map(pane => pane.1)), ranked + withdrawn),
+    (row_names(focused.map(part => part[..])), ranked + withdrawn),
+    (row_names(tie.lines()), ranked),
+  ]
+  for (shown, listed) in tables {
+    width = shown.map(label => label.char_count()).max() else panic("a table has no rows")
+    expect shown == listed.map(name => plain_label(name, names, width))
+  }
+}
