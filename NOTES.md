@@ -1,9 +1,7 @@
 # Notes
 
 ## Open questions about the spec
-- **Should long names keep their ends on the screen?** They keep their starts, so in 80 columns
-  "Red Lion Wanderers A" and "B" look the same in the tables. The status line and the export have
-  them in full.
+None.
 
 ## Rules that must always hold
 1. A team's totals are what its results and penalties add up to, and the standings always show the
@@ -43,6 +41,8 @@
   isn't 210-3. Anything else carries on as usual, so `2`, Enter, `-1` is 2-1.
 - A locked cell, on the diagonal or of a withdrawn team, takes text like any other, and refuses it.
 - An entry that's wider than the grid shows its end, after an ellipsis.
+- Whether a shortened name looks like another goes by all the league's teams, even those that have
+  withdrawn, are scrolled out of sight or aren't in the open tie.
 - Anything else that doesn't fit ends in an ellipsis. A tie's games scroll by whole columns.
 - A cell holds one result, so a team hosts each opponent once.
 - A penalty is a deduction of points, and can take a team below zero. It doesn't count in
@@ -73,4 +73,4 @@
 - A run that changed the league reads its file back at the end, even after Ctrl-C or a signal. If it
   differs by a byte, is missing or can't be read, it's left alone and the work counts as unsaved.
 - A run that changed nothing neither checks nor writes at the end. A change that was undone counts
-  as a change, and an export doesn't.
+  as a change, and an export doesn't, though exporting a new league creates its file.

@@ -35,6 +35,11 @@ where the home team's row meets the away team's column, and type the score.
 question open. A `u` straight after an undo or a redo doesn't ask, so three steps back is `u` `y` `u`
 `u`. Redo never asks.
 
+A name that doesn't fit is shortened. In the grid's row labels, the standings and a tie's rows, names
+that would then look the same keep their last three characters, as in "Red Lion …s A". Names that are
+alike at both ends, or have too little room, may still look the same, and so may column headings.
+The export has every name in full.
+
 The export has a note under each tie:
 
     Pos  Team    P  W  D  L  F  A  GD  Pts
@@ -122,6 +127,7 @@ order of rounds that have no team in common.
   refused arrow key doesn't go on to move the cursor. Random typing is compared with a model, and
   cards with a slip are typed without regard to the warnings.
 - The screen at any size, and that from 20 columns up, a number is whole or ends in an ellipsis.
+- How names are shortened, against a plain model at 60 to 140 columns.
 - That each change is saved at once and reads back, including a full or failing disk, a power cut, a
   signal, and two copies at once.
 - The message and the exit code when work has gone from the file, for each way of ending a run.

@@ -48,10 +48,10 @@ fn draw(edit frame: Frame, state: App) {
     layout.put(edit frame, x, 1, layout.centered(short_name, cell_width), style)
   }
 
+  labels = row_labels(season, label_width - 1)
   for home in top..bottom {
     y = heading_rows + home - top
-    label = tui.truncate(row_label(season, home), label_width - 1)
-    layout.put(edit frame, 0, y, label, name_style(season, home, home == state.team))
+    layout.put(edit frame, 0, y, labels[home], name_style(season, home, home == state.team))
     for away in left..right {
       draw_cell(
         edit frame,
@@ -123,16 +123,19 @@ fn name_style(season: League, team: TeamId, is_selected: Bool) -> Style {
   }
 }
 
-fn row_label(season: League, team: TeamId) -> Text {
-  number = "{team + 1}".pad_start("{season.teams.size}".size)
-  "{number} {tui.truncate(season.teams[team].name, layout.max_name_width)}"
+// Each team's number and name, in at most this many columns.
+fn row_labels(season: League, width: Size) -> List<Text> {
+  digits = "{season.teams.size}".size
+  names = layout.short_names(season, (width - digits - 1).clamp(1, layout.max_name_width))
+  List.filled_by(
+    names.size,
+    team => tui.truncate("{"{team + 1}".pad_start(digits)} {names[team]}", width),
+  )
 }
 
 fn label_width_of(season: League) -> Size {
   var widest = 0
-  for team in 0..season.teams.size {
-    widest = max(widest, tui.display_width(row_label(season, team)))
-  }
+  for label in row_labels(season, Size.largest()) { widest = max(widest, tui.display_width(label)) }
 
   widest + 1
 }

@@ -1,6 +1,7 @@
 // Small helpers that the panes share.
 import unicode
 import extra/tui { Frame, Style }
+import ./league { League }
 
 pub const muted = Style { dim: true }
 pub const heading = Style { bold: true }
@@ -9,6 +10,9 @@ pub const problem = Style { color: :red, bold: true }
 
 // Longer names are cut short on the screen.
 pub const max_name_width = 22
+
+// How many characters are kept from the end of a name that would look like another.
+const kept_end = 3
 
 pub fn border(is_focused: Bool) -> Style {
   if is_focused { accent } else { muted }
@@ -30,6 +34,31 @@ pub fn put(edit frame: Frame, column: Int, row: Int, text: Str, style: Style) {
 pub fn centered(text: Str, width: Size) -> Text {
   spare = max(width - tui.display_width(text), 0)
   "{" ".repeat(spare / 2)}{text}{" ".repeat(spare - spare / 2)}"
+}
+
+// Each team's name in at most this many columns, by its id, for the start of a row. Those that
+// would look the same keep their ends.
+pub fn short_names(season: League, width: Size) -> List<Text> {
+  cut = season.teams.map(team => tui.truncate(team.name, width))
+  var looks = Map<Text, Int>()
+  for name in cut { looks.increment(unicode.nfc(name)) }
+
+  List.filled_by(cut.size, id => {
+    if looks.get(unicode.nfc(cut[id])) == 1 {
+      cut[id]
+    } else {
+      keeping_end(season.teams[id].name, width)
+    }
+  })
+}
+
+// Cuts a name in the middle, unless it fits, or there's no room for an ellipsis and its end.
+fn keeping_end(name: Str, width: Size) -> Text {
+  start = unicode.first_graphemes(name, max(unicode.grapheme_count(name) - kept_end, 0))
+  end = name[start.size..]
+  room = width - tui.display_width(end)
+  if tui.display_width(name) <= width or room < 1 { return tui.truncate(name, width) }
+  "{tui.truncate(name, room)}{end}"
 }
 
 // The start of a name, for the top of a column.

@@ -145,3 +145,16 @@ test "in every table, names that would look the same keep their ends, and no oth
     expect shown == listed.map(name => plain_label(name, names, width))
   }
 }
+
+test "an end is three characters as a person sees them, if there's room for it" {
+  (first, second, width, expected) = each(
+    ("Athletic Ce\u{301} A", "Athletic Ce\u{301} B", 8, "Athl…e\u{301} A"),
+    ("E\u{301}toile Rouge A", "Étoile Rouge B", 8, "E\u{301}toi…e A"),
+    ("東京蹴球倶楽部一軍", "東京蹴球倶楽部二軍", 12, "東京…部一軍"),
+    ("東京蹴球倶楽部一軍", "東京蹴球倶楽部二軍", 6, "東京…"),
+    ("Rovers A", "Rovers B", 4, "…s A"),
+    ("Rovers A", "Rovers B", 3, "Ro…"),
+    ("Rovers…", "Rovers B", 7, "Rovers…"),
+  )
+  expect short_names(league_with([first, second]), width)[0] == expected
+}

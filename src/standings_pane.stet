@@ -48,19 +48,18 @@ fn table_lines(state: App, is_full: Bool, name_width: Size) -> List<Text> {
   (season, ranked) = (state.book.season, state.book.ranked)
   active = season.active_teams()
   columns = report.columns.filter(column => is_full or column.stat is :played | :goal_difference)
+  names = layout.short_names(season, name_width)
 
   var rows: List<List<Text>> = [report.headings("#", columns)]
   for row in ranked.rows {
-    name = report.starred(season, row.team, tui.truncate(state.name_of(row.team), name_width))
+    name = report.starred(season, row.team, names[row.team])
     labels: List<Text> = [report.place_label(ranked, row), name]
     rows.push(labels + report.figures(season, columns, row.team, active) + ["{row.points}"])
   }
 
   var lines = report.aligned(rows)
-  for team in season.teams {
-    if team.is_withdrawn {
-      lines.push("{tui.truncate(team.name, name_width)} (withdrawn)")
-    }
+  for id, team in season.teams {
+    if team.is_withdrawn { lines.push("{names[id]} (withdrawn)") }
   }
 
   lines

@@ -87,14 +87,14 @@ fn columns_to_scroll(games: [List<Text>], room: Int) -> Size {
 fn small_table(season: League, ranked: Standings, round: Round) -> SmallTable {
   placed = ranked.rows.filter(row => round.teams.has(row.team))
   teams = placed.map(row => row.team)
+  names = layout.short_names(season, layout.max_name_width)
 
   var figures: List<List<Text>> = [report.headings("#", report.columns)]
   var games: List<List<Text>> = [
     teams.map(team => layout.abbreviated(season.teams[team].name, opponent_width)),
   ]
   for row in placed {
-    name = tui.truncate(season.teams[row.team].name, layout.max_name_width)
-    labels: List<Text> = [report.place_label(ranked, row), name]
+    labels: List<Text> = [report.place_label(ranked, row), names[row.team]]
     points = totals.total(season, :game_points, row.team, teams)
     figures.push(labels + report.figures(season, report.columns, row.team, teams) + ["{points}"])
     games.push(teams.map(away => grid_pane.cell_text(season, row.team, away)))
