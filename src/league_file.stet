@@ -29,6 +29,10 @@ pub fn LeagueFile.contents(self) -> League? {
 // Reads the file again, and says whether it's just what saving this league wrote. One that can't be
 // read doesn't count, whatever the reason.
 pub fn LeagueFile.holds(self, season: League) -> Bool {
+  // Reading a named pipe could wait for ever.
+  found = io.stat(@path) catch _ { return false }
+  if found?.kind != :file { return false }
+
   encoded = saved.encode(season).into_bytes()
   current = file_changes.snapshot(@path, max_bytes: encoded.size) catch _ { return false }
   current.bytes == encoded

@@ -244,7 +244,7 @@ test "it says so if there's no terminal" with scenarios {
 
 test "the terminal is put back after q, and after SIGTERM"
     with Env = FakeEnv.new(),
-      Fs, Disk = FakeDisk.new(),
+      Fs, Disk, FileInfo = FakeDisk.new(),
       Log = FakeLog.new(),
       Signals = FakeSignals.new(),
       Stdin = FakeStdin { input: [], stays_open: true },
