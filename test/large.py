@@ -52,7 +52,12 @@ try:
     press("\r", "Standings")
     press("\t7-7" + " (abandoned)" * 50 + "\r", "Type a score such as")
     press("\x1b7-7\r", "7-7 Team 001")
-    os.write(screen, b"q")
+    press("w", "Withdraw Team 000?")
+    press("y", "Withdrew")
+    press("u", "Are you sure?")
+    press("y", "Undone")
+    press("p1\r\rp\x1b[3~", "No penalties are left.")
+    os.write(screen, b"\x1bq")
     while child.poll() is None and select.select([screen], [], [], 1)[0]:
         os.read(screen, 65536)
     assert child.wait(30) == 0
