@@ -127,7 +127,8 @@ test "keys in the list of penalties remove just the selected one, and never reac
       }
       :key(:up, :plain) => selected -= 1
       :key(:down, :plain) => selected += 1
-      :key(:page_down, :plain) => selected += 10
+      // A page keeps one of the ten rows in sight.
+      :key(:page_down, :plain) => selected += 9
       else => {}
     }
 
