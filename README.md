@@ -110,7 +110,7 @@ order of rounds that have no team in common.
   league's own. That the request allows it only after `y` is tested.
 - A save counts as done only if it wrote the current league. When the screen closes or fails, a
   league that this run has changed is read back from its file just as it would be saved, or else put
-  in a new file or printed. If the run changed nothing, that step neither reads nor writes the file.
+  in a new file or printed. If the run changed nothing, that step writes no file.
 
 ## What's only tested
 - The words and figures of the notes, the tables of a tie, and the rows on the screen and in the
