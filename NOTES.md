@@ -5,7 +5,7 @@ None.
 
 ## Rules that must always hold
 1. A team's totals are what its results and penalties add up to, and the standings always show the
-   grid as it is now.
+   grids as they are now.
 2. Every team that hasn't withdrawn is listed once, and never below a team with fewer points.
 3. Tiebreakers apply in my order. When one separates only some teams, the procedure restarts from
    the first tiebreaker among those still level.
@@ -22,6 +22,10 @@ None.
     Cancelling leaves the league, undo and redo as they were.
 13. No key pressed in the list of penalties changes a result.
 14. When a run ends, the changes that I made are in the league's file, or I'm told where they are.
+15. Two teams never have more results between them than the times that they meet, and changing that
+    number never moves or loses a result.
+16. Every result counts exactly once, whichever grid it's in, unless one of its teams has withdrawn.
+17. A league that meets twice has the standings and export that it had before that could be chosen.
 
 ## Other rules
 - A new league has 3 points for a win and 1 for a draw. A loss is always worth nothing.
@@ -39,12 +43,26 @@ None.
   cancels it. An empty entry changes nothing.
 - A digit that's typed straight after a refused number gets the mark before it, so `21`, Enter, `0-3`
   isn't 210-3. Anything else carries on as usual, so `2`, Enter, `-1` is 2-1.
-- A locked cell, on the diagonal or of a withdrawn team, takes text like any other, and refuses it.
+- A locked cell takes text like any other, and refuses it. It's on the diagonal, of a withdrawn team,
+  or opposite a result in a grid that has one game for each pair. A withdrawal is the reason that's
+  given if both of the last two apply.
 - An entry that's wider than the grid shows its end, after an ellipsis.
 - Whether a shortened name looks like another goes by all the league's teams, even those that have
   withdrawn, are scrolled out of sight or aren't in the open tie.
 - Anything else that doesn't fit ends in an ellipsis. A tie's games scroll by whole columns.
-- A cell holds one result, so a team hosts each opponent once.
+- Teams meet from 1 to 6 times, and twice in a new league or a file that doesn't say. A change is one
+  step of undo. A cell holds one result, so a team hosts each opponent at most once in each grid.
+- Lowering the meetings is refused if a grid that would go has a result, or a pair has two in a grid
+  that would hold one, even if a team has withdrawn. The refusal names one such pair and its grid.
+- `g` is a command only in the grid, before a score is begun. With one grid it only says so.
+- A league opens on the last grid that has a result, even a withdrawn team's, or else the first.
+- Undo and redo leave the same grid on show. If that ceases to exist, the last one left is shown.
+- With several grids, the message for a result or a cleared cell names its grid, as do undo and redo.
+  A result that replaces a different one says what it replaced. With one grid, they do neither.
+- With several grids, a tie's table has a line under each team for its home games in each grid.
+- The total of games is the pairs of teams that haven't withdrawn, times the meetings.
+- Unless teams meet twice, the export's last line says how often they do.
+- A file is refused if it has a number of meetings or a result that couldn't have been entered.
 - A penalty is a deduction of points, and can take a team below zero. It doesn't count in
   head-to-head points.
 - The list of penalties stays open after Delete or Backspace, even when none is left. The next one is
@@ -58,7 +76,7 @@ None.
 - A shared place gets a note in the export too, which says what was tried.
 - A withdrawn team's results stay in the grid, struck out. They and its penalties can't be changed
   until it's reinstated.
-- Only a team with no results and no penalties can be removed.
+- Only a team with no penalties, and no results in any grid, can be removed.
 - Two teams can't have names that differ only in case.
 - Undo goes back to the start of the run, and no further.
 - The question for `w`, `x` or `u` names the team and what would happen to it, or the change that
