@@ -1,7 +1,7 @@
 // The state of the interface, and what the secretary can do to it. There are no ports here.
 import printf
 import ./export
-import ./league { League, Outcome, Penalty, Refusal, TeamId }
+import ./league { GridId, League, Outcome, Penalty, Refusal, TeamId }
 import ./notes
 import ./rulebook
 import ./rules { Count, Rules }
@@ -44,6 +44,8 @@ pub data Entry { text: Text = "", was_refused: Bool = false }
 pub data App {
   book: Scorebook,
   pane: Pane = :grid,
+  // The grid that's on show.
+  grid: GridId = 0,
   // The selected team, which is the cursor's row in the grid. It's 0 if there are no teams.
   team: TeamId = 0,
   // The cursor's column.
@@ -336,7 +338,7 @@ pub fn App.edit_score(edit self) {
 
   // The text that opens means the score that's there, so Enter twice doesn't change it.
   claim if old @score is none and @score is some(entry) {
-    if @book.season.results[@team][@opponent] is some(:score(home, away)) {
+    if @book.season.results[@grid][@team][@opponent] is some(:score(home, away)) {
       rulebook.is_score(entry.text, home, away)
     } else {
       entry.text.is_empty()
@@ -344,7 +346,7 @@ pub fn App.edit_score(edit self) {
   }
 
   if not @check_cell() { return }
-  @score = if @book.season.results[@team][@opponent] is some(:score(home, away)) {
+  @score = if @book.season.results[@grid][@team][@opponent] is some(:score(home, away)) {
     Entry { text: "{home}-{away}" }
   } else {
     Entry {}
@@ -421,9 +423,9 @@ pub fn App.finish_score(edit self) -> Bool {
 pub fn App.record(edit self, outcome: Outcome?) {
   claim has_entered(old self, self, outcome)
 
-  (home, away) = (@team, @opponent)
+  (grid, home, away) = (@grid, @team, @opponent)
   change = notes.game(@book.season, home, away, outcome)
-  _ = @apply(change, (edit season) => season.record(home, away, outcome))
+  _ = @apply(change, (edit season) => season.record(grid, home, away, outcome))
 }
 
 // The cell where the cursor was holds this outcome, and nothing else in the league has changed. If
@@ -431,15 +433,20 @@ pub fn App.record(edit self, outcome: Outcome?) {
 spec fn has_entered(before: App, after: App, outcome: Outcome?) -> Bool {
   (was, now, home, away) =
     (before.book.season.value, after.book.season.value, before.team, before.opponent)
-  if home >= was.teams.size or away >= was.teams.size { return false }
+  if before.grid >= was.results.size or home >= was.teams.size or away >= was.teams.size {
+    return false
+  }
+
   if is_locked(before) { return has_warned(before, after) }
 
   now.name == was.name
     and now.teams == was.teams
     and now.rules == was.rules
-    and every row in 0..was.teams.size, column in 0..was.teams.size {
-      now.results[row][column]
-        == if row == home and column == away { outcome } else { was.results[row][column] }
+    and now.results.size == was.results.size
+    and every grid in 0..was.results.size, row in 0..was.teams.size, column in 0..was.teams.size {
+      is_cursor = grid == before.grid and row == home and column == away
+      now.results[grid][row][column]
+        == if is_cursor { outcome } else { was.results[grid][row][column] }
     }
 }
 

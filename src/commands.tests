@@ -15,7 +15,7 @@ fn plain(season: League) -> Plain {
   var games = Set<Game>()
   for row, home in season.teams {
     for column, away in season.teams {
-      outcome = season.results[row][column] else continue
+      outcome = season.results[0][row][column] else continue
       games.add(Game { home: home.name, away: away.name, outcome })
     }
   }

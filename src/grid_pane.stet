@@ -4,7 +4,7 @@ import extra/term_ui as ui
 import extra/tui { Frame, Style }
 import ./app { App }
 import ./layout
-import ./league { League, TeamId }
+import ./league { GridId, League, TeamId }
 import ./notes
 
 const heading_rows = 2
@@ -96,17 +96,22 @@ fn draw_cell(
   }
 
   season = state.book.season
-  text = cell_text(season, home, away)
-  style = if is_cursor { Style { reverse: true } } else { cell_style(season, home, away) }
+  text = cell_text(season, state.grid, home, away)
+  style = if is_cursor {
+    Style { reverse: true }
+  } else {
+    cell_style(season, state.grid, home, away)
+  }
+
   layout.put(edit frame, at.0, at.1, layout.centered(text, width), style)
 }
 
-pub fn cell_text(season: League, home: TeamId, away: TeamId) -> Text {
-  if home == away { "░░░" } else { notes.cell(season.results[home][away]) }
+pub fn cell_text(season: League, grid: GridId, home: TeamId, away: TeamId) -> Text {
+  if home == away { "░░░" } else { notes.cell(season.results[grid][home][away]) }
 }
 
-fn cell_style(season: League, home: TeamId, away: TeamId) -> Style {
-  outcome = season.results[home][away] else return layout.muted
+fn cell_style(season: League, grid: GridId, home: TeamId, away: TeamId) -> Style {
+  outcome = season.results[grid][home][away] else return layout.muted
   if season.teams[home].is_withdrawn or season.teams[away].is_withdrawn {
     return Style { dim: true, strike: true }
   }
@@ -143,7 +148,7 @@ fn label_width_of(season: League) -> Size {
 // Every cell has room for the longest score, including one that's being typed.
 fn cell_width_of(state: App) -> Size {
   var width = max(min_cell_width, tui.display_width(state.score?.text else "") + 2)
-  for row in state.book.season.results {
+  for row in state.book.season.results[state.grid] {
     for cell in row {
       if cell is some(:score(home, away)) and max(home, away) > 9 {
         width = max(width, notes.cell(cell).size + 1)
@@ -204,12 +209,12 @@ pub fn status(state: App) -> Text {
     return "{state.name_of(home)} doesn't play itself. The arrow keys move."
   }
 
-  described = notes.game(season, home, away, season.results[home][away])
+  described = notes.game(season, home, away, season.results[state.grid][home][away])
   if season.cell_refusal(home, away) is :withdrawn {
     return "{described} (a team has withdrawn, so this doesn't count)"
   }
 
-  if season.results[home][away] is none {
+  if season.results[state.grid][home][away] is none {
     "{described}. Type the score, as in 2-1."
   } else {
     described

@@ -154,7 +154,7 @@ test "the cell shows an entry or its end, with the caret just after it" (
 
 test "each result is drawn where its home team's row meets its away team's column" {
   var season = three_teams(["Ash 1-2 Birch", "Birch 3-4 Ash", "Cedar 5-6 Birch"])
-  season.record(0, 2, :home_forfeit)
+  season.record(0, 0, 2, :home_forfeit)
   lines = Desk.new(season).press("").lines()[2..7]
   expect lines
       .map(line => line.split_text("│").get(1) else "")

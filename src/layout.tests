@@ -15,8 +15,8 @@ fn high_scoring_league(edit rng: random.Rng) -> League {
   for home in 0..size {
     for away in 0..home {
       (more, fewer) = (200 + rng.below(100), 100 + rng.below(100))
-      season.record(home, away, :score(more, fewer))
-      season.record(away, home, :score(fewer + 1, fewer))
+      season.record(0, home, away, :score(more, fewer))
+      season.record(0, away, home, :score(fewer + 1, fewer))
     }
   }
 

@@ -7,6 +7,9 @@ import ./rules { Count, Rules }
 // A team's position in `League.teams`, which is also its row and its column in the grid.
 pub type TeamId = Size
 
+// A grid's position in `League.results`. The secretary counts them from 1.
+pub type GridId = Size
+
 // Points that are taken off a team's total.
 pub data Penalty { points: Count, reason: Text } where points > 0
 
@@ -14,6 +17,9 @@ pub data Team { name: Text, is_withdrawn: Bool = false, penalties: List<Penalty>
 
 // How a game ended. A score has the home team's goals first.
 pub type Outcome = score(Count, Count) | home_forfeit | away_forfeit | double_forfeit
+
+// A row for each home team, with a cell for each away team.
+pub type Grid = List<List<Outcome?>>
 
 pub table Refusal | message: Str {
   blank_name      | "A name can't be blank."
@@ -28,14 +34,14 @@ pub table Refusal | message: Str {
 pub type League {
   pub readonly name: Text = "League",
   pub readonly teams: List<Team> = [],
-  // A row for each home team, with a cell for each away team.
-  pub readonly results: List<List<Outcome?>> = [],
+  pub readonly results: List<Grid> = [[]],
   pub rules: Rules = Rules {},
 }
-  claim @results.size == @teams.size
-  claim every row in @results { row.size == @teams.size }
+  claim @results.size == 1
+  claim every grid in @results { grid.size == @teams.size }
+  claim every grid in @results, row in grid { row.size == @teams.size }
   // No team has a result against itself.
-  claim every team in 0..@teams.size { @results[team][team] is none }
+  claim every grid in @results, team in 0..@teams.size { grid[team][team] is none }
   // No two teams have the same name, which is how the file and the notes tell them apart.
   claim every later in 0..@teams.size, earlier in 0..later {
     unicode.name_key(@teams[earlier].name) != unicode.name_key(@teams[later].name)
@@ -76,17 +82,19 @@ pub fn League.add_team(edit self, typed: Str) {
   // The new team comes last and has no results, and the others keep theirs.
   spec added = old @teams.size
   claim if succeeds { @teams == old @teams + [Team { name: tidy_name(typed) }] }
-  claim every home in 0..@teams.size, away in 0..@teams.size {
-    @results[home][away]
-      == if home == added or away == added { none } else { (old @results)[home][away] }
+  claim every grid in 0..@results.size, home in 0..@teams.size, away in 0..@teams.size {
+    @results[grid][home][away]
+      == if home == added or away == added { none } else { (old @results)[grid][home][away] }
   }
 
   name = tidy_name(typed)
   if @find_team(name) is not none { fail Refusal.name_taken }
 
   @teams.push(Team { name })
-  for edit row in @results { row.push(none) }
-  @results.push(List<Outcome?>.filled(@teams.size, none))
+  for edit grid in @results {
+    for edit row in grid { row.push(none) }
+    grid.push(List<Outcome?>.filled(@teams.size, none))
+  }
 }
 
 pub fn League.rename_team(edit self, team: TeamId, typed: Str) {
@@ -111,26 +119,30 @@ pub fn League.remove_team(edit self, team: TeamId) {
 
   // The others keep their results, against the same opponents.
   claim if succeeds {
-    @teams == (old @teams).without(team) and every home in 0..@teams.size, away in 0..@teams.size {
-      @results[home][away] == (old @results)[id_before(team, home)][id_before(team, away)]
-    }
+    @teams == (old @teams).without(team)
+      and every grid in 0..@results.size, home in 0..@teams.size, away in 0..@teams.size {
+        @results[grid][home][away]
+          == (old @results)[grid][id_before(team, home)][id_before(team, away)]
+      }
   }
 
   if @has_history(team) { fail Refusal.has_history }
 
   _ = @teams.remove(team)
-  _ = @results.remove(team)
-  for edit row in @results { _ = row.remove(team) }
+  for edit grid in @results {
+    _ = grid.remove(team)
+    for edit row in grid { _ = row.remove(team) }
+  }
 }
 
-// Whether the team has a result or a penalty.
+// Whether the team has a result in any grid, or a penalty.
 pub fn League.has_history(self, team: TeamId) -> Bool {
-  @results[team].any(cell => cell is not none)
-    or @results.any(row => row[team] is not none)
+  @results.any(grid => grid[team].any(cell => cell is not none))
+    or @results.any(grid => grid.any(row => row[team] is not none))
     or not @teams[team].penalties.is_empty()
 }
 
-// Withdraws or reinstates a team. Its results stay in the grid either way.
+// Withdraws or reinstates a team. Its results stay in the grids either way.
 pub fn League.set_withdrawn(edit self, team: TeamId, is_withdrawn: Bool) {
   claim changes_only_team(old self, self, team)
   claim @teams[team] == Team { ..old @teams[team], is_withdrawn }
@@ -203,17 +215,18 @@ pub fn League.cell_refusal(self, home: TeamId, away: TeamId) -> Refusal? {
   if @teams[home].is_withdrawn or @teams[away].is_withdrawn { :withdrawn } else { none }
 }
 
-// Sets one cell of the grid, or empties it if `outcome` is none.
-pub fn League.record(edit self, home: TeamId, away: TeamId, outcome: Outcome?) {
+// Sets one cell of a grid, or empties it if `outcome` is none.
+pub fn League.record(edit self, grid: GridId, home: TeamId, away: TeamId, outcome: Outcome?) {
   claim fails == (home == away or old @teams[home].is_withdrawn or old @teams[away].is_withdrawn)
-  claim if fails { self == old self } else { @results[home][away] == outcome }
+  claim if fails { self == old self } else { @results[grid][home][away] == outcome }
   claim @name == old @name and @teams == old @teams and @rules == old @rules
-  claim every row in 0..@teams.size, column in 0..@teams.size {
-    (row == home and column == away) or @results[row][column] == (old @results)[row][column]
+  claim every each in 0..@results.size, row in 0..@teams.size, column in 0..@teams.size {
+    (each == grid and row == home and column == away)
+      or @results[each][row][column] == (old @results)[each][row][column]
   }
 
   if @cell_refusal(home, away) is some(refusal) { fail refusal }
-  @results[home][away] = outcome
+  @results[grid][home][away] = outcome
 }
 
 fn tidy_text(typed: Str) -> Text {
@@ -239,21 +252,25 @@ pub spec fn changes_only_team(before: League, after: League, team: TeamId) -> Bo
     }
 }
 
-// The team has the same result in both grids against every opponent, at home and away.
-spec fn has_same_games(before: [List<Outcome?>], after: [List<Outcome?>], team: TeamId) -> Bool {
-  every other: TeamId {
-    cell(after, team, other) == cell(before, team, other)
-      and cell(after, other, team) == cell(before, other, team)
+// In each grid, the team has the result that it had against every opponent, at home and away.
+spec fn has_same_games(before: [Grid], after: [Grid], team: TeamId) -> Bool {
+  every grid: GridId, other: TeamId {
+    cell(after, grid, team, other) == cell(before, grid, team, other)
+      and cell(after, grid, other, team) == cell(before, grid, other, team)
   }
 }
 
-spec fn cell(results: [List<Outcome?>], home: TeamId, away: TeamId) -> Outcome? {
-  if home < results.size and away < results[home].size { results[home][away] } else { none }
+spec fn cell(results: [Grid], grid: GridId, home: TeamId, away: TeamId) -> Outcome? {
+  if grid < results.size and home < results[grid].size and away < results[grid][home].size {
+    results[grid][home][away]
+  } else {
+    none
+  }
 }
 
 spec fn has_never_played(season: League, team: TeamId) -> Bool {
-  team < season.teams.size and every other in 0..season.teams.size {
-    season.results[team][other] is none and season.results[other][team] is none
+  team < season.teams.size and every grid in season.results, other in 0..season.teams.size {
+    grid[team][other] is none and grid[other][team] is none
   }
 }
 

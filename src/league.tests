@@ -3,15 +3,15 @@ import ./samples { league_of }
 test "a result goes where the home team's row meets the away team's column" {
   var sample = league_of("A B", ["A 2-1 B"])
   sample.add_team("C")
-  expect sample.results == [[none, :score(2, 1), none], [none, none, none], [none, none, none]]
+  expect sample.results[0] == [[none, :score(2, 1), none], [none, none, none], [none, none, none]]
 
-  sample.record(0, 1, none)
+  sample.record(0, 0, 1, none)
   expect sample == league_of("A B C")
 }
 
 test "a team doesn't play itself" {
   var sample = league_of("A B")
-  expect sample.record(1, 1, :score(1, 0)) fails :plays_itself
+  expect sample.record(0, 1, 1, :score(1, 0)) fails :plays_itself
 }
 
 test "names are trimmed, printable and different from each other" {
@@ -41,8 +41,8 @@ test "a withdrawn team's results and penalties are locked" {
 
   sample.set_withdrawn(1, true)
   expect sample.active_teams() == [0]
-  expect sample.record(0, 1, none) fails :withdrawn
-  expect sample.record(1, 0, :score(1, 0)) fails :withdrawn
+  expect sample.record(0, 0, 1, none) fails :withdrawn
+  expect sample.record(0, 1, 0, :score(1, 0)) fails :withdrawn
   expect sample.add_penalty(1, 1, "") fails :withdrawn
   expect sample.remove_penalty(1, 0) fails :withdrawn
 

@@ -20,7 +20,7 @@ pub data Game {
 
 pub fn games_that_count(season: League) -> List<Game> {
   var games = List<Game>()
-  for home, row in season.results {
+  for home, row in season.results[0] {
     for away, cell in row {
       outcome = cell else continue
       if season.teams[home].is_withdrawn or season.teams[away].is_withdrawn { continue }
@@ -146,8 +146,8 @@ test "withdrawing a team leaves the standings as if it had never played" (seed: 
     if other == team { continue }
     was_withdrawn = without.teams[other].is_withdrawn
     without.set_withdrawn(other, false)
-    without.record(team, other, none)
-    without.record(other, team, none)
+    without.record(0, team, other, none)
+    without.record(0, other, team, none)
     without.set_withdrawn(other, was_withdrawn)
   }
 

@@ -55,7 +55,9 @@ pub fn starred(season: League, team: TeamId, name: Str) -> Text {
 // As in "3 of 12 games played". A forfeit counts as played.
 pub fn progress(season: League) -> Text {
   active = season.active_teams()
-  played = active.sum(home => active.count(away => season.results[home][away] is not none))
+  played = season.results.sum(
+    grid => active.sum(home => active.count(away => grid[home][away] is not none))
+  )
   "{played} of {active.size * (active.size - 1)} games played"
 }
 

@@ -5,10 +5,10 @@ test "the export has a note under the tie, and footnotes for all else that moved
   var season = three_way_tie()
   season.rename("Sunday League")
   season.add_team("Elm")
-  season.record(id(season, "Elm"), id(season, "Ash"), :score(9, 0))
+  season.record(0, id(season, "Elm"), id(season, "Ash"), :score(9, 0))
   season.set_withdrawn(id(season, "Elm"), true)
   season.add_team("Fir")
-  season.record(id(season, "Dale"), id(season, "Fir"), :away_forfeit)
+  season.record(0, id(season, "Dale"), id(season, "Fir"), :away_forfeit)
   season.add_penalty(id(season, "Dale"), 2, "ineligible player")
   expect text(season) == """
     Sunday League

@@ -1,6 +1,6 @@
 // The competition's rules, as terms for claims. None of this is built into the program, and it
 // shares nothing with the code that it checks but the league's own record.
-import ./league { League, Outcome, TeamId }
+import ./league { Grid, League, Outcome, TeamId }
 import ./rules { Rules, Stat, Tiebreaker }
 
 spec fn gave_up(outcome: Outcome, is_home: Bool) -> Bool {
@@ -42,18 +42,16 @@ pub spec fn game_stat(scoring: Rules, stat: Stat, cell: Outcome?, is_home: Bool)
   }
 }
 
-spec fn result_of(season: League, home: TeamId, away: TeamId) -> Outcome? {
-  if home < season.results.size and away < season.results[home].size {
-    season.results[home][away]
-  } else {
-    none
-  }
+spec fn result_of(grid: Grid, home: TeamId, away: TeamId) -> Outcome? {
+  if home < grid.size and away < grid[home].size { grid[home][away] } else { none }
 }
 
-// A stat over the two games between a team and one opponent.
+// A stat over all the games between a team and one opponent.
 pub spec fn against(season: League, stat: Stat, team: TeamId, other: TeamId) -> Int {
-  at_home = game_stat(season.rules, stat, result_of(season, team, other), true)
-  at_home + game_stat(season.rules, stat, result_of(season, other, team), false)
+  season.results.sum(grid => {
+    at_home = game_stat(season.rules, stat, result_of(grid, team, other), true)
+    at_home + game_stat(season.rules, stat, result_of(grid, other, team), false)
+  })
 }
 
 pub spec fn total(season: League, stat: Stat, team: TeamId, opponents: [TeamId]) -> Int {

@@ -13,7 +13,7 @@ pub fn league_of(names: Str, games: [Str] = []) -> League {
   for game in games {
     [home, score, away] = game.words().list() else panic("a game has three words")
     [first, second] = score.split('-').map(goals => count(goals)) else panic("a score has a dash")
-    sample.record(id(sample, home), id(sample, away), :score(first, second)) catch e {
+    sample.record(0, id(sample, home), id(sample, away), :score(first, second)) catch e {
       panic("{e.message}")
     }
   }
@@ -39,7 +39,7 @@ pub fn random_league(seed: u64) -> League {
   for home in 0..size {
     if rng.below(5) == 0 { sample.add_penalty(home, 1 + rng.below(2), "") }
     for away in 0..size {
-      if home != away { sample.record(home, away, random_outcome(edit rng)) }
+      if home != away { sample.record(0, home, away, random_outcome(edit rng)) }
     }
   }
 

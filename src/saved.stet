@@ -12,7 +12,7 @@ pub data Invalid { reason: Text }
 
 pub fn encode(season: League) -> Text {
   var games = List<SavedGame>()
-  for home, row in season.results {
+  for home, row in season.results[0] {
     for away, cell in row {
       outcome = cell else continue
       games.push(SavedGame {
@@ -51,11 +51,11 @@ fn rebuild(file: SavedLeague) -> League {
     (some(home), some(away)) = (ids.get(game.home), ids.get(game.away))
       else fail Invalid { reason: "{game.home} v {game.away} names a team that isn't listed." }
 
-    if season.results[home][away] is not none {
+    if season.results[0][home][away] is not none {
       fail Invalid { reason: "{game.home} v {game.away} is listed twice." }
     }
 
-    season.record(home, away, game.result)
+    season.record(0, home, away, game.result)
   }
 
   // This comes last, since it locks a team's results.

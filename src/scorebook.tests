@@ -2,7 +2,7 @@ import ./samples { league_of }
 
 test "the standings follow a change, its undoing and its redoing" {
   var book = Scorebook.new(league_of("A B"))
-  book.apply("B won", (edit season) => season.record(1, 0, :score(1, 0)))
+  book.apply("B won", (edit season) => season.record(0, 1, 0, :score(1, 0)))
   expect book.ranked.rows[0].team == 1
 
   expect book.undo() == "B won" and book.ranked.is_shared(1)

@@ -97,7 +97,7 @@ fn small_table(season: League, ranked: Standings, round: Round) -> SmallTable {
     labels: List<Text> = [report.place_label(ranked, row), names[row.team]]
     points = totals.total(season, :game_points, row.team, teams)
     figures.push(labels + report.figures(season, report.columns, row.team, teams) + ["{points}"])
-    games.push(teams.map(away => grid_pane.cell_text(season, row.team, away)))
+    games.push(teams.map(away => grid_pane.cell_text(season, 0, row.team, away)))
   }
 
   SmallTable { totals: report.aligned(figures).map(line => "{line} │ "), games }

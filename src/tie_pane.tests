@@ -13,7 +13,7 @@ fn shown(screen: Str) -> List<Text> {
 
 test "a tie shows the games among just its teams, and again after a restart" {
   var season = three_way_tie()
-  season.record(id(season, "Dale"), id(season, "Cedar"), :double_forfeit)
+  season.record(0, id(season, "Dale"), id(season, "Cedar"), :double_forfeit)
   expect shown(Desk.new(season).press("\t\r")) == [
     "Games among these 3 teams",
     "#  Team   P  W  D  L  F  A  GD  Pts │ Ash  Birch  Cedar",
@@ -92,7 +92,7 @@ fn plain_page(season: League, rounds: [plain_pages.Round]) -> Text {
       words.push("{line.label} {season.teams[line.team].name} {figures} {points} │")
       for away in teams {
         words.push(
-          if away == line.team { "░░░" } else { plain_cell(season.results[line.team][away]) }
+          if away == line.team { "░░░" } else { plain_cell(season.results[0][line.team][away]) }
         )
       }
     }

@@ -63,15 +63,15 @@ fn cell_amount(cell: Outcome?, venue: Venue, stat: Stat, scoring: Rules) -> Int 
   side_of(outcome, venue, scoring.forfeit_goals).amount(stat, scoring)
 }
 
-// Adds up one stat over the team's home and away games against these opponents.
+// Adds up one stat over the team's home and away games against these opponents, in every grid.
 pub fn total(season: League, stat: Stat, team: TeamId, opponents: [TeamId]) -> Int {
   require team < season.teams.size, opponents.all(other => other < season.teams.size)
   claim result == rulebook.total(season, stat, team, opponents)
 
-  opponents.sum(other => {
-    at_home = cell_amount(season.results[team][other], :home, stat, season.rules)
-    at_home + cell_amount(season.results[other][team], :away, stat, season.rules)
-  })
+  opponents.sum(other => season.results.sum(grid => {
+    at_home = cell_amount(grid[team][other], :home, stat, season.rules)
+    at_home + cell_amount(grid[other][team], :away, stat, season.rules)
+  }))
 }
 
 pub fn penalty_points(season: League, team: TeamId) -> Int {

@@ -25,18 +25,18 @@ test "the secretary chooses the points for wins and draws" {
 
 test "a forfeit is a loss, and a win for the other team by the chosen score" {
   var season = league_of("A B")
-  season.record(0, 1, :home_forfeit)
+  season.record(0, 0, 1, :home_forfeit)
   expect stats(season, 0, [1]) == [1, 0, 0, 1, 0, 3, -3, 0, 1, 0]
   expect stats(season, 1, [0]) == [1, 1, 0, 0, 3, 0, 3, 3, 0, 3]
 
-  season.record(0, 1, :away_forfeit)
+  season.record(0, 0, 1, :away_forfeit)
   season.rules.forfeit_goals = 0
   expect stats(season, 0, [1]) == [1, 1, 0, 0, 0, 0, 0, 0, 0, 3]
 }
 
 test "both teams lose a double forfeit" {
   var season = league_of("A B")
-  season.record(0, 1, :double_forfeit)
+  season.record(0, 0, 1, :double_forfeit)
   expect stats(season, each(0, 1), [0, 1]) == [1, 0, 0, 1, 0, 0, 0, 0, 1, 0]
 }
 

@@ -54,7 +54,7 @@ fn Model.finish(edit self) -> Bool {
   if @typed is some(typed) and not typed.is_empty() {
     if @is_locked() { return false }
     outcome = meaning(typed) else return false
-    @season.record(0, @opponent, outcome)
+    @season.record(0, 0, @opponent, outcome)
   }
 
   @typed = none
@@ -77,7 +77,7 @@ fn Model.press(edit self, key: tui.Key) -> Bool {
     :escape => @typed = none
     :enter if @typed is none => {
       if @is_locked() { return false }
-      shown = if @season.results[0][@opponent] is some(:score(home, away)) {
+      shown = if @season.results[0][0][@opponent] is some(:score(home, away)) {
         "{home}-{away}"
       } else {
         ""
@@ -209,7 +209,7 @@ test "typing cards without looking records no score that wasn't on one" {
     if meaning(card) is some(outcome) { on_cards.push(outcome) }
     for char in card { screen.session.send_event(:key(:char(char), :plain)) }
     _ = screen.press(if rng.below(2) == 0 { right } else { "\r{right}" })
-    for cell in screen.state.book.season.results[0] {
+    for cell in screen.state.book.season.results[0][0] {
       if cell is some(outcome) { expect on_cards.has(outcome) }
     }
   }
