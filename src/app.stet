@@ -96,10 +96,12 @@ pub fn App.tell(edit self, text: Str) { @notice = Notice { text } }
 
 pub fn App.warn(edit self, text: Str) { @notice = Notice { text, is_problem: true } }
 
+fn App.refuse(edit self, refusal: Refusal) { @warn(notes.refusal(@book.season, refusal)) }
+
 // Changes the league and says so, or else says why not and returns false.
 pub fn App.apply(edit self, change: Str, make: fn(edit League) fails Refusal) -> Bool {
   @book.apply(change, make) catch refusal {
-    @warn(refusal.message)
+    @refuse(refusal)
     return false
   }
 
@@ -190,7 +192,7 @@ pub fn App.rename_team(edit self) {
 }
 
 pub fn App.request_removal(edit self) {
-  if @book.season.has_history(@team) { return @warn(Refusal.has_history.message) }
+  if @book.season.has_history(@team) { return @refuse(:has_history) }
   @open(:confirm(:remove_team))
 }
 
@@ -219,7 +221,7 @@ pub fn App.open_penalties(edit self) {
 }
 
 pub fn App.start_penalty(edit self) {
-  if @is_withdrawn() { return @warn(Refusal.withdrawn.message) }
+  if @is_withdrawn() { return @refuse(:withdrawn) }
   @reason.clear()
   @open(:add_penalty)
 }
@@ -327,14 +329,14 @@ pub fn App.typed_count(edit self) -> Count? {
 
 // Returns whether the cursor's cell can be changed, and says why if it can't.
 pub fn App.check_cell(edit self) -> Bool {
-  refusal = @book.season.cell_refusal(@team, @opponent) else return true
-  @warn(refusal.message)
+  refusal = @book.season.cell_refusal(@grid, @team, @opponent) else return true
+  @refuse(refusal)
   false
 }
 
 // Starts to edit the score that the cell already has, if any.
 pub fn App.edit_score(edit self) {
-  claim if @book.season.cell_refusal(@team, @opponent) is none { @score is not none }
+  claim if @book.season.cell_refusal(@grid, @team, @opponent) is none { @score is not none }
 
   // The text that opens means the score that's there, so Enter twice doesn't change it.
   claim if old @score is none and @score is some(entry) {

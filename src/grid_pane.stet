@@ -210,7 +210,7 @@ pub fn status(state: App) -> Text {
   }
 
   described = notes.game(season, home, away, season.results[state.grid][home][away])
-  if season.cell_refusal(home, away) is :withdrawn {
+  if season.cell_refusal(state.grid, home, away) is :withdrawn {
     return "{described} (a team has withdrawn, so this doesn't count)"
   }
 

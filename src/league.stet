@@ -2,7 +2,7 @@
 // out from anything else, so the standings can always be rebuilt from it.
 import unicode
 import ./rulebook
-import ./rules { Count, Rules }
+import ./rules { Count, Meetings, Rules }
 
 // A team's position in `League.teams`, which is also its row and its column in the grid.
 pub type TeamId = Size
@@ -21,27 +21,41 @@ pub type Outcome = score(Count, Count) | home_forfeit | away_forfeit | double_fo
 // A row for each home team, with a cell for each away team.
 pub type Grid = List<List<Outcome?>>
 
-pub table Refusal | message: Str {
-  blank_name      | "A name can't be blank."
-  unprintable     | "That text has a character that can't be printed."
-  name_taken      | "Another team has that name."
-  plays_itself    | "A team doesn't play itself."
-  withdrawn       | "A withdrawn team's results and penalties are locked until it's reinstated."
-  has_history     | "That team has results or penalties. Withdraw it instead."
-  empty_penalty   | "A penalty takes off at least one point."
-}
+// A cell of one of the grids.
+pub data Fixture { grid: GridId, home: TeamId, away: TeamId }
+
+// `notes.refusal` puts these into words. A fixture is that of a result that's in the way.
+pub type Refusal =
+  | blank_name
+  | unprintable
+  | name_taken
+  | plays_itself
+  | withdrawn
+  | has_history
+  | empty_penalty
+  | already_met(Fixture)
+  | grid_in_use(Fixture)
+  | met_twice(Fixture)
 
 pub type League {
   pub readonly name: Text = "League",
   pub readonly teams: List<Team> = [],
+  pub readonly meetings: Meetings = 2,
+  // A grid for each two meetings. An odd number adds a last one, with one game for each pair.
   pub readonly results: List<Grid> = [[]],
   pub rules: Rules = Rules {},
 }
-  claim @results.size == 1
+  claim @results.size == (@meetings + 1) / 2
   claim every grid in @results { grid.size == @teams.size }
   claim every grid in @results, row in grid { row.size == @teams.size }
   // No team has a result against itself.
   claim every grid in @results, team in 0..@teams.size { grid[team][team] is none }
+  // A grid that's for one meeting never has a pair's result both ways round.
+  claim every grid in 0..@results.size, home in 0..@teams.size, away in 0..@teams.size {
+    if @meetings == 2 * grid + 1 {
+      @results[grid][home][away] is none or @results[grid][away][home] is none
+    }
+  }
   // No two teams have the same name, which is how the file and the notes tell them apart.
   claim every later in 0..@teams.size, earlier in 0..later {
     unicode.name_key(@teams[earlier].name) != unicode.name_key(@teams[later].name)
@@ -209,15 +223,57 @@ pub fn League.remove_penalty(edit self, team: TeamId, index: Size) {
   _ = @teams[team].penalties.remove(index)
 }
 
-// Says why this cell of the grid can't be changed, if it can't.
-pub fn League.cell_refusal(self, home: TeamId, away: TeamId) -> Refusal? {
+// Adds empty grids, or drops them. It's refused if a result would have no place.
+pub fn League.set_meetings(edit self, meetings: Meetings) {
+  if @obstacle_to(meetings) is some(refusal) { fail refusal }
+
+  count = (meetings + 1) / 2
+  @results.truncate(count)
+  @results.grow_to(count, Grid.filled(@teams.size, List<Outcome?>.filled(@teams.size, none)))
+  @meetings = meetings
+}
+
+// Finds a result that wouldn't fit if the teams met this many times.
+fn League.obstacle_to(self, meetings: Meetings) -> Refusal? {
+  for grid, rows in @results {
+    games = games_per_pair(meetings, grid)
+    for home, row in rows {
+      for away, cell in row {
+        if cell is none { continue }
+        if games == 0 { return :grid_in_use(Fixture { grid, home, away }) }
+        if games == 1 and rows[away][home] is not none {
+          return :met_twice(Fixture { grid, home, away })
+        }
+      }
+    }
+  }
+
+  none
+}
+
+// How many of a pair's meetings belong in this grid.
+fn games_per_pair(meetings: Meetings, grid: GridId) -> Int { (meetings - 2 * grid).clamp(0, 2) }
+
+// Whether the grid has one game for this pair, and its result is in the opposite cell.
+pub fn League.is_mirrored(self, grid: GridId, home: TeamId, away: TeamId) -> Bool {
+  games_per_pair(@meetings, grid) == 1 and @results[grid][away][home] is not none
+}
+
+// Says why this cell can't be changed, if it can't.
+pub fn League.cell_refusal(self, grid: GridId, home: TeamId, away: TeamId) -> Refusal? {
   if home == away { return :plays_itself }
-  if @teams[home].is_withdrawn or @teams[away].is_withdrawn { :withdrawn } else { none }
+  if @teams[home].is_withdrawn or @teams[away].is_withdrawn { return :withdrawn }
+  if not @is_mirrored(grid, home, away) { return none }
+  :already_met(Fixture { grid, home: away, away: home })
 }
 
 // Sets one cell of a grid, or empties it if `outcome` is none.
 pub fn League.record(edit self, grid: GridId, home: TeamId, away: TeamId, outcome: Outcome?) {
-  claim fails == (home == away or old @teams[home].is_withdrawn or old @teams[away].is_withdrawn)
+  claim fails
+    == (home == away
+      or old @teams[home].is_withdrawn
+      or old @teams[away].is_withdrawn
+      or (old @meetings == 2 * grid + 1 and old @results[grid][away][home] is not none))
   claim if fails { self == old self } else { @results[grid][home][away] == outcome }
   claim @name == old @name and @teams == old @teams and @rules == old @rules
   claim every each in 0..@results.size, row in 0..@teams.size, column in 0..@teams.size {
@@ -225,7 +281,7 @@ pub fn League.record(edit self, grid: GridId, home: TeamId, away: TeamId, outcom
       or @results[each][row][column] == (old @results)[each][row][column]
   }
 
-  if @cell_refusal(home, away) is some(refusal) { fail refusal }
+  if @cell_refusal(grid, home, away) is some(refusal) { fail refusal }
   @results[grid][home][away] = outcome
 }
 

@@ -1,4 +1,4 @@
-import ./samples { league_of }
+import ./samples { league_meeting, league_of }
 
 test "a result goes where the home team's row meets the away team's column" {
   var sample = league_of("A B", ["A 2-1 B"])
@@ -57,4 +57,50 @@ test "a penalty is at least one point, and keeps its team from being removed" {
   sample.add_penalty(0, 1, " late ")
   expect sample.teams[0].penalties == [Penalty { points: 1, reason: "late" }]
   expect sample.remove_team(0) fails :has_history
+}
+
+test "each two meetings have a grid, and an odd number has one more" {
+  (meetings, grids) = each((1, 1), (2, 1), (3, 2), (4, 2), (5, 3), (6, 3))
+  expect league_meeting(Meetings(meetings), "A B").results.size == grids
+}
+
+test "where a pair has one game, its result locks the opposite cell until it's cleared" {
+  var sample = league_meeting(3, "A B", [["A 2-1 B", "B 1-0 A"], ["A 0-4 B"]])
+  expect sample.record(
+    1,
+    1,
+    0,
+    each(some(Outcome.score(1, 0)), some(Outcome.home_forfeit), none),
+  ) fails :already_met(Fixture { grid: 1, home: 0, away: 1 })
+
+  sample.record(1, 0, 1, none)
+  sample.record(1, 1, 0, :score(4, 0))
+  expect sample == league_meeting(3, "A B", [["A 2-1 B", "B 1-0 A"], ["B 4-0 A"]])
+}
+
+test "the meetings go up and come down again with every result in its cell" {
+  before = league_meeting(3, "A B", [["A 2-1 B", "B 1-0 A"], ["B 0-4 A"]])
+  var sample = copy before
+  sample.set_meetings(6)
+  expect sample == league_meeting(6, "A B", [["A 2-1 B", "B 1-0 A"], ["B 0-4 A"], []])
+
+  sample.set_meetings(3)
+  expect sample == before
+}
+
+test "the meetings can't go below what's been played, even by a team that has withdrawn" {
+  var sample = league_meeting(6, "A B C", [[], ["B 1-0 C", "C 1-0 B"], ["C 2-2 A"]])
+  sample.set_withdrawn(2, each(false, true))
+  expect sample.set_meetings(4) fails :grid_in_use(Fixture { grid: 2, home: 2, away: 0 })
+  expect sample.set_meetings(3) fails :met_twice(Fixture { grid: 1, home: 1, away: 2 })
+  sample.set_meetings(5)
+}
+
+test "a result in any grid keeps its teams from being removed, and stays with them" {
+  var sample = league_meeting(4, "A B C", [[], ["C 2-1 A"]])
+  expect sample.remove_team(each(0, 2)) fails :has_history
+
+  sample.remove_team(1)
+  sample.add_team("D")
+  expect sample == league_meeting(4, "A C D", [[], ["C 2-1 A"]])
 }

@@ -1,5 +1,6 @@
-// Puts ties, games and penalties into words. The screen and the export use the same sentences.
-import ./league { League, Outcome, Penalty, TeamId }
+// Puts ties, games, penalties and refusals into words. The screen and the export use the same
+// sentences.
+import ./league { Fixture, League, Outcome, Penalty, Refusal, TeamId }
 import ./rules { Stat, Tiebreaker }
 import ./standings { Round, Tie }
 
@@ -74,6 +75,30 @@ pub fn cell(entry: Outcome?) -> Text {
 pub fn penalty(taken: Penalty) -> Text {
   deducted = "{taken.points.with_noun("point", "points")} deducted"
   if taken.reason.is_empty() { deducted } else { "{deducted} ({taken.reason})" }
+}
+
+// Says why a change to this league was refused.
+pub fn refusal(season: League, why: Refusal) -> Text {
+  match why {
+    :blank_name => "A name can't be blank."
+    :unprintable => "That text has a character that can't be printed."
+    :name_taken => "Another team has that name."
+    :plays_itself => "A team doesn't play itself."
+    :withdrawn => "A withdrawn team's results and penalties are locked until it's reinstated."
+    :has_history => "That team has results or penalties. Withdraw it instead."
+    :empty_penalty => "A penalty takes off at least one point."
+    :already_met(at) => {
+      played = game(season, at.home, at.away, season.results[at.grid][at.home][at.away])
+      "Locked by {played}, since a pair has one game in this grid."
+    }
+    :grid_in_use(at) => "{pair(season, at)} have a result in grid {at.grid + 1}, which would go."
+    :met_twice(at) =>
+      "{pair(season, at)} have two results in grid {at.grid + 1}, which would hold only one."
+  }
+}
+
+fn pair(season: League, at: Fixture) -> Text {
+  "{season.teams[at.home].name} and {season.teams[at.away].name}"
 }
 
 // A goal difference is written with its sign.

@@ -6,6 +6,11 @@ pub const max_count = 999_999
 // A number of goals or points.
 pub type Count = Int where 0 <= it <= max_count
 
+pub const max_meetings = 6
+
+// How many times each pair of teams plays.
+pub type Meetings = Int where 1 <= it <= max_meetings
+
 // Something that can be added up over a team's games. `game_points` are the points for its wins and
 // draws.
 pub type Stat =

@@ -1,21 +1,27 @@
 // Leagues for the other tests.
 import random
 import ./league { League, Outcome }
-import ./rules { Count, Rules, Tiebreaker }
+import ./rules { Count, Meetings, Rules, Tiebreaker }
 
 // Builds a league from its teams' names, as in "A B C", and games such as "A 2-1 B".
-pub fn league_of(names: Str, games: [Str] = []) -> League {
-  var sample = League.new()
-  for name in names.words() {
-    sample.add_team(name) catch e { panic("{e.message}") }
-  }
+pub fn league_of(names: Str, games: [Str] = []) -> League { league_meeting(2, names, [copy games]) }
 
-  for game in games {
-    [home, score, away] = game.words().list() else panic("a game has three words")
-    [first, second] = score.split('-').map(goals => count(goals)) else panic("a score has a dash")
-    sample.record(0, id(sample, home), id(sample, away), :score(first, second)) catch e {
-      panic("{e.message}")
+// The same for any number of meetings, with a list of games for each grid.
+pub fn league_meeting(meetings: Meetings, names: Str, grids: [List<Str>] = []) -> League {
+  var sample = League.new()
+  {
+    sample.set_meetings(meetings)
+    for name in names.words() { sample.add_team(name) }
+    for grid, games in grids {
+      for game in games {
+        [home, score, away] = game.words().list() else panic("a game has three words")
+        [first, second] =
+          score.split('-').map(goals => count(goals)) else panic("a score has a dash")
+        sample.record(grid, id(sample, home), id(sample, away), :score(first, second))
+      }
     }
+  } catch e {
+    panic("{e}")
   }
 
   sample

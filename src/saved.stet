@@ -1,6 +1,7 @@
 // A league as JSON. Games name their teams, so that a person can read the file.
 import json { Json }
 import ./league { League, Outcome, Team, TeamId }
+import ./notes
 import ./rules { Rules }
 
 data SavedGame is Json { home: Text, away: Text, result: Outcome }
@@ -29,12 +30,17 @@ pub fn encode(season: League) -> Text {
 
 pub fn decode(contents: [u8]) -> League {
   file = json.decode_saved<SavedLeague>(contents) catch e { fail Invalid { reason: "{e}" } }
-  rebuild(file) catch league.Refusal(refusal) { fail Invalid { reason: refusal.message } }
+  var season = League.new()
+  rebuild(edit season, file) catch league.Refusal(refusal) {
+    fail Invalid { reason: notes.refusal(season, refusal) }
+  }
+
+  season
 }
 
 // Enters everything as the secretary would, so a file can hold nothing that she couldn't type.
-fn rebuild(file: SavedLeague) -> League {
-  var season = League.new(), ids = Map<Text, TeamId>()
+fn rebuild(edit season: League, file: SavedLeague) {
+  var ids = Map<Text, TeamId>()
   season.rename(file.name)
   season.rules = file.rules
   if file.rules.tiebreakers.any(used => file.rules.tiebreakers.count(other => other == used) > 1) {
@@ -60,5 +66,4 @@ fn rebuild(file: SavedLeague) -> League {
 
   // This comes last, since it locks a team's results.
   for id, team in file.teams { season.set_withdrawn(id, team.is_withdrawn) }
-  season
 }

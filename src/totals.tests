@@ -1,4 +1,4 @@
-import ./samples { league_of }
+import ./samples { league_meeting, league_of }
 
 // The stats are played, won, drawn, lost, scored, conceded, difference, away goals, forfeits and
 // points.
@@ -10,6 +10,11 @@ test "home and away games both count" {
   season = league_of("A B C", ["A 2-1 B", "B 3-3 A", "C 5-1 A"])
   expect stats(season, 0, [0, 1, 2]) == [3, 1, 1, 1, 6, 9, -3, 4, 0, 4]
   expect stats(season, 1, [0, 1, 2]) == [2, 0, 1, 1, 4, 5, -1, 1, 0, 1]
+}
+
+test "the games of every grid count" {
+  season = league_meeting(5, "A B", [["A 2-1 B", "B 3-3 A"], ["A 2-1 B"], ["B 5-1 A"]])
+  expect stats(season, 0, [0, 1]) == [4, 2, 1, 1, 8, 10, -2, 4, 0, 7]
 }
 
 test "only games against the chosen opponents count" {
