@@ -38,14 +38,19 @@ pub fn three_way_tie() -> League {
 }
 
 // A league of up to seven teams, with so few goals and points that it has ties within ties.
-pub fn random_league(seed: u64) -> League {
+pub fn random_league(seed: u64, meetings: Meetings = 2) -> League {
   var rng = random.new(seed), sample = League.new()
+  sample.set_meetings(meetings)
   size = rng.below(8)
   for team in 0..size { sample.add_team("T{team}") }
   for home in 0..size {
     if rng.below(5) == 0 { sample.add_penalty(home, 1 + rng.below(2), "") }
     for away in 0..size {
-      if home != away { sample.record(0, home, away, random_outcome(edit rng)) }
+      for grid in 0..sample.results.size {
+        if sample.cell_refusal(grid, home, away) is none {
+          sample.record(grid, home, away, random_outcome(edit rng))
+        }
+      }
     }
   }
 

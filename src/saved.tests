@@ -1,7 +1,7 @@
-import ./samples { league_of, random_league }
+import ./samples { league_meeting, league_of, random_league }
 
 test "a league reads back as it was saved" (seed: u64) {
-  season = random_league(seed)
+  season = random_league(seed, Meetings(each(1..=6)))
   expect decode(encode(season)) == season
 }
 
@@ -41,4 +41,26 @@ test "a file that makes no sense is refused" {
     == "A tiebreaker is listed twice."
   expect decode(file_with(game.replace("2", "-2"))) fails Invalid { .. }
   expect decode(each("", `{}`, "shopping list")) fails Invalid { .. }
+}
+
+test "a file that doesn't say how often its teams meet has them meet twice" {
+  season = decode(file_with(`{"home":"B","away":"A","result":{"score":[1,0]}},` + game))
+  expect season.meetings == 2 and season == league_of("A B", ["A 2-1 B", "B 1-0 A"])
+}
+
+test "a file whose meetings or grids couldn't have been entered is refused" {
+  file = encode(league_meeting(4, "A B", [[], ["A 2-1 B", "B 1-0 A"]]))
+  expect refusal(file) == "accepted"
+  expect refusal(file.replace(`"meetings": 4`, `"meetings": 3`))
+    == "B v A is listed both ways round in grid 2, which has one game for each pair."
+  expect refusal(file.replace(`"meetings": 4`, `"meetings": 2`))
+    == "A v B is in grid 2, which this league doesn't have."
+
+  for number in ["0", "7", "-4", "4.5", `"4"`, "null"] {
+    expect decode(file.replace(`"meetings": 4`, `"meetings": ` + number)) fails Invalid { .. }
+  }
+
+  for number in ["0", "3", "-1", "1.5", "9223372036854775807", "null"] {
+    expect decode(file.replace(`"grid": 2`, `"grid": ` + number)) fails Invalid { .. }
+  }
 }
