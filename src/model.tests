@@ -1,8 +1,8 @@
 // A slow, plain league table, written from the spec's words. It calls nothing that it checks, and
 // it compares teams in pairs where the program splits them into groups.
-import ./league { League }
-import ./rules { Tiebreaker }
-import ./samples { random_league }
+import ./league { League, Outcome }
+import ./rules { Meetings, Tiebreaker }
+import ./samples { random_league, some_meetings }
 import ./standings
 
 // A game appears twice, once for each team.
@@ -18,9 +18,14 @@ pub data Game {
   is_forfeit: Bool,
 }
 
+// Every grid's rows, each with its home team.
+fn all_rows(season: League) -> List<(Size, List<Outcome?>)> {
+  season.results.flat_map(grid => List.filled_by(grid.size, home => (Size(home), grid[home])))
+}
+
 pub fn games_that_count(season: League) -> List<Game> {
   var games = List<Game>()
-  for home, row in season.results[0] {
+  for (home, row) in all_rows(season) {
     for away, cell in row {
       outcome = cell else continue
       if season.teams[home].is_withdrawn or season.teams[away].is_withdrawn { continue }
@@ -124,20 +129,22 @@ pub fn plain_standings(season: League) -> List<(Int, Size, Int)> {
 }
 
 test "the standings agree with the plain model" {
-  var restarts = 0
+  var restarts = Map<Int, Int>()
   for seed in 0..3000 {
-    season = random_league(u64(seed))
-    actual = standings.of(season)
-    expect actual.rows.map(row => (row.place, row.team, row.points)) == plain_standings(season)
-    restarts += actual.ties.sum(tie => tie.rounds.size - 1)
+    for meetings in some_meetings(seed) {
+      season = random_league(u64(seed), meetings)
+      actual = standings.of(season)
+      expect actual.rows.map(row => (row.place, row.team, row.points)) == plain_standings(season)
+      restarts.get_or_insert(meetings, 0) += actual.ties.sum(tie => tie.rounds.size - 1)
+    }
   }
 
   // These leagues would show little if they seldom needed a restart.
-  expect restarts > 200
+  expect restarts[2] > 200 and restarts.all((_, count) => count > 20)
 }
 
 test "withdrawing a team leaves the standings as if it had never played" (seed: u64) {
-  var season = random_league(seed)
+  var season = random_league(seed, Meetings(each(1..=6)))
   team = season.active_teams().last() else return
   before = standings.of(season)
 
@@ -146,8 +153,11 @@ test "withdrawing a team leaves the standings as if it had never played" (seed: 
     if other == team { continue }
     was_withdrawn = without.teams[other].is_withdrawn
     without.set_withdrawn(other, false)
-    without.record(0, team, other, none)
-    without.record(0, other, team, none)
+    for grid, rows in season.results {
+      if rows[team][other] is not none { without.record(grid, team, other, none) }
+      if rows[other][team] is not none { without.record(grid, other, team, none) }
+    }
+
     without.set_withdrawn(other, was_withdrawn)
   }
 

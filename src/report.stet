@@ -58,7 +58,8 @@ pub fn progress(season: League) -> Text {
   played = season.results.sum(
     grid => active.sum(home => active.count(away => grid[home][away] is not none))
   )
-  "{played} of {active.size * (active.size - 1)} games played"
+  pairs = active.size * (active.size - 1) / 2
+  "{played} of {pairs * season.meetings} games played"
 }
 
 pub fn text(season: League) -> Text {
@@ -114,6 +115,11 @@ fn footnotes(season: League) -> List<Text> {
   )
   titles: List<Text> = scoring.tiebreakers.map(tiebreaker => "{tiebreaker.title}")
   lines.push("Tiebreakers, in order: {if titles.is_empty() { "none" } else { titles.join(", ") }}.")
+  if season.meetings != 2 {
+    times = if season.meetings == 1 { "once" } else { "{season.meetings} times" }
+    lines.push("Each pair of teams meets {times}.")
+  }
+
   lines
 }
 

@@ -1,5 +1,8 @@
 import ./plain_pages { squeezed }
-import ./samples { id, random_league, random_named_league, three_way_tie }
+import ./rules { Meetings }
+import ./samples {
+  id, league_meeting, random_league, random_named_league, some_meetings, three_way_tie,
+}
 
 test "the export has a note under the tie, and footnotes for all else that moved the table" {
   var season = three_way_tie()
@@ -38,7 +41,7 @@ test "the export has a note under the tie, and footnotes for all else that moved
 
 // This reads only the page, as a player would.
 test "under each run of teams with equal points is a note that names them all" (seed: u64) {
-  page = text(random_league(seed))
+  page = text(random_league(seed, Meetings(each(1..=6))))
   lines = page.lines()[4..].split_where(line => line.is_empty())[0]
 
   var level = List<List<Str>>(), note = ""
@@ -65,19 +68,21 @@ test "under each run of teams with equal points is a note that names them all" (
 test "every row and every note in the export is the plain model's, word for word" {
   var all_notes = ""
   for seed in 0..1500 {
-    season = random_named_league(u64(seed))
-    var expected = List<Text>()
-    for level in plain_pages.levels(season) {
-      for line in level { expected.push(plain_pages.row(season, line)) }
-      for round in plain_pages.rounds(season, level) {
-        expected.push(round.note)
-        all_notes.add(round.note)
+    for meetings in some_meetings(seed) {
+      season = random_named_league(u64(seed), meetings)
+      var expected = List<Text>()
+      for level in plain_pages.levels(season) {
+        for line in level { expected.push(plain_pages.row(season, line)) }
+        for round in plain_pages.rounds(season, level) {
+          expected.push(round.note)
+          all_notes.add(round.note)
+        }
       }
-    }
 
-    page = text(season)
-    lines = page.lines()[4..].split_where(line => line.is_empty())[0]
-    expect squeezed(lines.join(" ")) == expected.join(" ")
+      page = text(season)
+      lines = page.lines()[4..].split_where(line => line.is_empty())[0]
+      expect squeezed(lines.join(" ")) == expected.join(" ")
+    }
   }
 
   // These leagues would show little if some kind of note never came up.
@@ -85,5 +90,39 @@ test "every row and every note in the export is the plain model's, word for word
   for tiebreaker in rules.Tiebreaker.all {
     expect all_notes.contains("Separated by {tiebreaker.title}:")
       and all_notes.contains("{tiebreaker.title} (")
+  }
+}
+
+test "the export counts the games to play, and says how often teams meet unless it's twice" {
+  (meetings, games, ending) = each(
+    (1, 3, "Each pair of teams meets once.\n"),
+    (2, 6, ""),
+    (3, 9, "Each pair of teams meets 3 times.\n"),
+    (6, 18, "Each pair of teams meets 6 times.\n"),
+  )
+  page = text(league_meeting(Meetings(meetings), "A B C", [["B 2-1 A"]]))
+  expect page.lines()[1] == "1 of {games} games played"
+  expect page.ends_with("overall goals scored.\n{ending}")
+}
+
+// This enters each game whichever way round it's taken, and knows nothing of what a grid holds.
+test "a finished league has every pair meet just that often, and counts each game once" {
+  (meetings, size) = (each(1..=6), each(2..=5))
+  var season = league_meeting(Meetings(meetings), "ABCDE"[..size].chars.map(c => "{c}").join(" "))
+  var entered = 0
+  for grid in 0..season.results.size {
+    for home in 0..size {
+      for away in 0..size {
+        season.record(grid, home, away, :score(1, 1)) catch _ { continue }
+        entered += 1
+      }
+    }
+  }
+
+  lines = text(season).lines()
+  expect lines[1] == "{entered} of {entered} games played"
+  games = meetings * (size - 1)
+  for line in lines[4..4 + size] {
+    expect squeezed(line).ends_with(" {games} 0 {games} 0 {games} {games} 0 {games}")
   }
 }

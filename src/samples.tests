@@ -70,13 +70,16 @@ pub fn random_league(seed: u64, meetings: Meetings = 2) -> League {
 }
 
 // The same, with names that aren't in the order of the grid, and don't all begin with a capital.
-pub fn random_named_league(seed: u64) -> League {
-  var rng = random.new(seed), sample = random_league(seed)
+pub fn random_named_league(seed: u64, meetings: Meetings = 2) -> League {
+  var rng = random.new(seed), sample = random_league(seed, meetings)
   var names = ["Ash", "birch", "Cedar", "Dale", "elm", "Fir", "Gorse"]
   rng.shuffle(edit names)
   for team in 0..sample.teams.size { sample.rename_team(team, names[team]) }
   sample
 }
+
+// Two, which most leagues have, and one of the other numbers.
+pub fn some_meetings(seed: Size) -> [Meetings; 2] { [2, [1, 3, 4, 5, 6][seed % 5]] }
 
 fn random_outcome(edit rng: random.Rng) -> Outcome? {
   match rng.below(16) {

@@ -1,5 +1,6 @@
 import ./desk { Desk, down }
 import ./plain_pages { squeezed }
+import ./rules { Meetings }
 import ./samples { league_of, random_named_league, three_way_tie }
 
 // The right-hand pane's lines that aren't blank, without its borders.
@@ -59,8 +60,11 @@ test "a shared place is called joint" {
   expect Desk.new(league_of("A B")).press("\t").contains("A is joint 1st, with 0 points.")
 }
 
-test "the rows are the plain model's, with a bracket around each tie" (seed: u64) {
-  season = random_named_league(seed)
+test "the rows are the plain model's, with a bracket around each tie" (
+  seed: u64,
+  meetings: Meetings,
+) {
+  season = random_named_league(seed, meetings)
   if season.teams.is_empty() { return }
 
   var expected: List<Text> = ["# Team P W D L F A GD Pts"]
