@@ -4,7 +4,7 @@ import ./export
 import ./league { GridId, League, Outcome, Penalty, Refusal, TeamId }
 import ./notes
 import ./rulebook
-import ./rules { Count, Rules }
+import ./rules { Count, Meetings, Rules }
 import ./scorebook { Scorebook }
 
 // The part of the screen that takes the keys.
@@ -30,6 +30,7 @@ pub table Setting | title: Str            | description: Str {
   win_points      | "Points for a win"    | "A forfeit by the other team is a win too."
   draw_points     | "Points for a draw"   | "A loss is worth nothing."
   forfeit_goals   | "Goals for a forfeit" | "The other team wins by this many goals to none."
+  meetings        | "Times teams meet"    | "Each two meetings have a grid. In the grid, g shows the next one."
 }
 
 // Stands in a score for a slip that has no character of its own, so that the score is refused.
@@ -151,7 +152,11 @@ pub fn App.move_cursor(edit self, rows: Int, columns: Int) {
   @opponent = (@opponent + columns).clamp(0, last)
 }
 
-fn App.keep_cursor_in_grid(edit self) { @move_cursor(0, 0) }
+// If the grid on show has gone, the cursor goes to the last one that's left.
+fn App.keep_cursor_in_grid(edit self) {
+  @grid = min(@grid, @book.season.results.size - 1)
+  @move_cursor(0, 0)
+}
 
 // Opens the selected team's tie.
 pub fn App.open_tie(edit self) {
@@ -263,6 +268,7 @@ pub fn App.setting_text(self, setting: Setting) -> Text {
     :win_points => "{@book.season.rules.win_points}"
     :draw_points => "{@book.season.rules.draw_points}"
     :forfeit_goals => "{@book.season.rules.forfeit_goals}"
+    :meetings => "{@book.season.meetings}"
   }
 }
 
@@ -270,11 +276,14 @@ pub fn App.change_setting(edit self, setting: Setting) {
   // A number that's typed goes in that rule, and in no other.
   spec was = old @book.season.rules
   claim @book.season.teams == old @book.season.teams
-    and @book.season.results == old @book.season.results
+    and league.has_same_results(old @book.season.value, @book.season.value)
+  claim setting is :meetings
+    or (@book.season.meetings == old @book.season.meetings
+      and @book.season.results == old @book.season.results)
   claim every count: Count {
     if rulebook.is_number(old @typed, count) {
       @book.season.rules == match setting {
-        :league_name => was
+        :league_name | :meetings => was
         :win_points => Rules { ..was, win_points: count }
         :draw_points => Rules { ..was, draw_points: count }
         :forfeit_goals => Rules { ..was, forfeit_goals: count }
@@ -294,6 +303,11 @@ pub fn App.change_setting(edit self, setting: Setting) {
     :win_points => scoring.win_points = @typed_count() else return
     :draw_points => scoring.draw_points = @typed_count() else return
     :forfeit_goals => scoring.forfeit_goals = @typed_count() else return
+    :meetings => {
+      meetings = @typed_meetings() else return
+      if @apply(change, (edit season) => season.set_meetings(meetings)) { @dialog = none }
+      return
+    }
   }
 
   if @apply(change, (edit season) => season.rules = scoring) { @dialog = none }
@@ -325,6 +339,12 @@ pub fn App.typed_count(edit self) -> Count? {
   }
 
   count
+}
+
+fn App.typed_meetings(edit self) -> Meetings? {
+  if parse_count(@typed) is some(count) and Meetings.of(count) is some(meetings) { return meetings }
+  @warn("Type a whole number from 1 to {rules.max_meetings}.")
+  none
 }
 
 // Returns whether the cursor's cell can be changed, and says why if it can't.

@@ -308,6 +308,13 @@ pub spec fn changes_only_team(before: League, after: League, team: TeamId) -> Bo
     }
 }
 
+// No result has been moved, lost or made up, though empty grids may have come or gone.
+pub spec fn has_same_results(before: League, after: League) -> Bool {
+  every grid: GridId, home: TeamId, away: TeamId {
+    cell(after.results, grid, home, away) == cell(before.results, grid, home, away)
+  }
+}
+
 // In each grid, the team has the result that it had against every opponent, at home and away.
 spec fn has_same_games(before: [Grid], after: [Grid], team: TeamId) -> Bool {
   every grid: GridId, other: TeamId {

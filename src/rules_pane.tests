@@ -1,5 +1,5 @@
 import ./desk { Desk, after_typing, backspace, down, escape, up }
-import ./samples { league_of, three_way_tie }
+import ./samples { league_meeting, league_of, three_way_tie }
 
 test "the name and the points are typed in" {
   typed = after_typing(league_of("A"), "r\r Two\r{down}2\r{down}\r{backspace}0\r{down}20\r")
@@ -23,7 +23,7 @@ test "tiebreakers are moved, dropped and added, and the standings follow" {
   var season = three_way_tie()
   season.rules.tiebreakers = [:head_to_head_difference, :most_wins, :goals_scored]
   var screen = Desk.new(season)
-  expect screen.press("r{down.repeat(6)}<<<").contains("1st  overall goals scored")
+  expect screen.press("r{down.repeat(7)}<<<").contains("1st  overall goals scored")
   expect screen.state.name_of(screen.state.book.ranked.rows[1].team) == "Cedar"
 
   expect screen.press(">{up} ").contains("Dropped head-to-head goal difference")
@@ -38,4 +38,38 @@ test "r opens the rules and closes them, even before there are teams" {
   var screen = Desk.new(league_of(""))
   expect screen.press("{escape}r").contains("Points for a win")
   expect screen.press("r").contains("There are no teams yet")
+}
+
+const to_meetings = "r{down.repeat(4)}"
+
+test "the times that teams meet are set under the goals for a forfeit, as one step of undo" {
+  var screen = Desk.new(league_of("A B C", ["A 2-1 B"]))
+  lines = screen.press(to_meetings).lines()
+  expect lines[5].contains("Goals for a forfeit") and lines[6].contains("Times teams meet     2")
+
+  expect screen.press("5\r").contains("1 of 15 games played")
+  expect screen.state.book.season.value == league_meeting(5, "A B C", [["A 2-1 B"]])
+  expect screen.press("u").contains(`Undo "Times teams meet: 5"?`)
+  expect screen.press("y").contains("1 of 6 games played")
+}
+
+test "the meetings are a whole number from 1 to 6" {
+  typed = each("0", "7", "2.5", "-1", "+3", "33", "3x", "1000000", "\r{backspace}")
+  var screen = Desk.new(league_of("A B"))
+  expect screen.press("{to_meetings}{typed}\r").contains("Type a whole number from 1 to 6.")
+  expect screen.state.book.revision == 0
+}
+
+test "lowering the meetings is refused by naming a pair and its grid" {
+  (typed, refusal) = each(
+    ("2", "Birch and Cedar have a result in grid 2"),
+    ("3", "Birch and Cedar have two results in grid 2"),
+  )
+  season = league_meeting(4, "Ash Birch Cedar", [
+    ["Ash 2-1 Birch"],
+    ["Birch 0-0 Cedar", "Cedar 1-0 Birch"],
+  ])
+  var screen = Desk.new(season)
+  expect screen.press("{to_meetings}{typed}\r").contains(refusal)
+    and screen.state.book.revision == 0
 }

@@ -141,11 +141,12 @@ const grid_commands = "aefnpqrtuUwx?"
 const rules_commands = "eqruU?"
 
 fn check_as_first(char: Char) {
-  places: [(Text, Str); 4] = [
+  places: [(Text, Str); 5] = [
     ("", grid_commands),
     ("r{down}", rules_commands),
     ("r{down}{down}", rules_commands),
     ("r{down}{down}{down}", rules_commands),
+    ("r{down}{down}{down}{down}", rules_commands),
   ]
 
   for (way_there, commands) in places {
