@@ -73,7 +73,8 @@ pub data App {
 }
 
 pub fn App.new(take season: League) -> App {
-  var app = App { book: Scorebook.new(season) }
+  grid = season.latest_grid()
+  var app = App { book: Scorebook.new(season), grid }
   if app.has_teams() { app.move_cursor(0, 1) } else { app.open(:add_team) }
   app
 }
@@ -156,6 +157,12 @@ pub fn App.move_cursor(edit self, rows: Int, columns: Int) {
 fn App.keep_cursor_in_grid(edit self) {
   @grid = min(@grid, @book.season.results.size - 1)
   @move_cursor(0, 0)
+}
+
+// After the last grid comes the first. The cursor stays on the same teams.
+pub fn App.show_next_grid(edit self) {
+  if not @book.season.has_several_grids() { return @tell("There's only one grid.") }
+  @grid = (@grid + 1) % @book.season.results.size
 }
 
 // Opens the selected team's tie.

@@ -13,6 +13,9 @@ pub const delete = "\x1b[3~"
 pub const backspace = "\x7f"
 pub const escape = "\x1b"
 
+// The keys that set the times that teams meet, from the grid and back to it if that's accepted.
+pub fn setting_meetings(times: Int) -> Text { "r{up.repeat(4)}{down.repeat(4)}{times}\r{escape}" }
+
 pub data Desk { state: App, session: ui.Session }
 
 pub fn Desk.new(take season: League, size: (Int, Int) = (80, 24)) -> Desk {

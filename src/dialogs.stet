@@ -13,6 +13,7 @@ const key_list: List<(Text, Text)> = [
   ("Enter", "Correct a score, or in the standings, open a tie"),
   ("Delete", "Clear a result"),
   ("f", "Record a forfeit. In the grid, F forfeited and W won"),
+  ("g", "Show the next grid, if teams meet more than twice"),
   ("Tab", "Switch between the grid and the standings"),
   ("t", "Go through the ties, which the standings bracket"),
   ("a", "Add teams"),

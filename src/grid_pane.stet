@@ -1,4 +1,4 @@
-// The grid of results: a row for each home team, and a column for each away team.
+// The grid of results that's on show: a row for each home team, and a column for each away team.
 import unicode
 import extra/term_ui as ui
 import extra/tui { Frame, Style }
@@ -11,20 +11,34 @@ const heading_rows = 2
 const min_cell_width = 5
 const page_rows = 10
 
+// The columns that a panel's corners and the spaces around its title take.
+const title_margins = 4
+
 pub fn show(state: App) {
-  ui.panel(
-    "Results: home ↓  away →",
-    width: :fill,
-    height: :fill,
-    border_style: layout.border(state.pane is :grid),
-    () => {
-      if state.has_teams() {
-        ui.canvas((edit frame) => draw(edit frame, state))
-      } else {
-        ui.text("There are no teams yet. Press a to add some.")
-      }
-    },
+  ui.with_size(
+    (columns, _) => ui.panel(
+      title(state, columns),
+      width: :fill,
+      height: :fill,
+      border_style: layout.border(state.pane is :grid),
+      () => {
+        if state.has_teams() {
+          ui.canvas((edit frame) => draw(edit frame, state))
+        } else {
+          ui.text("There are no teams yet. Press a to add some.")
+        }
+      },
+    )
   )
+}
+
+// A title that doesn't fit loses its end, so a narrow pane's has just the grid.
+fn title(state: App, pane_width: Size) -> Text {
+  if not state.book.season.has_several_grids() { return "Results: home ↓  away →" }
+
+  shown = "grid {state.grid + 1} of {state.book.season.results.size}"
+  full = "Results, {shown}: home ↓  away →"
+  if tui.display_width(full) + title_margins <= pane_width { full } else { shown }
 }
 
 fn draw(edit frame: Frame, state: App) {
@@ -167,6 +181,8 @@ pub fn handle_keys(edit state: App) {
 
   if state.score is none {
     if ui.is_pressed(:tab, help: "standings") { state.pane = :standings }
+    hint = if state.book.season.has_several_grids() { "next grid" } else { "" }
+    if ui.is_pressed(:char('g'), help: hint) { state.show_next_grid() }
     if ui.is_pressed(:enter) { state.edit_score() }
     if ui.is_pressed(:char('f'), help: "forfeit") and state.check_cell() { state.open(:forfeit) }
     if ui.is_pressed(:delete, help: "clear") or ui.is_pressed(:backspace) { state.record(none) }

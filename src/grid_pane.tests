@@ -1,6 +1,7 @@
-import ./desk { Desk, after_typing, backspace, escape, left, right }
+import ./desk { Desk, after_typing, backspace, delete, down, escape, left, right, setting_meetings }
 import ./plain_pages
-import ./samples { league_of }
+import ./rules { Meetings }
+import ./samples { league_meeting, league_of }
 
 const refusal = "Type a score such as 2-1, home team first, with numbers up to 999,999."
 
@@ -74,7 +75,7 @@ test "the largest numbers are recorded, however many zeros come first" {
 }
 
 test "a letter in a score isn't a command" {
-  letter = each("w", "a", "e", "f", "n", "p", "q", "r", "t", "u", "U", "x", "?")
+  letter = each("w", "a", "e", "f", "g", "n", "p", "q", "r", "t", "u", "U", "x", "?")
   var screen = Desk.new(three_teams())
   _ = screen.press("2-1{letter}")
   expect screen.cell() == "2-1{letter}" and screen.state.book.season.value == three_teams()
@@ -175,4 +176,49 @@ test "on a narrow screen, a score is whole or visibly cut" {
     cell = screen.cell()
     expect cell == "21-150" or cell == "" or cell.ends_with("…")
   }
+}
+
+test "g goes round the grids, and leaves the cursor on the same teams" {
+  var screen = Desk.new(league_meeting(5, "A B C", [["B 1-0 C"]]))
+  expect screen.press("{down}{right}").contains("grid 1 of 3") and screen.cell() == "1-0"
+  expect screen.press("g").contains("Results, grid 2 of 3: home ↓  away →") and screen.cell() == "·"
+  expect screen.press("g").contains("grid 3 of 3")
+  expect screen.press("g").contains("grid 1 of 3") and screen.cell() == "1-0"
+}
+
+test "with one grid, g only says so" {
+  var screen = Desk.new(league_meeting(each(1, 2), "A B"))
+  shown = screen.press("g")
+  expect shown.contains("There's only one grid.") and shown.contains("Results: home ↓  away →")
+  expect screen.state.score is none and screen.state.book.revision == 0
+}
+
+test "the title says which grid is shown, even beside wide standings" {
+  season = league_meeting(3, "Queensbury-and-District-Wanderers Birch")
+  expect Desk.new(season, (each(80..=130), 24)).press(each("g", "g\t")).contains("grid 2 of 2")
+}
+
+test "scores, forfeits and clearing act on the grid on show alone" {
+  first = ["A 2-1 B", "A 1-1 C", "B 0-0 C"]
+  typed = after_typing(league_meeting(4, "A B C", [first]), "g0-4{right}{delete}{down}fh")
+  var expected = league_meeting(4, "A B C", [first, ["A 0-4 B"]])
+  expected.record(1, 1, 2, :home_forfeit)
+  expect typed == expected
+}
+
+test "a league opens on the last grid that has a result, or else the first" {
+  expect Desk.new(league_meeting(6, "A B")).press("").contains("grid 1 of 3")
+
+  var season = league_meeting(6, "A B", [["A 1-0 B"], ["B 1-0 A"]])
+  season.set_withdrawn(0, each(false, true))
+  expect Desk.new(season).press("").contains("grid 2 of 3")
+}
+
+test "if the grid on show goes, by a change, an undo or a redo, the last one left is shown" {
+  (meetings, keys) = each(
+    (6, "gg{setting_meetings(4)}"),
+    (4, "{setting_meetings(6)}gguy"),
+    (6, "{setting_meetings(4)}uyggU"),
+  )
+  expect Desk.new(league_meeting(Meetings(meetings), "A B")).press(keys).contains("grid 2 of 2")
 }

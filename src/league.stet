@@ -254,6 +254,13 @@ fn League.obstacle_to(self, meetings: Meetings) -> Refusal? {
 // How many of a pair's meetings belong in this grid.
 fn games_per_pair(meetings: Meetings, grid: GridId) -> Int { (meetings - 2 * grid).clamp(0, 2) }
 
+pub fn League.has_several_grids(self) -> Bool { @results.size > 1 }
+
+// The last grid that has a result, or else the first.
+pub fn League.latest_grid(self) -> GridId {
+  @results.find_last_where(grid => grid.any(row => row.any(cell => cell is not none))) else 0
+}
+
 // Whether the grid has one game for this pair, and its result is in the opposite cell.
 pub fn League.is_mirrored(self, grid: GridId, home: TeamId, away: TeamId) -> Bool {
   games_per_pair(@meetings, grid) == 1 and @results[grid][away][home] is not none

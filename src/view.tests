@@ -1,4 +1,5 @@
 import ./desk { Desk, after_typing, backspace, delete, down, escape, left, right }
+import ./rules { Meetings }
 import ./samples { league_of, random_league }
 
 test "a new league starts by asking for its teams" {
@@ -38,11 +39,12 @@ test "the grid scrolls to the cursor" {
 
 test "no keys, on a screen of any size, move the cursor off the grid" (
   seed: u64,
+  meetings: Meetings,
   columns: u8,
   rows: u8,
   choices: List<u8>,
 ) {
-  var screen = Desk.new(random_league(seed), (Int(columns) / 2, Int(rows) / 6))
+  var screen = Desk.new(random_league(seed, meetings), (Int(columns) / 2, Int(rows) / 6))
   _ = screen.render()
   for choice in choices.first_items(60) {
     var events = screen.session.active_events()
@@ -54,6 +56,7 @@ test "no keys, on a screen of any size, move the cursor off the grid" (
     _ = screen.render()
     expect max(screen.state.team, screen.state.opponent)
       < max(screen.state.book.season.teams.size, 1)
+    expect screen.state.grid < screen.state.book.season.results.size
   }
 }
 
@@ -102,6 +105,7 @@ test "a penalty has to be a whole number of points" {
 test "the list of keys fits an ordinary terminal" {
   help = Desk.new(league_of("A B")).press("?")
   expect help.contains("Withdraw it")
+    and help.contains("g         Show the next grid")
     and help.contains("Esc closes this.")
     and not help.contains("…")
 }
