@@ -453,8 +453,16 @@ pub fn App.record(edit self, outcome: Outcome?) {
   claim has_entered(old self, self, outcome)
 
   (grid, home, away) = (@grid, @team, @opponent)
-  change = notes.game(@book.season, home, away, outcome)
-  _ = @apply(change, (edit season) => season.record(grid, home, away, outcome))
+  (earlier, has_several) =
+    (@book.season.results[grid][home][away], @book.season.has_several_grids())
+  var change = notes.game(@book.season, home, away, outcome)
+  if has_several { change.add(" in grid {grid + 1}") }
+  if not @apply(change, (edit season) => season.record(grid, home, away, outcome)) { return }
+
+  // It's easy to type over an earlier meeting, with the wrong grid on show.
+  if has_several and earlier is not none and outcome is not none and outcome != earlier {
+    @tell("{change}. It replaced {notes.game(@book.season, home, away, earlier)}.")
+  }
 }
 
 // The cell where the cursor was holds this outcome, and nothing else in the league has changed. If
@@ -486,11 +494,16 @@ spec fn has_warned(before: App, after: App) -> Bool {
     and notice.is_problem
 }
 
-// The cursor is where a team meets itself, or on a game of a team that has withdrawn.
+// The cursor is where a team meets itself, opposite the result of a pair's one game in that grid,
+// or on a game of a team that has withdrawn.
 spec fn is_locked(state: App) -> Bool {
-  state.team == state.opponent or any id, team in state.book.season.teams {
-    team.is_withdrawn and (id == state.team or id == state.opponent)
-  }
+  season = state.book.season.value
+  opposite = league.cell(season.results, state.grid, state.opponent, state.team)
+  state.team == state.opponent
+    or (season.meetings == 2 * state.grid + 1 and opposite is not none)
+    or any id, team in season.teams {
+      team.is_withdrawn and (id == state.team or id == state.opponent)
+    }
 }
 
 // Reads two numbers with a dash, a colon or just spaces between them.

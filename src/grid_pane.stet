@@ -121,7 +121,12 @@ fn draw_cell(
 }
 
 pub fn cell_text(season: League, grid: GridId, home: TeamId, away: TeamId) -> Text {
-  if home == away { "░░░" } else { notes.cell(season.results[grid][home][away]) }
+  if home == away { return "░░░" }
+  if season.is_mirrored(grid, home, away) {
+    "×"
+  } else {
+    notes.cell(season.results[grid][home][away])
+  }
 }
 
 fn cell_style(season: League, grid: GridId, home: TeamId, away: TeamId) -> Style {
@@ -223,6 +228,11 @@ pub fn status(state: App) -> Text {
   (home, away, season) = (state.team, state.opponent, state.book.season)
   if home == away {
     return "{state.name_of(home)} doesn't play itself. The arrow keys move."
+  }
+
+  if season.is_mirrored(state.grid, home, away) {
+    played = notes.game(season, away, home, season.results[state.grid][away][home])
+    return "This game is in the opposite cell: {played}"
   }
 
   described = notes.game(season, home, away, season.results[state.grid][home][away])

@@ -222,3 +222,40 @@ test "if the grid on show goes, by a change, an undo or a redo, the last one lef
   )
   expect Desk.new(league_meeting(Meetings(meetings), "A B")).press(keys).contains("grid 2 of 2")
 }
+
+test "the cell opposite a pair's one game looks locked, and refuses anything by naming that game" {
+  season = league_meeting(1, "Ash Birch Cedar", [["Ash 2-1 Birch"]])
+  var screen = Desk.new(season)
+  shown = screen.press("{down}{left}")
+  expect plain_pages.squeezed(shown.lines()[5]).starts_with("│2 Birch × ░░░ ·")
+  expect shown.contains("This game is in the opposite cell: Ash 2-1 Birch")
+
+  keys = each("1", "1-2\r", "1-2{right}", "\r", "f", delete, backspace)
+  expect screen.press(keys).contains("Locked by Ash 2-1 Birch, since a pair has one game")
+  expect screen.state.book.revision == 0 and screen.state.dialog is none
+}
+
+test "with several grids, a result that replaces a different one says what it replaced" {
+  var screen = Desk.new(league_meeting(3, "A B", [["A 2-1 B"]]))
+  expect screen.press("0-4\r").contains("A 0-4 B in grid 1. It replaced A 2-1 B.")
+  expect screen.press("fa").contains("A v B: B forfeited in grid 1. It replaced A 0-4 B.")
+  expect screen.press("1-1{down}").contains("A 1-1 B in grid 1. It replaced A v B: B forfeited.")
+}
+
+test "nothing is said to be replaced by the same result or in an empty cell, or with one grid" {
+  (meetings, keys) = each((3, "2-1\r"), (3, "\r\r"), (3, "g0-4\r"), (3, delete), (2, "0-4\r"))
+  season = league_meeting(Meetings(meetings), "A B", [["A 2-1 B"]])
+  expect not Desk.new(season).press(keys).contains("replaced")
+}
+
+test "with several grids, undo and redo name a result's own, whichever is on show" {
+  (keys, change) = each(
+    ("0-4\r", "A 0-4 B in grid 2"),
+    ("fh", "A v B: A forfeited in grid 2"),
+    (delete, "A v B: no result in grid 2"),
+  )
+  var screen = Desk.new(league_meeting(4, "A B", [[], ["A 2-1 B"]]))
+  expect screen.press("{keys}gu").contains("Undo \"{change}\"?")
+  expect screen.press("y").contains("Undone: {change}")
+  expect screen.press("U").contains("Redone: {change}") and screen.state.grid == 0
+}

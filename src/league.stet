@@ -330,7 +330,7 @@ spec fn has_same_games(before: [Grid], after: [Grid], team: TeamId) -> Bool {
   }
 }
 
-spec fn cell(results: [Grid], grid: GridId, home: TeamId, away: TeamId) -> Outcome? {
+pub spec fn cell(results: [Grid], grid: GridId, home: TeamId, away: TeamId) -> Outcome? {
   if grid < results.size and home < results[grid].size and away < results[grid][home].size {
     results[grid][home][away]
   } else {
