@@ -3,10 +3,12 @@ import ./desk { Desk, right }
 import ./league { League }
 import ./plain_pages { squeezed }
 import ./report
+import ./rules { Meetings }
 
 // Every team has the same points, and the scores have three digits.
-fn high_scoring_league(edit rng: random.Rng) -> League {
+fn high_scoring_league(edit rng: random.Rng, meetings: Meetings) -> League {
   var season = League.new()
+  season.set_meetings(meetings)
   size = 2 + rng.below(7)
   for team in 0..size {
     season.add_team("{Char(u8(65 + team))}{"x".repeat(rng.below(16))}")
@@ -14,9 +16,11 @@ fn high_scoring_league(edit rng: random.Rng) -> League {
 
   for home in 0..size {
     for away in 0..home {
-      (more, fewer) = (200 + rng.below(100), 100 + rng.below(100))
-      season.record(0, home, away, :score(more, fewer))
-      season.record(0, away, home, :score(fewer + 1, fewer))
+      for grid in 0..season.results.size {
+        (more, fewer) = (200 + rng.below(100), 100 + rng.below(100))
+        season.record(grid, home, away, :score(more, fewer))
+        season.record(grid, away, home, :score(fewer + 1, fewer))
+      }
     }
   }
 
@@ -37,7 +41,7 @@ fn numbers(screen: Str) -> Set<Text> {
 test "a number on a screen of any width is one that a very wide screen has too" {
   columns = each(20..=100)
   var rng = random.new(u64(columns))
-  season = high_scoring_league(edit rng)
+  season = high_scoring_league(edit rng, each(2, 4))
   keys = each("", "\t", "t")
   whole = numbers(Desk.new(season, (250, 40)).press(keys))
 

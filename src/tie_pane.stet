@@ -5,7 +5,7 @@ import extra/tui { Style }
 import ./app { App }
 import ./grid_pane
 import ./layout
-import ./league { League }
+import ./league { GridId, League, TeamId }
 import ./notes
 import ./report
 import ./standings { Round, Standings, Tie }
@@ -17,7 +17,7 @@ const column_gap = 2
 // The columns that the panel's borders, its padding and the scroll bar take.
 const frame_width = 5
 
-// Each has a row of headings, and then one for each team. The games scroll sideways by whole
+// Each has a row of headings, and then the teams' rows. The games scroll sideways by whole
 // columns, so that no score loses its first digits, and the totals stay where they are.
 data SmallTable { totals: List<Text>, games: List<List<Text>> }
 
@@ -90,17 +90,42 @@ fn small_table(season: League, ranked: Standings, round: Round) -> SmallTable {
   names = layout.short_names(season, layout.max_name_width)
 
   var figures: List<List<Text>> = [report.headings("#", report.columns)]
-  var games: List<List<Text>> = [
-    teams.map(team => layout.abbreviated(season.teams[team].name, opponent_width)),
-  ]
   for row in placed {
     labels: List<Text> = [report.place_label(ranked, row), names[row.team]]
     points = totals.total(season, :game_points, row.team, teams)
     figures.push(labels + report.figures(season, report.columns, row.team, teams) + ["{points}"])
-    games.push(teams.map(away => grid_pane.cell_text(season, 0, row.team, away)))
   }
 
-  SmallTable { totals: report.aligned(figures).map(line => "{line} │ "), games }
+  lines = report.aligned(figures)
+  var small = SmallTable { totals: [], games: [] }
+  small.add(
+    lines[0],
+    teams.map(team => layout.abbreviated(season.teams[team].name, opponent_width)),
+  )
+  for index, team in teams {
+    if not season.has_several_grids() {
+      small.add(lines[index + 1], home_games(season, 0, team, teams))
+      continue
+    }
+
+    // Each grid gets a row under the team's totals, so the table is no wider than with one.
+    small.add(lines[index + 1], List<Text>.filled(teams.size, ""))
+    for grid in 0..season.results.size {
+      label = "at home in grid {grid + 1}".pad_start(tui.display_width(lines[0]))
+      small.add(label, home_games(season, grid, team, teams))
+    }
+  }
+
+  small
+}
+
+fn SmallTable.add(edit self, totals_line: Str, take games: List<Text>) {
+  @totals.push("{totals_line} │ ")
+  @games.push(games)
+}
+
+fn home_games(season: League, grid: GridId, team: TeamId, opponents: [TeamId]) -> List<Text> {
+  opponents.map(away => grid_pane.cell_text(season, grid, team, away))
 }
 
 pub fn handle_keys(edit state: App) {

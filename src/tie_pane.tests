@@ -2,7 +2,9 @@ import ./desk { Desk, down, escape, right }
 import ./league { Outcome }
 import ./model
 import ./plain_pages { squeezed }
-import ./samples { id, league_of, random_named_league, three_way_tie }
+import ./samples {
+  id, league_meeting, league_of, random_named_league, some_meetings, three_way_tie,
+}
 
 // The pane's lines that aren't blank, without its borders.
 fn shown(screen: Str) -> List<Text> {
@@ -29,6 +31,19 @@ test "a tie shows the games among just its teams, and again after a restart" {
     "3  Cedar  1  0  0  1  0  2  -2    0 │     ·    ░░░",
     "Birch and Cedar are still level, so the tiebreakers restart with just these",
     "teams. Separated by head-to-head points: Birch 3, Cedar 0.",
+  ]
+}
+
+test "with several grids, a team has a row of home games for each" {
+  season = league_meeting(3, "Ash Birch", [["Ash 2-0 Birch", "Birch 3-0 Ash"], ["Ash 1-1 Birch"]])
+  expect shown(Desk.new(season).press("t"))[1..8] == [
+    "#  Team   P  W  D  L  F  A  GD  Pts │ Birch  Ash",
+    "1  Birch  3  1  1  1  4  3  +1    4 │",
+    "at home in grid 1 │   ░░░  3-0",
+    "at home in grid 2 │   ░░░    ×",
+    "2  Ash    3  1  1  1  3  4  -1    4 │",
+    "at home in grid 1 │   2-0  ░░░",
+    "at home in grid 2 │   1-1  ░░░",
   ]
 }
 
@@ -90,10 +105,20 @@ fn plain_page(season: League, rounds: [plain_pages.Round]) -> Text {
       figures = plain_pages.figures(season, line.team, teams)
       points = model.worth(model.games_that_count(season), :head_to_head_points, teams, line.team)
       words.push("{line.label} {season.teams[line.team].name} {figures} {points} │")
-      for away in teams {
-        words.push(
-          if away == line.team { "░░░" } else { plain_cell(season.results[0][line.team][away]) }
-        )
+      for index_of_grid, grid in season.results {
+        if season.meetings > 2 { words.push("at home in grid {index_of_grid + 1} │") }
+        has_one_game = season.meetings % 2 == 1 and index_of_grid == season.results.size - 1
+        for away in teams {
+          words.push(
+            if away == line.team {
+              "░░░"
+            } else if has_one_game and grid[away][line.team] is not none {
+              "×"
+            } else {
+              plain_cell(grid[line.team][away])
+            }
+          )
+        }
       }
     }
 
@@ -104,17 +129,19 @@ fn plain_page(season: League, rounds: [plain_pages.Round]) -> Text {
 }
 
 test "t shows each tie in turn, with the plain model's tables and notes" {
-  var restarts = 0
+  var restarts = Map<Size, Int>()
   for seed in 0..150 {
-    season = random_named_league(u64(seed))
-    var screen = Desk.new(season, (110, 80))
-    for level in plain_pages.levels(season) {
-      rounds = plain_pages.rounds(season, level)
-      if rounds.is_empty() { continue }
-      expect squeezed(shown(screen.press("t")).join(" ")) == plain_page(season, rounds)
-      restarts += rounds.size - 1
+    for meetings in some_meetings(seed) {
+      season = random_named_league(u64(seed), meetings)
+      var screen = Desk.new(season, (110, 160))
+      for level in plain_pages.levels(season) {
+        rounds = plain_pages.rounds(season, level)
+        if rounds.is_empty() { continue }
+        expect squeezed(shown(screen.press("t")).join(" ")) == plain_page(season, rounds)
+        restarts.get_or_insert(season.results.size, 0) += rounds.size - 1
+      }
     }
   }
 
-  expect restarts > 10
+  expect restarts[1] > 10 and restarts[2] > 0 and restarts[3] > 0
 }
