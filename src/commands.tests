@@ -1,26 +1,52 @@
 // Gives commands at random by their keys, beside a plain model of the league and of undo. The model
 // files results under the teams' names, so it would notice one that moved to another team.
 import random
-import ./desk { Desk, delete, down, escape, left, right, up }
+import ./desk { Desk, delete, down, escape, left, right, setting_meetings, up }
 import ./league { League, Outcome, Penalty, Team }
-import ./samples { league_of }
+import ./rules { Meetings }
+import ./samples { league_meeting }
 
 const erase_line = "\x15"
 const names = ["Ash", "ASH", "Birch", "Cedar", "Dale", "Elm"]
 
-data Game { home: Text, away: Text, outcome: Outcome }
-data Plain { teams: List<Team>, games: Set<Game> }
+// Grids are counted from 1 here.
+data Game { grid: Int, home: Text, away: Text, outcome: Outcome }
+data Plain { meetings: Int, teams: List<Team>, games: Set<Game> }
 
 fn plain(season: League) -> Plain {
   var games = Set<Game>()
-  for row, home in season.teams {
-    for column, away in season.teams {
-      outcome = season.results[0][row][column] else continue
-      games.add(Game { home: home.name, away: away.name, outcome })
+  for index, grid in season.results {
+    for row, home in season.teams {
+      for column, away in season.teams {
+        outcome = grid[row][column] else continue
+        games.add(Game { grid: index + 1, home: home.name, away: away.name, outcome })
+      }
     }
   }
 
-  Plain { teams: season.teams, games }
+  Plain { meetings: season.meetings, teams: season.teams, games }
+}
+
+// How many games each grid has for a pair.
+table room(meetings: Int) -> List<Int> {
+  1    => [1]
+  2    => [2]
+  3    => [2, 1]
+  4    => [2, 2]
+  5    => [2, 2, 1]
+  else => [2, 2, 2]
+}
+
+fn Plain.between(self, first: Str, second: Str) -> List<Game> {
+  @games.keys().filter(game => [game.home, game.away].all(name => name == first or name == second))
+}
+
+// Whether no pair has more games in a grid than it has room for.
+fn Plain.fits(self) -> Bool {
+  @games.all(game => {
+    played = @between(game.home, game.away).count(other => other.grid == game.grid)
+    played <= (room(@meetings).get(game.grid - 1) else 0)
+  })
 }
 
 fn Plain.has_name(self, name: Str) -> Bool {
@@ -39,9 +65,9 @@ fn Plain.rename(edit self, row: Size, name: Str) -> Text {
   if was.equals_no_case_ascii(name) or not @has_name(name) {
     @teams[row].name = name
     @games = Set.of(@games.map(game => Game {
+      ..game,
       home: if game.home == was { name } else { game.home },
       away: if game.away == was { name } else { game.away },
-      outcome: game.outcome,
     }))
   }
 
@@ -74,15 +100,22 @@ fn Plain.pardon(edit self, row: Size, index: Size) -> Text {
   "p{down.repeat(index)}{delete}{escape}"
 }
 
-fn Plain.record(edit self, row: Size, column: Size, outcome: Outcome?) -> Text {
+fn Plain.set_meetings(edit self, meetings: Int) -> Text {
+  if not Plain { ..self, meetings }.fits() { return "{setting_meetings(meetings)}{escape}" }
+  @meetings = meetings
+  setting_meetings(meetings)
+}
+
+fn Plain.record(edit self, grid: Int, row: Size, column: Size, outcome: Outcome?) -> Text {
   (home, away) = (@teams[row], @teams[column])
-  is_open = row != column and not home.is_withdrawn and not away.is_withdrawn
-  if is_open {
-    @games.retain(game => (game.home, game.away) != (home.name, away.name))
-    if outcome is some(result) {
-      @games.add(Game { home: home.name, away: away.name, outcome: result })
-    }
+  var next = copy self
+  next.games.retain(game => (game.grid, game.home, game.away) != (grid, home.name, away.name))
+  if outcome is some(result) {
+    next.games.add(Game { grid, home: home.name, away: away.name, outcome: result })
   }
+
+  is_open = row != column and not home.is_withdrawn and not away.is_withdrawn and next.fits()
+  if is_open { self = next }
 
   match outcome {
     none => delete
@@ -94,33 +127,48 @@ fn Plain.record(edit self, row: Size, column: Size, outcome: Outcome?) -> Text {
   }
 }
 
-fn Plain.random_command(edit self, edit rng: random.Rng, row: Size, column: Size) -> Text {
+fn Plain.random_command(
+  edit self,
+  edit rng: random.Rng,
+  grid: Int,
+  row: Size,
+  column: Size,
+) -> Text {
   name = names[rng.below(names.size)]
   if @teams.is_empty() { return @add(name) }
 
   penalties = @teams[row].penalties.size
   forfeits: [Outcome; 3] = [:home_forfeit, :away_forfeit, :double_forfeit]
-  match rng.below(14) {
+  match rng.below(20) {
     0 | 1 => @add(name)
     2 => @rename(row, name)
     3 | 4 => @remove(row)
     5 => @toggle_withdrawal(row)
     6 | 7 => @penalize(row, 1 + rng.below(9))
     8 if penalties > 0 => @pardon(row, rng.below(penalties))
-    9 => @record(row, column, forfeits[rng.below(3)])
-    10 => @record(row, column, none)
-    else => @record(row, column, :score(rng.below(4), rng.below(4)))
+    9 => @record(grid, row, column, forfeits[rng.below(3)])
+    10 => @record(grid, row, column, none)
+    11 | 12 => @set_meetings(1 + rng.below(6))
+    else => @record(grid, row, column, :score(rng.below(4), rng.below(4)))
   }
 }
 
-test "each command changes just what it says, and undo and redo retrace them" (seed: u64) {
+test "each command changes just what it says, and undo and redo retrace them" (
+  seed: u64,
+  meetings: Meetings,
+) {
   // One team starts with several penalties, or a pardon would seldom have a choice.
-  var season = league_of("Ash Birch Cedar")
+  var season = league_meeting(meetings, "Ash Birch Cedar")
   for points in 1..=3 { season.add_penalty(1, points, "") }
 
   var rng = random.new(seed), screen = Desk.new(season)
-  var history: List<Plain> = [plain(screen.state.book.season)], position = 0
-  for _ in 0..40 {
+  var history: List<Plain> = [plain(screen.state.book.season)], position = 0, grid = 1
+  for _ in 0..60 {
+    if rng.below(3) == 0 {
+      _ = screen.press("g")
+      grid = if grid == room(history[position].meetings).size { 1 } else { grid + 1 }
+    }
+
     count = max(history[position].teams.size, 1)
     (row, column) = (rng.below(count), rng.below(count))
     _ = screen.press(
@@ -132,15 +180,22 @@ test "each command changes just what it says, and undo and redo retrace them" (s
       0 => {
         answer = if position > 0 { "y" } else { "" }
         _ = screen.press("u{answer}{"u".repeat(times - 1)}")
-        position = max(position - times, 0)
+        for _ in 0..times {
+          position = max(position - 1, 0)
+          grid = min(grid, room(history[position].meetings).size)
+        }
       }
       1 => {
         _ = screen.press("U".repeat(times))
-        position = min(position + times, history.size - 1)
+        for _ in 0..times {
+          position = min(position + 1, history.size - 1)
+          grid = min(grid, room(history[position].meetings).size)
+        }
       }
       else => {
         var next = copy history[position]
-        _ = screen.press(next.random_command(edit rng, row, column))
+        _ = screen.press(next.random_command(edit rng, grid, row, column))
+        grid = min(grid, room(next.meetings).size)
         if next != history[position] {
           position += 1
           history.truncate(position)
@@ -149,7 +204,9 @@ test "each command changes just what it says, and undo and redo retrace them" (s
       }
     }
 
-    expect plain(screen.state.book.season) == history[position]
+    now = plain(screen.state.book.season)
+    expect now == history[position] and screen.state.grid + 1 == grid
+    expect now.games.all(game => now.between(game.home, game.away).size <= now.meetings)
     expect screen.state.dialog is none and screen.state.score is none
   }
 }
