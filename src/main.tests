@@ -7,7 +7,7 @@ import server/scenarios {
   HostProcess, becomes_true, main_host, power_loss, read_file, remove_file, run_command,
   set_disk_fault, start_command, write_file,
 }
-import ./desk { down, escape, left, right }
+import ./desk { down, escape, left, right, setting_meetings, up }
 import ./samples { league_of }
 
 fn screen(program: HostProcess) -> Text {
@@ -304,5 +304,65 @@ test "an export that fails says why" with scenarios {
     set_disk_fault(:full)
     press(program, "{erase_line}out.txt\r", "Not exported")
     expect read_file("out.txt") is none
+  })
+}
+
+test "three meetings carry on in the next run, unless the file's number is spoiled" with scenarios {
+  scenarios.run(main, autostart: false, () => {
+    first = start_command("", has_terminal: true)
+    press(first, "Ash\rBirch\rCedar\r\r{setting_meetings(3)}", "0 of 9 games")
+    press(first, "2-1{down}{left}1-0\rg{up}{right}0-4\r", "3 of 9 games")
+    expect end(first, :quit) == 0
+
+    second = start_command("", has_terminal: true)
+    press(second, "", "grid 2 of 2")
+    expect screen(second).contains("1  Birch  3  +4    6")
+      and screen(second).contains("2  Ash    3  -4    3")
+    expect end(second, :quit) == 0
+    expect run_command("--print").stdout.contains("Each pair of teams meets 3 times.")
+
+    held = read_file("league.json") else panic("league.json is missing")
+    spoiled = held.replace(`"meetings": 3`, each(`"meetings": 2`, `"meetings": 7`))
+    write_file("league.json", spoiled)
+    expect run_command(each("", "--print"), has_terminal: true).exit_code == 1
+    expect read_file("league.json") == spoiled
+  })
+}
+
+// What the program saved before teams could meet other than twice, less its line breaks.
+const older_file = `{"name":"League","rules":{"win_points":3,"draw_points":1,"forfeit_goals":3,`
+  + `"tiebreakers":["head_to_head_points","head_to_head_difference","head_to_head_goals",`
+  + `"goal_difference","goals_scored"]},`
+  + `"teams":[{"name":"Ash","is_withdrawn":false,"penalties":[]},`
+  + `{"name":"Birch","is_withdrawn":false,"penalties":[]},`
+  + `{"name":"Cedar","is_withdrawn":false,"penalties":[]}],`
+  + `"games":[{"home":"Ash","away":"Birch","result":{"score":[2,1]}},`
+  + `{"home":"Birch","away":"Ash","result":{"score":[1,0]}}]}`
+
+test "an older file has one grid, and prints just what it did" with scenarios {
+  scenarios.run(main, autostart: false, () => {
+    write_file("league.json", older_file)
+    program = start_command("", has_terminal: true)
+    press(program, "g", "There's only one grid.")
+    press(program, "r", "Times teams meet     2")
+    expect end(program, :quit) == 0 and read_file("league.json") == older_file
+    expect run_command("--print").stdout == """
+      League
+      2 of 6 games played
+
+      Pos  Team   P  W  D  L  F  A  GD  Pts
+      1=   Ash    2  1  0  1  2  2   0    3
+      1=   Birch  2  1  0  1  2  2   0    3
+             Ash and Birch are level on 3 points. They are equal on head-to-head
+             points (3 each), head-to-head goal difference (0 each), head-to-head
+             goals scored (2 each), overall goal difference (0 each) and overall
+             goals scored (2 each). Nothing separates them, so they share 1st place.
+      3    Cedar  0  0  0  0  0  0   0    0
+
+      Points: 3 for a win and 1 for a draw. A forfeit is scored 3-0.
+      Tiebreakers, in order: head-to-head points, head-to-head goal difference,
+      head-to-head goals scored, overall goal difference, overall goals scored.
+
+      """
   })
 }
