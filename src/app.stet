@@ -300,6 +300,19 @@ pub fn App.change_setting(edit self, setting: Setting) {
 
   claim @book.season.rules == was or parse_count(old @typed) is not none
 
+  // The meetings become the number that was typed if the results fit, or else there's a warning.
+  claim every meetings: Meetings {
+    if setting is :meetings
+        and rulebook.is_number(old @typed, meetings)
+        and league.would_fit(old @book.season.value, meetings) {
+      @book.season.meetings == meetings
+    }
+  }
+
+  claim if setting is :meetings {
+    rulebook.is_number(old @typed, @book.season.meetings) or has_warned(old self, self)
+  }
+
   (name, change) = (copy @typed, "{setting.title}: {@typed.trim()}")
   var scoring = copy @book.season.rules
   match setting {
@@ -479,7 +492,7 @@ spec fn has_entered(before: App, after: App, outcome: Outcome?) -> Bool {
   now.name == was.name
     and now.teams == was.teams
     and now.rules == was.rules
-    and now.results.size == was.results.size
+    and now.meetings == was.meetings
     and every grid in 0..was.results.size, row in 0..was.teams.size, column in 0..was.teams.size {
       is_cursor = grid == before.grid and row == home and column == away
       now.results[grid][row][column]

@@ -60,6 +60,7 @@ pub type League {
   claim every later in 0..@teams.size, earlier in 0..later {
     unicode.name_key(@teams[earlier].name) != unicode.name_key(@teams[later].name)
   }
+  claim every method except [set_meetings] { @meetings == old @meetings }
   // A withdrawn team's penalties and results are locked, against any method that's added later too.
   // remove_team moves the ids, so it has claims of its own.
   claim every method except [remove_team] {
@@ -105,10 +106,21 @@ pub fn League.add_team(edit self, typed: Str) {
   if @find_team(name) is not none { fail Refusal.name_taken }
 
   @teams.push(Team { name })
-  for edit grid in @results {
-    for edit row in grid { row.push(none) }
-    grid.push(List<Outcome?>.filled(@teams.size, none))
+  @results = @results.map(grid => with_new_team(grid))
+}
+
+fn with_new_team(grid: Grid) -> Grid {
+  proved require every row in grid { row.size == grid.size }
+  claim result.size == grid.size + 1 and every row in result { row.size == result.size }
+  claim every home in 0..result.size, away in 0..result.size {
+    result[home][away]
+      == if home == grid.size or away == grid.size { none } else { grid[home][away] }
   }
+
+  var rows = copy grid
+  for edit row in rows { row.push(none) }
+  rows.push(List<Outcome?>.filled(grid.size + 1, none))
+  rows
 }
 
 pub fn League.rename_team(edit self, team: TeamId, typed: Str) {
@@ -143,10 +155,20 @@ pub fn League.remove_team(edit self, team: TeamId) {
   if @has_history(team) { fail Refusal.has_history }
 
   _ = @teams.remove(team)
-  for edit grid in @results {
-    _ = grid.remove(team)
-    for edit row in grid { _ = row.remove(team) }
+  @results = @results.map(grid => without_team(grid, team))
+}
+
+fn without_team(grid: Grid, team: TeamId) -> Grid {
+  proved require team < grid.size and every row in grid { row.size == grid.size }
+  claim result.size == grid.size - 1 and every row in result { row.size == result.size }
+  claim every home in 0..result.size, away in 0..result.size {
+    result[home][away] == grid[id_before(team, home)][id_before(team, away)]
   }
+
+  var rows = copy grid
+  _ = rows.remove(team)
+  for edit row in rows { _ = row.remove(team) }
+  rows
 }
 
 // Whether the team has a result in any grid, or a penalty.
@@ -225,6 +247,12 @@ pub fn League.remove_penalty(edit self, team: TeamId, index: Size) {
 
 // Adds empty grids, or drops them. It's refused if a result would have no place.
 pub fn League.set_meetings(edit self, meetings: Meetings) {
+  claim succeeds == would_fit(old self, meetings)
+  claim if meetings >= old @meetings { succeeds }
+  claim if fails { self == old self } else { @meetings == meetings }
+  claim @name == old @name and @teams == old @teams and @rules == old @rules
+  claim has_same_results(old self, self)
+
   if @obstacle_to(meetings) is some(refusal) { fail refusal }
 
   count = (meetings + 1) / 2
@@ -235,11 +263,31 @@ pub fn League.set_meetings(edit self, meetings: Meetings) {
 
 // Finds a result that wouldn't fit if the teams met this many times.
 fn League.obstacle_to(self, meetings: Meetings) -> Refusal? {
+  claim (result is none) == would_fit(self, meetings)
+  claim match result {
+    none => true
+    some(:grid_in_use(at)) =>
+      meetings <= 2 * at.grid and cell(@results, at.grid, at.home, at.away) is not none
+    some(:met_twice(at)) =>
+      meetings == 2 * at.grid + 1 and results_in(@results, at.grid, at.home, at.away) == 2
+    some(_) => false
+  }
+
   for grid, rows in @results {
+    invariant every done in 0..grid, home in 0..@teams.size, away in 0..@teams.size {
+      has_room(@results, meetings, done, home, away)
+    }
+
     games = games_per_pair(meetings, grid)
     for home, row in rows {
-      for away, cell in row {
-        if cell is none { continue }
+      invariant every done in 0..home, away in 0..@teams.size {
+        has_room(@results, meetings, grid, done, away)
+      }
+
+      for away, outcome in row {
+        invariant every done in 0..away { has_room(@results, meetings, grid, home, done) }
+
+        if outcome is none { continue }
         if games == 0 { return :grid_in_use(Fixture { grid, home, away }) }
         if games == 1 and rows[away][home] is not none {
           return :met_twice(Fixture { grid, home, away })
@@ -308,11 +356,30 @@ fn tidy_name(typed: Str) -> Text {
 pub spec fn changes_only_team(before: League, after: League, team: TeamId) -> Bool {
   after.name == before.name
     and after.rules == before.rules
+    and after.meetings == before.meetings
     and after.results == before.results
     and after.teams.size == before.teams.size
     and every other in 0..before.teams.size {
       other == team or after.teams[other] == before.teams[other]
     }
+}
+
+// The earlier grids take two meetings each, and no pair has more results in a grid than are left.
+pub spec fn would_fit(season: League, meetings: Int) -> Bool {
+  every grid in 0..season.results.size, home in 0..season.teams.size, away in 0..season.teams.size {
+    has_room(season.results, meetings, grid, home, away)
+  }
+}
+
+spec fn has_room(results: [Grid], meetings: Int, grid: GridId, home: TeamId, away: TeamId) -> Bool {
+  cell(results, grid, home, away) is none
+    or results_in(results, grid, home, away) <= meetings - 2 * grid
+}
+
+// How many results two teams have between them in one grid.
+spec fn results_in(results: [Grid], grid: GridId, first: TeamId, second: TeamId) -> Int {
+  (if cell(results, grid, first, second) is none { 0 } else { 1 })
+    + (if cell(results, grid, second, first) is none { 0 } else { 1 })
 }
 
 // No result has been moved, lost or made up, though empty grids may have come or gone.

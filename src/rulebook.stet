@@ -46,12 +46,15 @@ spec fn result_of(grid: Grid, home: TeamId, away: TeamId) -> Outcome? {
   if home < grid.size and away < grid[home].size { grid[home][away] } else { none }
 }
 
-// A stat over all the games between a team and one opponent.
+// A stat over one grid's games between a team and one opponent.
+pub spec fn in_grid(scoring: Rules, grid: Grid, stat: Stat, team: TeamId, other: TeamId) -> Int {
+  at_home = game_stat(scoring, stat, result_of(grid, team, other), true)
+  at_home + game_stat(scoring, stat, result_of(grid, other, team), false)
+}
+
+// The same over all their games.
 pub spec fn against(season: League, stat: Stat, team: TeamId, other: TeamId) -> Int {
-  season.results.sum(grid => {
-    at_home = game_stat(season.rules, stat, result_of(grid, team, other), true)
-    at_home + game_stat(season.rules, stat, result_of(grid, other, team), false)
-  })
+  season.results.sum(grid => in_grid(season.rules, grid, stat, team, other))
 }
 
 pub spec fn total(season: League, stat: Stat, team: TeamId, opponents: [TeamId]) -> Int {
@@ -166,6 +169,21 @@ pub spec fn splits_at(entry: [u8], at: Int, home: Int, away: Int) -> Bool {
     and is_number(entry[at + 1..], away)
 }
 
+// A total can be added up by grid as well as by opponent.
+pub proof fn a_grid_at_a_time(season: League, stat: Stat, team: TeamId, opponents: [TeamId]) {
+  claim total(season, stat, team, opponents) == season.results.sum(
+    grid => opponents.sum(other => in_grid(season.rules, grid, stat, team, other))
+  )
+
+  sum_by_rows_or_columns(
+    season.results,
+    opponents,
+    (grid, other) => in_grid(season.rules, grid, stat, team, other),
+    grid => opponents.sum(other => in_grid(season.rules, grid, stat, team, other)),
+    other => against(season, stat, team, other),
+  )
+}
+
 // The marks that reach a higher level are all among those that beat a lower one.
 pub proof fn outranking(marks: [Int], higher: Int, lower: Int) {
   require higher > lower
@@ -174,6 +192,11 @@ pub proof fn outranking(marks: [Int], higher: Int, lower: Int) {
 }
 
 // What follows is what the teams themselves would check, whatever the tiebreakers are.
+
+// Two teams are never counted as having played more often than they meet.
+pub proof fn no_pair_plays_too_often(season: League, team: TeamId, other: TeamId) {
+  claim against(season, :played, team, other) <= season.meetings
+}
 
 pub proof fn more_points_is_a_better_place(season: League, first: TeamId, second: TeamId) {
   require playing(season).has(first) and playing(season).has(second)

@@ -68,6 +68,7 @@ pub fn total(season: League, stat: Stat, team: TeamId, opponents: [TeamId]) -> I
   require team < season.teams.size, opponents.all(other => other < season.teams.size)
   claim result == rulebook.total(season, stat, team, opponents)
 
+  proof rulebook.a_grid_at_a_time(season, stat, team, opponents)
   season.results.sum(grid => opponents.sum(other => {
     at_home = cell_amount(grid[team][other], :home, stat, season.rules)
     at_home + cell_amount(grid[other][team], :away, stat, season.rules)
