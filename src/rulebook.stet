@@ -1,6 +1,6 @@
 // The competition's rules, as terms for claims. None of this is built into the program, and it
 // shares nothing with the code that it checks but the league's own record.
-import ./league { Grid, League, Outcome, TeamId }
+import ./league { Fixture, Grid, League, Outcome, TeamId }
 import ./rules { Rules, Stat, Tiebreaker }
 
 spec fn gave_up(outcome: Outcome, is_home: Bool) -> Bool {
@@ -196,6 +196,104 @@ pub proof fn outranking(marks: [Int], higher: Int, lower: Int) {
 // Two teams are never counted as having played more often than they meet.
 pub proof fn no_pair_plays_too_often(season: League, team: TeamId, other: TeamId) {
   claim against(season, :played, team, other) <= season.meetings
+}
+
+// A result in any grid adds one game to the totals of its own two teams, and nothing to any
+// other's. If one of the two has withdrawn, it adds nothing for the rest.
+pub proof fn a_result_counts_once(
+  before: League,
+  after: League,
+  at: Fixture,
+  stat: Stat,
+  team: TeamId,
+) {
+  require adds_result(before, after, at) and team < after.teams.size
+  require not after.teams[team].is_withdrawn
+
+  spec counts = not after.teams[at.home].is_withdrawn and not after.teams[at.away].is_withdrawn
+  spec outcome = after.results[at.grid][at.home][at.away]
+  claim total(after, stat, team, playing(after)) - total(before, stat, team, playing(before))
+    == if counts and (team == at.home or team == at.away) {
+      game_stat(after.rules, stat, outcome, team == at.home)
+    } else {
+      0
+    }
+
+  counts_once_among(before, after, at, stat, team, after.teams.size)
+}
+
+// The leagues differ only in that one cell, which was empty.
+spec fn adds_result(before: League, after: League, at: Fixture) -> Bool {
+  after.teams == before.teams
+    and after.rules == before.rules
+    and after.meetings == before.meetings
+    and at.grid < before.results.size
+    and at.home < before.teams.size
+    and at.away < before.teams.size
+    and before.results[at.grid][at.home][at.away] is none
+    and every grid in 0..before.results.size, home in 0..before.teams.size, away in 0..before.teams.size {
+      (grid == at.grid and home == at.home and away == at.away)
+        or after.results[grid][home][away] == before.results[grid][home][away]
+    }
+}
+
+// What the result in that cell adds to a team's stat against one opponent.
+spec fn share(season: League, at: Fixture, stat: Stat, team: TeamId, other: TeamId) -> Int {
+  if not ((team == at.home and other == at.away) or (team == at.away and other == at.home)) {
+    return 0
+  }
+
+  game_stat(
+    season.rules,
+    stat,
+    league.cell(season.results, at.grid, at.home, at.away),
+    team == at.home,
+  )
+}
+
+proof fn counts_once_among(
+  before: League,
+  after: League,
+  at: Fixture,
+  stat: Stat,
+  team: TeamId,
+  count: Size,
+) {
+  require adds_result(before, after, at) and team < after.teams.size and count <= after.teams.size
+
+  spec other = if team == at.home { at.away } else { at.home }
+  claim total(after, stat, team, playing_among(after, count))
+      - total(before, stat, team, playing_among(before, count))
+    == if other < count and not after.teams[other].is_withdrawn {
+      share(after, at, stat, team, other)
+    } else {
+      0
+    }
+
+  decreases count
+
+  if count == 0 { return }
+  counts_once_among(before, after, at, stat, team, count - 1)
+  counts_once_against(before, after, at, stat, team, count - 1)
+}
+
+proof fn counts_once_against(
+  before: League,
+  after: League,
+  at: Fixture,
+  stat: Stat,
+  team: TeamId,
+  other: TeamId,
+) {
+  require adds_result(before, after, at) and team < after.teams.size and other < after.teams.size
+  claim against(after, stat, team, other) - against(before, stat, team, other)
+    == share(after, at, stat, team, other)
+
+  prove every grid in 0..after.results.size {
+    in_grid(after.rules, after.results[grid], stat, team, other)
+        - in_grid(before.rules, before.results[grid], stat, team, other)
+      == if grid == at.grid { share(after, at, stat, team, other) } else { 0 }
+  }
 }
 
 pub proof fn more_points_is_a_better_place(season: League, first: TeamId, second: TeamId) {
