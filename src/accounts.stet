@@ -248,8 +248,6 @@ proof fn run_of_equals(marks: [Int], own: Int, index: Size) {
 proof fn higher_come_first(marks: [Int], own: Int, index: Size) {
   require index < marks.size and every i in 1..marks.size { marks[i - 1] >= marks[i] }
   claim (marks[index] > own) == (index < marks.count(mark => mark > own))
-
-  prove every i in index..marks.size { marks[i] <= marks[index] }
 }
 
 // What follows are the steps by which standings.stet proves its record.

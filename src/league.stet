@@ -274,10 +274,6 @@ fn League.obstacle_to(self, meetings: Meetings) -> Refusal? {
   }
 
   for grid, rows in @results {
-    invariant every done in 0..grid, home in 0..@teams.size, away in 0..@teams.size {
-      has_room(@results, meetings, done, home, away)
-    }
-
     games = games_per_pair(meetings, grid)
     for home, row in rows {
       invariant every done in 0..home, away in 0..@teams.size {
@@ -285,8 +281,6 @@ fn League.obstacle_to(self, meetings: Meetings) -> Refusal? {
       }
 
       for away, outcome in row {
-        invariant every done in 0..away { has_room(@results, meetings, grid, home, done) }
-
         if outcome is none { continue }
         if games == 0 { return :grid_in_use(Fixture { grid, home, away }) }
         if games == 1 and rows[away][home] is not none {
