@@ -22,10 +22,11 @@ where the home team's row meets the away team's column, and type the score.
 | `2-1` Enter | Records a score, as do `2:1` and `2 1`. Anything else is refused: Backspace corrects it, and Esc cancels it |
 | Enter, Delete | Opens a result for correcting, with its score already typed, or clears it. Backspace clears it too |
 | `f` | Records a forfeit. In the grid, F forfeited and W won |
+| `g` | Shows the next grid, if teams meet more than twice |
 | Tab | Switches between the grid and the standings, where a bracket joins tied teams |
 | Enter, in the standings | Opens the selected team's tie: the table of games among just those teams, and another for each restart |
 | `t` | Goes through all the ties |
-| `r` | Sets the league's name, the points and the tiebreakers. Space uses or drops a tiebreaker, and `<` and `>` move it |
+| `r` | Sets the league's name, the points, the times teams meet and the tiebreakers. Space uses or drops a tiebreaker, and `<` and `>` move it |
 | `a` | Adds teams |
 | `p` `w` `n` `x` | Penalizes, withdraws or reinstates, renames, or removes the selected team. In the grid, that's the row's team |
 | `e` | Exports the standings to a text file in the working folder |
@@ -52,6 +53,31 @@ The export has a note under each tie:
            Birch and Cedar are still level, so the tiebreakers restart with just
            these teams. Separated by head-to-head points: Birch 3, Cedar 0.
 
+## Teams that meet once, or more than twice
+Teams meet twice until you say otherwise. For three meetings, press `r`, go down to "Times teams
+meet", and type `3`, Enter and Esc. It can be from 1 to 6.
+
+Each two meetings have a grid, with a home game for each team. An odd number adds a last grid with
+one game for each pair, so three meetings have two grids. Enter the first two games between Ash and
+Birch in grid 1, press `g`, and enter the third in the row of whoever was at home:
+
+    ╭ Results, grid 2 of 2: home ↓  away → ─╮
+    │          1    2    3                  │
+    │         Ash Birc Ceda                 │
+    │1 Ash    ░░░  0-4   ·                  │
+    │2 Birch   ×   ░░░   ·                  │
+    │3 Cedar   ·    ·   ░░░                 │
+
+The × is locked until the 0-4 is cleared, so a card can't be entered both ways round. Teams that
+meet once have just a grid like this one. With several grids, a result that replaces another says
+so, and `u` brings the other back. A league opens on the last grid that has a result.
+
+The standings and the tiebreakers count every grid, and a tie's page has each team's home games in
+each. The export ends with a line such as "Each pair of teams meets 3 times."
+
+You can raise the number at any time. Lowering it is refused while a result would have no place,
+and the refusal names a pair and the grid to look in.
+
 ## What's proved
 The proofs cover calls that finish. That they finish without a crash is only tested.
 
@@ -59,6 +85,8 @@ The proofs cover calls that finish. That they finish without a crash is only tes
 src/rulebook.stet states them:
 - A team's totals are the sum of its games, and its points are those from games against teams that
   haven't withdrawn, less its penalties.
+- A result in any grid counts once for each of its two teams, and for no other. If one of the two
+  has withdrawn, it counts for nobody in the standings.
 - The standings list each team once, in order of place, and no withdrawn team.
 - Each place is the one that the tiebreakers give, in order, with a restart among teams still level.
 - More points always means a better place.
@@ -77,12 +105,17 @@ order of rounds that have no team in common.
 
 **Changes to the league:**
 - Adding, renaming, removing, withdrawing or reinstating a team, or changing a penalty, leaves every
-  result between the same two teams, and every other team's name and penalties as they were.
+  result in its grid between the same two teams, and every other team's name and penalties as they
+  were.
+- Two teams never have more results between them than the times that they meet.
+- Changing the meetings leaves every result in its cell. Raising them always works, and lowering them
+  is refused just when a result would have no place. The number that's typed is the one that's set,
+  or else there's a warning and no change.
 - A penalty takes off just the points that were typed, or else there's a warning and no change.
 - No key in the list of penalties changes a result, and only Esc closes it onto the pane behind.
 - The points for a win or a draw, and the goals for a forfeit, become the number that was typed for
   that rule. No other rule, team or result changes, and text that isn't a number changes no rule.
-- A team can be removed just when it has no results and no penalties.
+- A team can be removed just when it has no penalties, and no results in any grid.
 - On any screen, nothing but `y` withdraws, reinstates or removes a team, apart from undo and redo.
 - A withdrawn team's results and penalties can't be changed. Withdrawing a team and reinstating it
   gives back the same league.
@@ -95,9 +128,9 @@ order of rounds that have no team in common.
 **Entering a result,** from the text in the cell onward:
 - Text is read as a score just when it's two whole numbers up to 999,999, with a dash, a colon or
   spaces between them.
-- That score goes in the cursor's cell with the home team's goals first, and nothing else in the
-  league changes. The same goes for a forfeit, or clearing a cell. If the cell is locked, there's a
-  warning and no change.
+- That score goes in the cursor's cell of the current grid with the home team's goals first, and
+  nothing else in the league changes. The same goes for a forfeit, or clearing a cell. If the cell is
+  locked, as it is opposite a pair's one game, there's a warning and no change.
 - An empty entry leaves the league alone. Any other text is refused, as is a score in a locked cell:
   that step sets a warning, and leaves the league, the standings, the cursor and the text as they
   were.
@@ -115,7 +148,12 @@ order of rounds that have no team in common.
 ## What's only tested
 - The words and figures of the notes, the tables of a tie, and the rows on the screen and in the
   export, including that tied teams are listed by name. These are compared with a plain model on
-  random leagues of up to seven teams. The export's footnotes and the grid have examples.
+  random leagues of up to seven teams, which meet from one to six times. The export's footnotes, the
+  count of games played and the grid have examples.
+- Which grid is on show, against a model as `g`, the meetings, undo and redo change it. The grid that
+  a league opens on, the title, and the messages that name a grid, a pair or a result have examples.
+- That a file from before the meetings could be chosen opens and prints as it did, and that one with
+  a number or a result that couldn't have been entered is refused.
 - That each key gives the right command, and that adding, renaming, removing or penalizing a team
   goes ahead when it should. Random commands, undo and redo are compared with a model. Setting the
   points, ordering the tiebreakers and writing an export have examples.
@@ -131,4 +169,4 @@ order of rounds that have no team in common.
 - That each change is saved at once and reads back, including a full or failing disk, a power cut, a
   signal, and two copies at once.
 - The message and the exit code when work has gone from the file, for each way of ending a run.
-- Speed, on a finished league of 200 teams.
+- Speed, on a finished league of 200 teams that meet twice, or six times.
