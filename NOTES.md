@@ -1,7 +1,11 @@
 # Notes
 
 ## Open questions about the spec
-None.
+- Where a pair has one game in a grid, which team is at home when `F` forfeits it? The ticket fills
+  both empty cells, but rule 15 allows only one. For now it's the team that forfeits, so its opponent
+  gets away goals, which matters only if those are a tiebreaker.
+- Should `F` forfeit games against a team that has withdrawn? The ticket fills every empty cell, but
+  those are locked, for rule 5. For now they stay empty, and `F` fills them once it's reinstated.
 
 ## Rules that must always hold
 1. A team's totals are what its results and penalties add up to, and the standings always show the
@@ -18,14 +22,16 @@ None.
 9. A refused score changes nothing in the league.
 10. Adding, renaming or removing a team, or changing a penalty, leaves every result as it was.
 11. Undo gives back exactly the earlier league, and redo the later one.
-12. A team is withdrawn, reinstated or removed, or a run of undos begun, only after I answer `y`.
-    Cancelling leaves the league, undo and redo as they were.
+12. A team is withdrawn, reinstated or removed, its remaining games forfeited, or a run of undos
+    begun, only after I answer `y`. Cancelling leaves the league, undo and redo as they were.
 13. No key pressed in the list of penalties changes a result.
 14. When a run ends, the changes that I made are in the league's file, or I'm told where they are.
 15. Two teams never have more results between them than the times that they meet, and changing that
     number never moves or loses a result.
 16. Every result counts exactly once, whichever grid it's in, unless one of its teams has withdrawn.
 17. A league that meets twice has the standings and export that it had before that could be chosen.
+18. `F` never changes a result that's already recorded, or a game between two other teams.
+19. `F` records exactly as many forfeits as its question said.
 
 ## Other rules
 - A new league has 3 points for a win and 1 for a draw. A loss is always worth nothing.
@@ -70,6 +76,10 @@ None.
 - A forfeit is a win for the other team, by a score that the secretary chooses (3-0 at first). Its
   goals count in every total and tiebreaker, like any others. If both teams forfeit, both lose and
   no goals count.
+- `F` is a command in the grid and the standings, before a score is begun. It's refused for a team
+  that has withdrawn, or has no games left against teams that haven't.
+- The forfeits from one `F` are one step of undo, which names the team and their number, and no grid.
+  The cursor and the grid on show stay where they were.
 - Head-to-head counts the games played so far, even if the tied teams haven't all met.
 - Teams that share a place are listed by name, and the places after it are skipped: 1, 2=, 2=, 4.
   That order ignores case and accents, and follows no one language's alphabet.
@@ -79,8 +89,8 @@ None.
 - Only a team with no penalties, and no results in any grid, can be removed.
 - Two teams can't have names that differ only in case.
 - Undo goes back to the start of the run, and no further.
-- The question for `w`, `x` or `u` names the team and what would happen to it, or the change that
-  would be undone. What would be refused anyway is refused with no question.
+- The question for `w`, `x`, `F` or `u` names the team and what would happen to it, or the change
+  that would be undone. What would be refused anyway is refused with no question.
 - Undo and redo can take back or repeat a withdrawal or a removal, with no question of its own.
 - Any other key or a paste ends a run of undos, and so does an undo or a redo that's refused.
 - An export asks before it replaces a file, and never replaces the open league's own.
