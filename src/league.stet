@@ -334,6 +334,34 @@ pub fn League.record(edit self, grid: GridId, home: TeamId, away: TeamId, outcom
   @results[grid][home][away] = outcome
 }
 
+// The empty cells that a team's remaining games would go in, leaving out any that are locked. Where
+// a pair has one game in a grid, that's the cell in this team's row.
+pub fn League.games_left(self, team: TeamId) -> List<Fixture> {
+  var left = List<Fixture>()
+  for grid in 0..@results.size {
+    for other in 0..@teams.size {
+      if @is_open(grid, team, other) { left.push(Fixture { grid, home: team, away: other }) }
+      if games_per_pair(@meetings, grid) == 2 and @is_open(grid, other, team) {
+        left.push(Fixture { grid, home: other, away: team })
+      }
+    }
+  }
+
+  left
+}
+
+fn League.is_open(self, grid: GridId, home: TeamId, away: TeamId) -> Bool {
+  @results[grid][home][away] is none and @cell_refusal(grid, home, away) is none
+}
+
+// Records a forfeit by this team in each of its remaining games.
+pub fn League.forfeit_rest(edit self, team: TeamId) {
+  for game in @games_left(team) {
+    outcome: Outcome = if game.home == team { :home_forfeit } else { :away_forfeit }
+    @record(game.grid, game.home, game.away, outcome)
+  }
+}
+
 fn tidy_text(typed: Str) -> Text {
   text = unicode.trim(typed)
   if text.chars.any(char => char.is_unsafe_to_print()) { fail Refusal.unprintable }

@@ -104,3 +104,42 @@ test "a result in any grid keeps its teams from being removed, and stays with th
   sample.add_team("D")
   expect sample == league_meeting(4, "A C D", [[], ["C 2-1 A"]])
 }
+
+test "a team forfeits the games that it has left, at home and away, in every grid" {
+  var sample = league_meeting(4, "A B C", [["A 2-1 B", "A 0-0 C"], ["B 0-4 C"]])
+  expect sample.games_left(1).size == 6
+
+  sample.forfeit_rest(1)
+  expect sample.results == [
+    [
+      [none, :score(2, 1), :score(0, 0)],
+      [:home_forfeit, none, :home_forfeit],
+      [none, :away_forfeit, none],
+    ],
+    [[none, :away_forfeit, none], [:home_forfeit, none, :score(0, 4)], [none, :away_forfeit, none]],
+  ]
+  expect sample.games_left(1).is_empty()
+}
+
+test "a pair's one game is forfeited once, in the team's row, unless it's been played" {
+  var sample = league_meeting(1, "A B C D", [["A 2-1 B", "B 0-0 D"]])
+  expect sample.games_left(1) == [Fixture { grid: 0, home: 1, away: 2 }]
+
+  var expected = copy sample
+  expected.record(0, 1, 2, :home_forfeit)
+  sample.forfeit_rest(1)
+  expect sample == expected
+}
+
+test "no game of a withdrawn team is forfeited, by it or to it" {
+  var sample = league_of("A B C")
+  sample.set_withdrawn(2, true)
+  expect sample.games_left(0).size == 2 and sample.games_left(2).is_empty()
+
+  sample.forfeit_rest(0)
+  sample.forfeit_rest(2)
+  expect sample.results == [[[none, :home_forfeit, none], [:away_forfeit, none, none], [none; 3]]]
+
+  sample.set_withdrawn(2, false)
+  expect sample.games_left(0).size == 2
+}
