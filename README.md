@@ -29,12 +29,13 @@ where the home team's row meets the away team's column, and type the score.
 | `r` | Sets the league's name, the points, the times teams meet and the tiebreakers. Space uses or drops a tiebreaker, and `<` and `>` move it |
 | `a` | Adds teams |
 | `p` `w` `n` `x` | Penalizes, withdraws or reinstates, renames, or removes the selected team. In the grid, that's the row's team |
+| `F` | Forfeits all the selected team's remaining games |
 | `e` | Exports the standings to a text file in the working folder |
 | `u` `U` `?` `q` | Undo, redo, help, quit |
 
-`w`, `x` and `u` ask first. `y` goes ahead, Esc or `n` cancels, and other keys but Ctrl-C leave the
-question open. A `u` straight after an undo or a redo doesn't ask, so three steps back is `u` `y` `u`
-`u`. Redo never asks.
+`w`, `x`, `F` and `u` ask first. `y` goes ahead, Esc or `n` cancels, and other keys but Ctrl-C leave
+the question open. A `u` straight after an undo or a redo doesn't ask, so three steps back is `u` `y`
+`u` `u`. Redo never asks.
 
 A name that doesn't fit is shortened. In the grid's row labels, the standings and a tie's rows, names
 that would then look the same keep their last three characters, as in "Red Lion …s A". Names that are

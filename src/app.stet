@@ -23,7 +23,7 @@ pub type Dialog =
   | help
 
 // These wait for a y, since their keys are easy to hit by mistake for a score's first digit.
-pub type Command = toggle_withdrawal | remove_team | undo
+pub type Command = toggle_withdrawal | remove_team | forfeit_rest | undo
 
 pub table Setting | title: Str            | description: Str {
   league_name     | "League name"         | "This heads the screen and the export."
@@ -222,6 +222,21 @@ pub fn App.toggle_withdrawal(edit self) {
   (team, withdraws) = (@team, not @is_withdrawn())
   change = if withdraws { "Withdrew {@name_of(team)}" } else { "Reinstated {@name_of(team)}" }
   _ = @apply(change, (edit season) => season.set_withdrawn(team, withdraws))
+}
+
+// How many games the selected team has yet to play.
+pub fn App.games_left(self) -> Size { @book.season.games_left(@team).size }
+
+pub fn App.request_forfeits(edit self) {
+  if @is_withdrawn() { return @refuse(:withdrawn) }
+  if @games_left() == 0 { return @warn("{@name_of(@team)} has no games left.") }
+  @open(:confirm(:forfeit_rest))
+}
+
+pub fn App.forfeit_rest(edit self) {
+  team = @team
+  change = "Recorded {@games_left().with_noun("forfeit", "forfeits")} by {@name_of(team)}"
+  _ = @apply(change, (edit season) => season.forfeit_rest(team))
 }
 
 pub fn App.penalties(self) -> [Penalty] { @book.season.teams[@team].penalties }

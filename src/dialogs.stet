@@ -19,6 +19,7 @@ const key_list: List<(Text, Text)> = [
   ("a", "Add teams"),
   ("n", "Rename the selected team (in the grid, the row's)"),
   ("p", "Give it a penalty, or take one back"),
+  ("F", "Forfeit all its remaining games"),
   ("w", "Withdraw it, or reinstate it"),
   ("x", "Remove it, if it has no results or penalties"),
   ("r", "Set the league's name, points and tiebreakers"),
@@ -120,6 +121,7 @@ fn confirm(edit state: App, command: Command) {
       match command {
         :toggle_withdrawal => state.toggle_withdrawal()
         :remove_team => state.remove_team()
+        :forfeit_rest => state.forfeit_rest()
         :undo => state.undo()
       }
     }
@@ -134,6 +136,10 @@ fn question(state: App, command: Command) -> Text {
     :toggle_withdrawal if state.is_withdrawn() => "Reinstate {state.name_of(state.team)}?"
     :toggle_withdrawal => "Withdraw {state.name_of(state.team)}?"
     :remove_team => "Remove {state.name_of(state.team)}?"
+    :forfeit_rest => {
+      games = state.games_left().with_noun("remaining game", "remaining games")
+      "Forfeit {state.name_of(state.team)}'s {games}?"
+    }
     :undo => {
       change = state.book.last_change() else panic("it only asks if there's a change to undo")
       "Undo \"{change}\"?"

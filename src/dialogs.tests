@@ -79,8 +79,9 @@ test "what would be refused is refused with no question" {
 test "a question has a long name in full" {
   var season = three_teams()
   season.rename_team(0, "Red Lion and Station Road Working Men's Club Wanderers Reserves")
-  asked = Desk.new(season).press(each("w", "x"))
-  expect asked.contains("Reserves?") and asked.contains(question_hint)
+  (key, ending) = each(("w", "Reserves?"), ("x", "Reserves?"), ("F", "Reserves's 4 remaining"))
+  asked = Desk.new(season).press(key)
+  expect asked.contains(ending) and asked.contains(question_hint)
 }
 
 test "the list of penalties stays open as they're removed, and the result stays" {

@@ -329,6 +329,27 @@ test "three meetings carry on in the next run, unless the file's number is spoil
   })
 }
 
+test "a team's forfeits are saved at once, and print as they were exported" with scenarios {
+  scenarios.run(main, autostart: false, () => {
+    program = start_command("", has_terminal: true)
+    press(program, "Ash\rBirch\rCedar\r\r2-1{down}{down}{left}1-0\rF", "3 remaining games?")
+    played = league_of("Ash Birch Cedar", ["Ash 2-1 Birch", "Cedar 1-0 Ash"])
+    expect league_in("league.json") == played
+
+    press(program, "y", "5 of 6 games")
+    expect report.progress(league_in("league.json")) == "5 of 6 games played"
+    press(program, "e\r", "Exported")
+    exported = read_file("league-standings.txt") else panic("the export is missing")
+    expect exported.contains("Cedar forfeited 3 games.")
+
+    press(program, "F", "Cedar has no games left.")
+    press(program, "uy", "2 of 6 games")
+    expect league_in("league.json") == played
+    press(program, "U", "5 of 6 games")
+    expect end(program, :quit) == 0 and run_command("--print").stdout == exported
+  })
+}
+
 // What the program saved before teams could meet other than twice, less its line breaks.
 const older_file = `{"name":"League","rules":{"win_points":3,"draw_points":1,"forfeit_goals":3,`
   + `"tiebreakers":["head_to_head_points","head_to_head_difference","head_to_head_goals",`

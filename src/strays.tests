@@ -4,6 +4,7 @@ import random
 import extra/term_ui as ui
 import extra/tui
 import ./desk { Desk }
+import ./league { League }
 import ./samples { league_of }
 import ./scorebook { Scorebook }
 
@@ -35,7 +36,7 @@ fn stray(edit rng: random.Rng, likely: [tui.Event]) -> tui.Event {
 }
 
 // What one key did, if it's something that has to be asked about or that goes through the history.
-type Step = undid(change: Text) | redid | changed_team(question: Text) | other
+type Step = undid(change: Text) | redid | changed_team(question: Text) | forfeited | other
 
 fn step_between(before: Scorebook, event: tui.Event, after: Scorebook) -> Step {
   var undone = copy before, redone = copy before
@@ -54,14 +55,41 @@ fn step_between(before: Scorebook, event: tui.Event, after: Scorebook) -> Step {
     }
   }
 
-  :other
+  if new_forfeits(before.season, after.season).is_empty() { :other } else { :forfeited }
 }
 
-test "only y, to a question that says so, withdraws, reinstates, removes or begins to undo" {
-  var likely = "wxuuuuUyyyyr".chars.map(char => typed(char))
+// The team that forfeited, for each empty cell that now holds one team's forfeit.
+fn new_forfeits(before: League, after: League) -> List<Text> {
+  var names = List<Text>()
+  for grid, rows in before.results.first_items(after.results.size) {
+    for home, row in rows {
+      for away, was in row {
+        match (was, after.results[grid][home][away]) {
+          (none, some(:home_forfeit)) => names.push(before.teams[home].name)
+          (none, some(:away_forfeit)) => names.push(before.teams[away].name)
+          else => {}
+        }
+      }
+    }
+  }
+
+  names
+}
+
+// The question named the team and the number of its forfeits, and no other cell has changed.
+fn check_forfeits(before: League, asked: Str, after: League) {
+  names = new_forfeits(before, after)
+  expect names.all(name => asked.contains("Forfeit {name}'s {names.size} remaining game"))
+
+  (was, now) = (before.results.join([]).join([]), after.results.join([]).join([]))
+  expect List.filled_by(was.size, at => was[at] != now[at]).count(differs => differs) == names.size
+}
+
+test "only y, to a question that says so, changes a team, forfeits its games or begins to undo" {
+  var likely = "wxFuuuuUyyyyr".chars.map(char => typed(char))
   likely.push(:key(:escape, :plain))
 
-  var agreed = 0, repeated = 0
+  var agreed = 0, repeated = 0, forfeited = 0
   for seed in 0..40 {
     var rng = random.new(u64(seed)), screen = Desk.new(league_of("A B C D", ["B 1-0 C"]))
 
@@ -81,12 +109,17 @@ test "only y, to a question that says so, withdraws, reinstates, removes or begi
         :undid(_) if event == typed('u') and previous is :undid(_) | :redid => repeated += 1
         :undid(change) => expect event == typed('y') and asked.contains("Undo \"{change}\"?")
         :changed_team(question) => expect event == typed('y') and asked.contains(question)
-        :redid | :other => {}
+        :forfeited if not asked.contains("Who forfeited?") => {
+          expect event == typed('y')
+          check_forfeits(before.season, asked, screen.state.book.season)
+          forfeited += 1
+        }
+        :redid | :forfeited | :other => {}
       }
 
       if asked.contains(question_hint) {
         if event == typed('y') {
-          expect step is :undid(_) | :changed_team(_) and screen.state.dialog is none
+          expect step is :undid(_) | :changed_team(_) | :forfeited and screen.state.dialog is none
           agreed += 1
         } else if event == typed('n') or event == :key(:escape, :plain) {
           expect screen.state.book == before and screen.state.dialog is none
@@ -99,7 +132,7 @@ test "only y, to a question that says so, withdraws, reinstates, removes or begi
     }
   }
 
-  expect agreed > 100 and repeated > 10
+  expect agreed > 100 and repeated > 10 and forfeited > 10
 }
 
 test "keys in the list of penalties remove just the selected one, and never reach the grid" (

@@ -137,7 +137,7 @@ test "a score is recorded just as it was typed, or else refused in sight" (seed:
 }
 
 // The characters that README.md gives a meaning to.
-const grid_commands = "aefgnpqrtuUwx?"
+const grid_commands = "aefFgnpqrtuUwx?"
 const rules_commands = "eqruU?"
 
 fn check_as_first(char: Char) {

@@ -99,6 +99,7 @@ fn team_keys(edit state: App) {
     state.open(:confirm(:toggle_withdrawal))
   }
 
+  if ui.is_pressed(:char('F')) { state.request_forfeits() }
   if ui.is_pressed(:char('n')) { state.open(:rename_team, copy state.name_of(state.team)) }
   if ui.is_pressed(:char('x')) { state.request_removal() }
 }

@@ -106,6 +106,7 @@ test "the list of keys fits an ordinary terminal" {
   help = Desk.new(league_of("A B")).press("?")
   expect help.contains("Withdraw it")
     and help.contains("g         Show the next grid")
+    and help.contains("F         Forfeit all its remaining games")
     and help.contains("Esc closes this.")
     and not help.contains("…")
 }
