@@ -127,6 +127,23 @@ fn Plain.record(edit self, grid: Int, row: Size, column: Size, outcome: Outcome?
   }
 }
 
+// Tries a forfeit in each empty cell of the team's row, and then of its column, as `f` would.
+fn Plain.forfeit_rest(edit self, team: Size) -> Text {
+  before = @games.size
+  for grid in 1..=room(@meetings).size {
+    for other in 0..@teams.size { @fill(grid, team, other, :home_forfeit) }
+    for other in 0..@teams.size { @fill(grid, other, team, :away_forfeit) }
+  }
+
+  if @games.size == before { "F" } else { "Fy" }
+}
+
+fn Plain.fill(edit self, grid: Int, row: Size, column: Size, outcome: Outcome) {
+  (home, away) = (copy @teams[row].name, copy @teams[column].name)
+  if @games.any(game => (game.grid, game.home, game.away) == (grid, home, away)) { return }
+  _ = @record(grid, row, column, outcome)
+}
+
 fn Plain.random_command(
   edit self,
   edit rng: random.Rng,
@@ -139,7 +156,7 @@ fn Plain.random_command(
 
   penalties = @teams[row].penalties.size
   forfeits: [Outcome; 3] = [:home_forfeit, :away_forfeit, :double_forfeit]
-  match rng.below(20) {
+  match rng.below(21) {
     0 | 1 => @add(name)
     2 => @rename(row, name)
     3 | 4 => @remove(row)
@@ -149,6 +166,7 @@ fn Plain.random_command(
     9 => @record(grid, row, column, forfeits[rng.below(3)])
     10 => @record(grid, row, column, none)
     11 | 12 => @set_meetings(1 + rng.below(6))
+    13 => @forfeit_rest(row)
     else => @record(grid, row, column, :score(rng.below(4), rng.below(4)))
   }
 }

@@ -2,7 +2,8 @@
 """Runs the built program on a finished league of 200 teams that are all level on points.
 
 The league is a hard one: each round of tiebreakers separates only one team, so the procedure
-restarts 198 times. It's run with teams that meet twice, and then six times.
+restarts 198 times. It's run with teams that meet twice, and then six times. Then one more team
+joins, and forfeits all its games.
 """
 import fcntl, json, os, pty, select, struct, subprocess, termios, time
 
@@ -62,7 +63,10 @@ def run(meetings):
         press(screen, "y", "Undone")
         press(screen, "p1\r\rp\x1b[3~", "No penalties are left.")
         press(screen, "\x1br" + "\x1b[B" * 4 + f"{meetings - 1}\r", "have two results in grid")
-        os.write(screen, b"\x1bq")
+        press(screen, "\x1b\x1baLate\r\r\x1b[F" + "\x1b[6~" * (TEAMS // 10), "Late doesn't play itself")
+        press(screen, "F", f"Forfeit Late's {TEAMS * meetings:,} remaining games?")
+        press(screen, "y", f"Recorded {TEAMS * meetings:,} forfeits by Late")
+        os.write(screen, b"q")
         while child.poll() is None and select.select([screen], [], [], 1)[0]:
             os.read(screen, 65536)
         assert child.wait(30) == 0
@@ -70,7 +74,9 @@ def run(meetings):
         child.kill()
 
     assert open(f"large-{meetings}-standings.txt").read() == printed
-    assert json.load(open("league.json"))["games"][0]["result"] == {"score": [7, 7]}
+    saved = json.load(open("league.json"))["games"]
+    assert saved[0]["result"] == {"score": [7, 7]}
+    assert len(saved) == total + TEAMS * meetings
 
 
 run(2)
