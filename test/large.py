@@ -63,7 +63,9 @@ def run(meetings):
         press(screen, "y", "Undone")
         press(screen, "p1\r\rp\x1b[3~", "No penalties are left.")
         press(screen, "\x1br" + "\x1b[B" * 4 + f"{meetings - 1}\r", "have two results in grid")
-        press(screen, "\x1b\x1baLate\r\r\x1b[F" + "\x1b[6~" * (TEAMS // 10), "Late doesn't play itself")
+        # This waits for f's warning, which is sent whole. Plain text is sent only where it differs.
+        to_last_cell = "\x1b[F" + "\x1b[6~" * (TEAMS // 10)
+        press(screen, f"\x1b\x1baLate\r\r{to_last_cell}f", "A team doesn't play itself")
         press(screen, "F", f"Forfeit Late's {TEAMS * meetings:,} remaining games?")
         press(screen, "y", f"Recorded {TEAMS * meetings:,} forfeits by Late")
         os.write(screen, b"q")
