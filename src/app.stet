@@ -228,12 +228,16 @@ pub fn App.toggle_withdrawal(edit self) {
 pub fn App.games_left(self) -> Size { @book.season.games_left(@team).size }
 
 pub fn App.request_forfeits(edit self) {
+  claim identical(@book, old @book)
+
   if @is_withdrawn() { return @refuse(:withdrawn) }
   if @games_left() == 0 { return @warn("{@name_of(@team)} has no games left.") }
   @open(:confirm(:forfeit_rest))
 }
 
 pub fn App.forfeit_rest(edit self) {
+  claim league.forfeits_rest(old @book.season.value, @book.season.value, old @team)
+
   team = @team
   change = "Recorded {@games_left().with_noun("forfeit", "forfeits")} by {@name_of(team)}"
   _ = @apply(change, (edit season) => season.forfeit_rest(team))

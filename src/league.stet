@@ -337,9 +337,25 @@ pub fn League.record(edit self, grid: GridId, home: TeamId, away: TeamId, outcom
 // The empty cells that a team's remaining games would go in, leaving out any that are locked. Where
 // a pair has one game in a grid, that's the cell in this team's row.
 pub fn League.games_left(self, team: TeamId) -> List<Fixture> {
+  claim every game: Fixture {
+    result.count(each => each == game) == if is_left(self, team, game) { 1 } else { 0 }
+  }
+
   var left = List<Fixture>()
   for grid in 0..@results.size {
+    invariant every game: Fixture {
+      left.count(each => each == game)
+        == if game.grid < grid and is_left(self, team, game) { 1 } else { 0 }
+    }
+
     for other in 0..@teams.size {
+      invariant every game: Fixture {
+        opponent = if game.home == team { game.away } else { game.home }
+        is_done = game.grid < grid or (game.grid == grid and opponent < other)
+        left.count(each => each == game)
+          == if is_done and is_left(self, team, game) { 1 } else { 0 }
+      }
+
       if @is_open(grid, team, other) { left.push(Fixture { grid, home: team, away: other }) }
       if games_per_pair(@meetings, grid) == 2 and @is_open(grid, other, team) {
         left.push(Fixture { grid, home: other, away: team })
@@ -356,7 +372,40 @@ fn League.is_open(self, grid: GridId, home: TeamId, away: TeamId) -> Bool {
 
 // Records a forfeit by this team in each of its remaining games.
 pub fn League.forfeit_rest(edit self, team: TeamId) {
-  for game in @games_left(team) {
+  require team < @teams.size
+  claim succeeds and forfeits_rest(old self, self, team)
+
+  // No result is changed, nor a game between two others, and no game is filled in unannounced.
+  claim every grid: GridId, home: TeamId, away: TeamId {
+    (was, now) = (cell(old @results, grid, home, away), cell(@results, grid, home, away))
+    (now == was or (was is none and (home == team or away == team)))
+      and (now != was) == (old self).games_left(team).has(Fixture { grid, home, away })
+  }
+
+  // No opponent is left short of a game.
+  claim every other in 0..@teams.size {
+    if other != team and not @teams[team].is_withdrawn and not @teams[other].is_withdrawn {
+      every grid in 0..@results.size {
+        results_in(@results, grid, team, other) == min(@meetings - 2 * grid, 2)
+      }
+    }
+  }
+
+  games = @games_left(team)
+  for at, game in games {
+    invariant @name == old @name and @teams == old @teams and @rules == old @rules
+    invariant @meetings == old @meetings
+    invariant every grid: GridId, home: TeamId, away: TeamId {
+      now = cell(@results, grid, home, away)
+      if not games[..at].has(Fixture { grid, home, away }) {
+        now == cell(old @results, grid, home, away)
+      } else if home == team {
+        now is some(:home_forfeit)
+      } else {
+        now is some(:away_forfeit)
+      }
+    }
+
     outcome: Outcome = if game.home == team { :home_forfeit } else { :away_forfeit }
     @record(game.grid, game.home, game.away, outcome)
   }
@@ -383,6 +432,40 @@ pub spec fn changes_only_team(before: League, after: League, team: TeamId) -> Bo
     and after.teams.size == before.teams.size
     and every other in 0..before.teams.size {
       other == team or after.teams[other] == before.teams[other]
+    }
+}
+
+// The cell is for a game that this team has yet to play, and neither side has withdrawn. If a pair
+// has one game in the grid, both its cells are empty, and the one in the team's row stands for it.
+spec fn is_left(season: League, team: TeamId, game: Fixture) -> Bool {
+  game.grid < season.results.size
+    and game.home < season.teams.size
+    and game.away < season.teams.size
+    and (game.home == team) != (game.away == team)
+    and not season.teams[game.home].is_withdrawn
+    and not season.teams[game.away].is_withdrawn
+    and if season.meetings == 2 * game.grid + 1 {
+      game.home == team and results_in(season.results, game.grid, game.home, game.away) == 0
+    } else {
+      cell(season.results, game.grid, game.home, game.away) is none
+    }
+}
+
+// Each game that the team had left is a forfeit by it, and all else is as it was.
+pub spec fn forfeits_rest(before: League, after: League, team: TeamId) -> Bool {
+  after.name == before.name
+    and after.teams == before.teams
+    and after.rules == before.rules
+    and after.meetings == before.meetings
+    and every grid: GridId, home: TeamId, away: TeamId {
+      now = cell(after.results, grid, home, away)
+      if not is_left(before, team, Fixture { grid, home, away }) {
+        now == cell(before.results, grid, home, away)
+      } else if home == team {
+        now is some(:home_forfeit)
+      } else {
+        now is some(:away_forfeit)
+      }
     }
 }
 

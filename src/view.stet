@@ -23,6 +23,11 @@ pub fn show(edit state: App) {
     last ui.is_pressed(key, _, _) returned true and key is :char('y')
   }
 
+  // It takes one to forfeit a team's remaining games, too.
+  claim before League.forfeit_rest(_, _) {
+    last ui.is_pressed(key, _, _) returned true and key is :char('y')
+  }
+
   ui.intercept_keys(_ => {
     state.begin_key()
     false
