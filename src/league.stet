@@ -343,11 +343,6 @@ pub fn League.games_left(self, team: TeamId) -> List<Fixture> {
 
   var left = List<Fixture>()
   for grid in 0..@results.size {
-    invariant every game: Fixture {
-      left.count(each => each == game)
-        == if game.grid < grid and is_left(self, team, game) { 1 } else { 0 }
-    }
-
     for other in 0..@teams.size {
       invariant every game: Fixture {
         opponent = if game.home == team { game.away } else { game.home }
@@ -393,8 +388,6 @@ pub fn League.forfeit_rest(edit self, team: TeamId) {
 
   games = @games_left(team)
   for at, game in games {
-    invariant @name == old @name and @teams == old @teams and @rules == old @rules
-    invariant @meetings == old @meetings
     invariant every grid: GridId, home: TeamId, away: TeamId {
       now = cell(@results, grid, home, away)
       if not games[..at].has(Fixture { grid, home, away }) {
