@@ -79,6 +79,16 @@ each. The export ends with a line such as "Each pair of teams meets 3 times."
 You can raise the number at any time. Lowering it is refused while a result would have no place,
 and the refusal names a pair and the grid to look in.
 
+## A team that folds
+Withdrawing a team strikes its results out. To let them stand, and award its other games to its
+opponents, select it and press `F`. That asks, as in "Forfeit Cedar's 3 remaining games?", and `y`
+puts a forfeit in each empty cell of its row and column, in every grid. They're ordinary forfeits,
+which you can correct or clear one by one, and `u` takes back the whole lot.
+
+Where a pair has one game in a grid, the forfeit goes in the folding team's row, as its home game.
+Games against a team that has withdrawn are locked, so they stay empty and aren't in the number. If
+you reinstate that team, press `F` again.
+
 ## What's proved
 The proofs cover calls that finish. That they finish without a crash is only tested.
 
@@ -136,6 +146,14 @@ order of rounds that have no team in common.
   that step sets a warning, and leaves the league, the standings, the cursor and the text as they
   were.
 
+**Forfeiting a team's remaining games:**
+- On any screen, it's only done at a `y`, apart from redo. Asking leaves the league as it was.
+- Each game that the selected team has left becomes a forfeit by that team, and nothing else in the
+  league changes. So no recorded result does, nor a game between two other teams.
+- Afterwards it has all its games against every opponent, unless one of the two has withdrawn.
+- The cells that change are just those in the list of its remaining games, which has each one once.
+  That the question and the message give that list's length is only tested.
+
 **Files,** as far as the calls to the file library, which is trusted to do what it says:
 - Only a save, an export and the rescue of unsaved work write files. The rescue never replaces one.
 - A save replaces the league's file only on condition that it holds what this run read or wrote. A
@@ -160,6 +178,9 @@ order of rounds that have no team in common.
   points, ordering the tiebreakers and writing an export have examples.
 - That the `y` answers a question that names the right team or change, that a run of undos needs
   one, and that any other answer changes nothing. Keys are pressed at random in every pane.
+- That `F` asks about the selected team and as many games as it then forfeits, or says that none are
+  left, and that it's one step of undo. It's among the random commands and keys. That the cursor
+  stays where it was has examples.
 - That an open dialog keeps its keys from the pane behind it, and which penalty is selected after
   one is removed.
 - That the text in a cell is what was typed, with no key dropped before or within it, and that a
