@@ -5,7 +5,7 @@
   both empty cells, but rule 15 allows only one. For now it's the team that forfeits, so its opponent
   gets away goals, which matters only if those are a tiebreaker.
 - Should `F` forfeit games against a team that has withdrawn? The ticket fills every empty cell, but
-  those are locked, for rule 5. For now they stay empty, and `F` fills them once it's reinstated.
+  those are locked, for rule 5. For now they stay empty, and need another `F` if it's reinstated.
 
 ## Rules that must always hold
 1. A team's totals are what its results and penalties add up to, and the standings always show the
