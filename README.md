@@ -102,17 +102,21 @@ src/rulebook.stet states them:
 - Each place is the one that the tiebreakers give, in order, with a restart among teams still level.
 - More points always means a better place.
 - Teams share a place only if they end up in a group that no tiebreaker in use separates.
-- The standings that the screen draws from are those of the current league, after undo and redo too.
+- The places and points are always those of the current league, after undo and redo too.
 
-**The ties** that the notes and the tie pages are drawn from, against src/accounts.stet:
+The columns from P to GD use the proved sums, but that they add up the right games, leaving out a
+withdrawn team's, is only tested.
+
+**The ties** that the notes and the tie pages are drawn from, against src/accounts.stet. A round is
+one run through the tiebreakers: the first, or a restart.
 - Teams with equal points have exactly one tie, which spans just their rows of the table.
 - A tie records every round that each of its teams went through, in that order, and no others. Each
   has the right teams, place and deciding tiebreaker.
 - No round contradicts the table. A better figure on its deciding tiebreaker means a better place,
   and teams that it can't separate all have the place that it names.
 
-These stop at the record of a tie. Turning that into words and tables is only tested, and so is the
-order of rounds that have no team in common.
+Putting a tie into words and tables is only tested, and so is the order of restarts that have no team
+in common.
 
 **Changes to the league:**
 - Adding, renaming, removing, withdrawing or reinstating a team, or changing a penalty, leaves every
@@ -123,7 +127,8 @@ order of rounds that have no team in common.
   is refused just when a result would have no place. The number that's typed is the one that's set,
   or else there's a warning and no change.
 - A penalty takes off just the points that were typed, or else there's a warning and no change.
-- No key in the list of penalties changes a result, and only Esc closes it onto the pane behind.
+- No key in the list of penalties changes a result, and only Esc leads from it back to the grid or
+  the standings.
 - The points for a win or a draw, and the goals for a forfeit, become the number that was typed for
   that rule. No other rule, team or result changes, and text that isn't a number changes no rule.
 - A team can be removed just when it has no penalties, and no results in any grid.
@@ -136,14 +141,14 @@ order of rounds that have no team in common.
   steps are taken. A new change drops only what could have been redone. One that's refused, or that
   changes nothing, leaves the league and its history as they were.
 
-**Entering a result,** from the text in the cell onward:
+**Entering a result,** once its text is in the cell:
 - Text is read as a score just when it's two whole numbers up to 999,999, with a dash, a colon or
   spaces between them.
 - That score goes in the cursor's cell of the current grid with the home team's goals first, and
   nothing else in the league changes. The same goes for a forfeit, or clearing a cell. If the cell is
   locked, as it is opposite a pair's one game, there's a warning and no change.
-- An empty entry leaves the league alone. Any other text is refused, as is a score in a locked cell:
-  that step sets a warning, and leaves the league, the standings, the cursor and the text as they
+- An empty entry leaves the league alone. Any other text is refused, as is a score in a locked cell.
+  A refusal gives a warning, and leaves the league, the standings, the cursor and the text as they
   were.
 
 **Forfeiting a team's remaining games:**
@@ -151,18 +156,22 @@ order of rounds that have no team in common.
 - Each game that the selected team has left becomes a forfeit by that team, and nothing else in the
   league changes. So no recorded result does, nor a game between two other teams.
 - Afterwards it has all its games against every opponent, unless one of the two has withdrawn.
-- The cells that change are just those in the list of its remaining games, which has each one once.
-  That the question and the message give that list's length is only tested.
+- It records as many forfeits as it counts games left. That the question and the message show that
+  count is only tested.
 
 **Files,** as far as the calls to the file library, which is trusted to do what it says:
 - Only a save, an export and the rescue of unsaved work write files. The rescue never replaces one.
 - A save replaces the league's file only on condition that it holds what this run read or wrote. A
   file that can't be read as a league isn't opened for editing.
-- An export replaces a file only if its request allows that, and after checking that it isn't the
-  league's own. That the request allows it only after `y` is tested.
-- A save counts as done only if it wrote the current league. When the screen closes or fails, a
-  league that this run has changed is read back from its file just as it would be saved, or else put
-  in a new file or printed. If the run changed nothing, that step writes no file.
+- An export replaces a file only if it's told to, and after checking that it isn't the league's own.
+  That it takes your `y` to tell it so is only tested.
+- A save counts as done only if it wrote the current league.
+- When a run that changed the league ends, even because the terminal failed, it checks that the file
+  holds what it saved. If not, the league is put in a new file or printed. A run that changed nothing
+  writes no file at the end.
+
+That the saved text has every team, result, penalty and rule, and opens again as the same league, is
+only tested.
 
 ## What's only tested
 - The words and figures of the notes, the tables of a tie, and the rows on the screen and in the
