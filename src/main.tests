@@ -8,6 +8,7 @@ import server/scenarios {
   set_disk_fault, start_command, write_file,
 }
 import ./desk { down, escape, left, right, setting_meetings, up }
+import ./plain_pages { squeezed }
 import ./samples { league_of }
 
 fn screen(program: HostProcess) -> Text {
@@ -385,5 +386,29 @@ test "an older file has one grid, and prints just what it did" with scenarios {
       head-to-head goals scored, overall goal difference, overall goals scored.
 
       """
+  })
+}
+
+fn file_count() -> Int { main_host().edit_disk(disk => disk.files.size) }
+
+test "typing the league's name sets it, and neither undoes nor exports" with scenarios {
+  scenarios.run(main, autostart: false, () => {
+    program = start_command("", has_terminal: true)
+    press(program, "Ash\rBirch\rCedar\r\r2-1\r", "Ash 2-1 Birch")
+    var expected = league_of("Ash Birch Cedar", ["Ash 2-1 Birch"])
+
+    press(program, "r", "League name")
+    for name in ["Tuesday League", "U12 League", "quiet league"] {
+      press(program, "{name}\r", "League name: {name}")
+      expected.rename(name)
+      expect squeezed(screen(program)).starts_with("{name} 1 of 6 games")
+      expect league_in("league.json") == expected and file_count() == 1
+    }
+
+    press(program, "Sunday", "Sunday")
+    press(program, "{escape}{escape}u", `Undo "League name: quiet league"?`)
+    press(program, "y", "Undone")
+    expected.rename("U12 League")
+    expect league_in("league.json") == expected
   })
 }
