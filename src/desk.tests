@@ -16,6 +16,9 @@ pub const escape = "\x1b"
 // The keys that set the times that teams meet, from the grid and back to it if that's accepted.
 pub fn setting_meetings(times: Int) -> Text { "r{up.repeat(4)}{down.repeat(4)}{times}\r{escape}" }
 
+// The keys that a terminal sends for a paste.
+pub fn pasting(text: Str) -> Text { "\x1b[200~{text}\x1b[201~" }
+
 pub data Desk { state: App, session: ui.Session }
 
 pub fn Desk.new(take season: League, size: (Int, Int) = (80, 24)) -> Desk {
