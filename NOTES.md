@@ -32,6 +32,7 @@
 17. A league that meets twice has the standings and export that it had before that could be chosen.
 18. `F` never changes a result that's already recorded, or a game between two other teams.
 19. `F` records exactly as many forfeits as its question said.
+20. Nothing that I type as the league's name runs as a command.
 
 ## Other rules
 - A new league has 3 points for a win and 1 for a draw. A loss is always worth nothing.
@@ -41,6 +42,7 @@
 - Enter, a paste or any character that isn't a command begins a score, or a line of points in the
   rules. From then on, every printable character that's typed is part of it, and none is a command.
   So is a paste, whose tabs and line breaks become a mark that's refused.
+- On the line of the league's name, a paste's line breaks become spaces, as they do in a field.
 - In a score, a key that has no use there, such as Tab or Delete, leaves that mark too. A dialog's
   field is an ordinary line of text, which ignores such a key.
 - Enter, or a key that moves the cursor, records a score only if the whole text is two whole numbers

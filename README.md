@@ -37,6 +37,9 @@ where the home team's row meets the away team's column, and type the score.
 the question open. A `u` straight after an undo or a redo doesn't ask, so three steps back is `u` `y`
 `u` `u`. Redo never asks.
 
+On the "League name" line of the rules, whatever you type or paste begins a new name, so no character
+is a command there. Enter sets it, and Esc cancels. Enter alone opens the old name for correcting.
+
 A name that doesn't fit is shortened. In the grid's row labels, the standings and a tie's rows, names
 that would then look the same keep their last three characters, as in "Red Lion …s A". Names that are
 alike at both ends, or have too little room, may still look the same, and so may column headings.

@@ -367,6 +367,7 @@ test "an older file has one grid, and prints just what it did" with scenarios {
     program = start_command("", has_terminal: true)
     press(program, "g", "There's only one grid.")
     press(program, "r", "Times teams meet     2")
+    press(program, escape, "Results")
     expect end(program, :quit) == 0 and read_file("league.json") == older_file
     expect run_command("--print").stdout == """
       League

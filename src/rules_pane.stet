@@ -9,6 +9,7 @@ import ./rules { Rules, Tiebreaker }
 type Line = setting(Setting) | tiebreaker(Tiebreaker)
 
 const title_width = 21
+const line_breaks = ascii_set("\r\n")
 
 // The settings, then the tiebreakers in use, and then the others.
 fn lines_of(scoring: Rules) -> List<Line> {
@@ -43,6 +44,11 @@ fn draw_line(state: App, line: Line) {
 
 fn selected_line(state: App) -> Line { lines_of(state.book.season.rules)[state.selected_rule] }
 
+// A name can begin with any character, so none is a command on its line.
+pub fn is_on_name(state: App) -> Bool {
+  state.pane is :rules and selected_line(state) is :setting(:league_name)
+}
+
 pub fn handle_keys(edit state: App) {
   match selected_line(state) {
     :setting(setting) => {
@@ -53,14 +59,22 @@ pub fn handle_keys(edit state: App) {
     :tiebreaker(tiebreaker) => tiebreaker_keys(edit state, tiebreaker)
   }
 
-  if ui.is_pressed(:escape, help: "back") or ui.is_pressed(:char('r')) { state.pane = :grid }
+  if ui.is_pressed(:escape, help: "back") { state.pane = :grid }
+  if not is_on_name(state) and ui.is_pressed(:char('r')) { state.pane = :grid }
 }
 
 // Takes what's typed or pasted, other than commands.
 pub fn take_text(edit state: App, text: Str) {
-  if selected_line(state) is :setting(setting) and setting is not :league_name {
-    state.open(:setting(setting), printf.replace_control_chars(text))
+  match selected_line(state) {
+    :setting(:league_name) => state.open(:setting(:league_name), on_one_line(text))
+    :setting(setting) => state.open(:setting(setting), printf.replace_control_chars(text))
+    :tiebreaker(_) => {}
   }
+}
+
+// A paste's line breaks become spaces, as they do in a field. A mark would be accepted in a name.
+fn on_one_line(text: Str) -> Text {
+  text.split_in(line_breaks).list().filter(line => not line.is_empty()).join(" ")
 }
 
 fn tiebreaker_keys(edit state: App, tiebreaker: Tiebreaker) {

@@ -37,7 +37,7 @@ test "tiebreakers are moved, dropped and added, and the standings follow" {
 test "r opens the rules and closes them, even before there are teams" {
   var screen = Desk.new(league_of(""))
   expect screen.press("{escape}r").contains("Points for a win")
-  expect screen.press("r").contains("There are no teams yet")
+  expect screen.press("{down}r").contains("There are no teams yet")
 }
 
 const to_meetings = "r{down.repeat(4)}"

@@ -44,7 +44,7 @@ pub fn show(edit state: App) {
   ui.key_help()
 
   pane_keys(edit state)
-  if state.score is none { league_keys(edit state) }
+  if state.score is none and not rules_pane.is_on_name(state) { league_keys(edit state) }
   text_keys(edit state)
   if state.dialog is some(dialog) { dialogs.show(edit state, dialog) }
 }
