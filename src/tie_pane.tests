@@ -1,4 +1,4 @@
-import ./desk { Desk, down, escape, right }
+import ./desk { Desk, down, escape, left, right }
 import ./league { Outcome }
 import ./model
 import ./plain_pages { squeezed }
@@ -144,4 +144,33 @@ test "t shows each tie in turn, with the plain model's tables and notes" {
   }
 
   expect restarts[1] > 10 and restarts[2] > 0 and restarts[3] > 0
+}
+
+fn Desk.points(self) -> List<(Text, Int)> {
+  @state.book.ranked.rows.map(row => (@state.name_of(row.team), row.points))
+}
+
+test "a score that's typed after looking at a tie goes in the cell where the cursor was" {
+  var screen = Desk.new(league_of("Ash Birch Cedar"))
+  _ = screen.press("2-1{down}{down}{left}1-0{right}")
+  expect screen.press("t").contains("Tie for 1st place")
+
+  expect screen.press("{escape}4-4\r").contains("3 of 6 games")
+  expect screen.state.book.season.value
+    == league_of("Ash Birch Cedar", ["Ash 2-1 Birch", "Cedar 1-0 Ash", "Cedar 4-4 Birch"])
+  expect screen.points() == [("Cedar", 4), ("Ash", 3), ("Birch", 1)]
+}
+
+test "Esc goes back to the grid or the standings, with the same team selected" {
+  var screen = Desk.new(league_of("Ash Birch Cedar Dale", ["Ash 2-1 Birch", "Cedar 1-0 Dale"]))
+  _ = screen.press("{down}{right}")
+  expect screen.press("t").contains("Tie for 1st place")
+  expect screen.press("t").contains("Tie for 3rd place")
+  expect screen.press(escape).contains("Birch v Cedar: no result")
+
+  expect screen.press("\t").contains("Birch is 3rd")
+  for (key, title) in [("t", "Tie for 1st place"), ("\r", "Tie for 3rd place")] {
+    expect screen.press(key).contains(title)
+    expect screen.press(escape).contains("Birch is 3rd") and screen.state.pane is :standings
+  }
 }
