@@ -167,6 +167,8 @@ pub fn App.show_next_grid(edit self) {
 
 // Opens the selected team's tie.
 pub fn App.open_tie(edit self) {
+  claim has_only_looked(old self, self)
+
   if @book.ranked.tie_of(@team) is none { return @warn("{@name_of(@team)} isn't in a tie.") }
 
   @pane = :tie
@@ -175,6 +177,8 @@ pub fn App.open_tie(edit self) {
 
 // Opens the highest tie, or if one is open, the one below it. After the last comes the first.
 pub fn App.open_next_tie(edit self) {
+  claim has_only_looked(old self, self)
+
   ties = @book.ranked.ties
   if ties.is_empty() { return @warn("No teams are level on points.") }
 
@@ -517,6 +521,14 @@ spec fn has_entered(before: App, after: App, outcome: Outcome?) -> Bool {
       now.results[grid][row][column]
         == if is_cursor { outcome } else { was.results[grid][row][column] }
     }
+}
+
+// The league, the grid on show and the cursor, whose row is the selected team, are as they were.
+spec fn has_only_looked(before: App, after: App) -> Bool {
+  identical(after.book, before.book)
+    and after.grid == before.grid
+    and after.team == before.team
+    and after.opponent == before.opponent
 }
 
 // There's a warning, and the league is as it was.

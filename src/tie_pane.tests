@@ -1,7 +1,9 @@
-import ./desk { Desk, down, escape, left, right }
+import random
+import ./desk { Desk, down, escape, left, right, up }
 import ./league { Outcome }
 import ./model
 import ./plain_pages { squeezed }
+import ./rules { Meetings }
 import ./samples {
   id, league_meeting, league_of, random_named_league, some_meetings, three_way_tie,
 }
@@ -172,5 +174,35 @@ test "Esc goes back to the grid or the standings, with the same team selected" {
   for (key, title) in [("t", "Tie for 1st place"), ("\r", "Tie for 3rd place")] {
     expect screen.press(key).contains(title)
     expect screen.press(escape).contains("Birch is 3rd") and screen.state.pane is :standings
+  }
+}
+
+test "whatever I look at in the ties, going back leaves me exactly where I was" (
+  seed: u64,
+  meetings: Meetings,
+) {
+  var rng = random.new(seed), screen = Desk.new(random_named_league(seed, meetings))
+  if screen.state.book.ranked.ties.is_empty() { return }
+
+  for _ in 0..4 {
+    if screen.state.pane is :grid { _ = screen.press("g") }
+    for _ in 0..6 {
+      _ = screen.press([up, down, down, left, right, "\t"][rng.below(6)])
+    }
+
+    (before, was) = (screen.press(""), copy screen.state)
+
+    has_own = was.pane is :standings and was.book.ranked.tie_of(was.team) is not none
+    expect screen.press(if has_own and rng.below(2) == 0 { "\r" } else { "t" }).contains("Tie for")
+    for _ in 0..rng.below(6) {
+      keys: [Text; 7] = ["t", "t", down, right, "\t", "?{escape}", "e{escape}"]
+      _ = screen.press(keys[rng.below(keys.size)])
+    }
+
+    _ = screen.press(if rng.below(2) == 0 { escape } else { "\r" })
+    now = screen.state
+    expect (now.pane, now.grid, now.team, now.opponent)
+      == (was.pane, was.grid, was.team, was.opponent)
+    expect screen.press("") == before and screen.state.book == was.book
   }
 }
