@@ -33,6 +33,7 @@
 18. `F` never changes a result that's already recorded, or a game between two other teams.
 19. `F` records exactly as many forfeits as its question said.
 20. Nothing that I type as the league's name runs as a command.
+21. Opening ties and going back leaves me exactly where I was.
 
 ## Other rules
 - A new league has 3 points for a win and 1 for a draw. A loss is always worth nothing.
@@ -67,6 +68,7 @@
 - Undo and redo leave the same grid on show. If that ceases to exist, the last one left is shown.
 - With several grids, the message for a result or a cleared cell names its grid, as do undo and redo.
   A result that replaces a different one says what it replaced. With one grid, they do neither.
+- Enter goes back from a tie, just as Esc does.
 - With several grids, a tie's table has a line under each team for its home games in each grid.
 - The total of games is the pairs of teams that haven't withdrawn, times the meetings.
 - Unless teams meet twice, the export's last line says how often they do.

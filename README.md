@@ -25,7 +25,7 @@ where the home team's row meets the away team's column, and type the score.
 | `g` | Shows the next grid, if teams meet more than twice |
 | Tab | Switches between the grid and the standings, where a bracket joins tied teams |
 | Enter, in the standings | Opens the selected team's tie: the table of games among just those teams, and another for each restart |
-| `t` | Goes through all the ties |
+| `t` | Goes through all the ties. Esc goes back to the grid or the standings, just where you were |
 | `r` | Sets the league's name, the points, the times teams meet and the tiebreakers. Space uses or drops a tiebreaker, and `<` and `>` move it |
 | `a` | Adds teams |
 | `p` `w` `n` `x` | Penalizes, withdraws or reinstates, renames, or removes the selected team. In the grid, that's the row's team |

@@ -60,6 +60,9 @@ pub data App {
   reason: Text = "",
   selected_penalty: Size = 0,
   selected_rule: Size = 0,
+  // The open tie's position among the ties, and the pane that the first of them was opened from.
+  tie_index: Size = 0,
+  pane_behind_tie: Pane = :grid,
   // How many columns of a tie's games are scrolled out of sight.
   tie_column: Size = 0,
   notice: Notice? = none,
@@ -169,10 +172,9 @@ pub fn App.show_next_grid(edit self) {
 pub fn App.open_tie(edit self) {
   claim has_only_looked(old self, self)
 
-  if @book.ranked.tie_of(@team) is none { return @warn("{@name_of(@team)} isn't in a tie.") }
-
-  @pane = :tie
-  @tie_column = 0
+  index = @book.ranked.ties.find_where(tie => tie.teams.has(@team))
+    else return @warn("{@name_of(@team)} isn't in a tie.")
+  @show_tie(index)
 }
 
 // Opens the highest tie, or if one is open, the one below it. After the last comes the first.
@@ -181,11 +183,20 @@ pub fn App.open_next_tie(edit self) {
 
   ties = @book.ranked.ties
   if ties.is_empty() { return @warn("No teams are level on points.") }
+  @show_tie(if @pane is :tie { (@tie_index + 1) % ties.size } else { 0 })
+}
 
-  current = if @pane is :tie { ties.find_where(tie => tie.teams.has(@team)) } else { none }
-  next = if current is some(index) { (index + 1) % ties.size } else { 0 }
-  @team = ties[next].teams[0]
-  @open_tie()
+fn App.show_tie(edit self, index: Size) {
+  if @pane is not :tie { @pane_behind_tie = @pane }
+  @pane = :tie
+  @tie_index = index
+  @tie_column = 0
+}
+
+pub fn App.close_tie(edit self) {
+  claim has_only_looked(old self, self) and @pane == working_pane(old self)
+
+  if @pane is :tie { @pane = @pane_behind_tie }
 }
 
 // The dialog stays open for the next team, until a blank name closes it.
@@ -524,11 +535,17 @@ spec fn has_entered(before: App, after: App, outcome: Outcome?) -> Bool {
 }
 
 // The league, the grid on show and the cursor, whose row is the selected team, are as they were.
+// So is the pane to go back to.
 spec fn has_only_looked(before: App, after: App) -> Bool {
   identical(after.book, before.book)
+    and working_pane(after) == working_pane(before)
     and after.grid == before.grid
     and after.team == before.team
     and after.opponent == before.opponent
+}
+
+spec fn working_pane(state: App) -> Pane {
+  if state.pane is :tie { state.pane_behind_tie } else { state.pane }
 }
 
 // There's a warning, and the league is as it was.

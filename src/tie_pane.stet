@@ -22,7 +22,7 @@ const frame_width = 5
 data SmallTable { totals: List<Text>, games: List<List<Text>> }
 
 pub fn show(edit state: App, screen_width: Size) {
-  tie = state.book.ranked.tie_of(state.team)
+  tie = state.book.ranked.ties.get(state.tie_index)
     else panic("the league can't change while a tie is open")
   title = "Tie for {notes.ordinal(tie.place)} place, on {tie.points.with_noun("point", "points")}"
 
@@ -133,5 +133,5 @@ pub fn handle_keys(edit state: App) {
     state.open_next_tie()
   }
 
-  if ui.is_pressed(:escape, help: "back") or ui.is_pressed(:enter) { state.pane = :standings }
+  if ui.is_pressed(:escape, help: "back") or ui.is_pressed(:enter) { state.close_tie() }
 }

@@ -55,7 +55,7 @@ def run(meetings):
         press(screen, "t", "Games among these")
         press(screen, "\r", "Standings")
         # With several grids, this goes from the last to the first.
-        press(screen, "\tg7-7" + " (abandoned)" * 50 + "\r", "Type a score such as")
+        press(screen, "g7-7" + " (abandoned)" * 50 + "\r", "Type a score such as")
         press(screen, "\x1b7-7\r", "7-7 Team 001")
         press(screen, "w", "Withdraw Team 000?")
         press(screen, "y", "Withdrew")
