@@ -413,3 +413,33 @@ test "typing the league's name sets it, and neither undoes nor exports" with sce
     expect league_in("league.json") == expected
   })
 }
+
+test "text where no score can go is refused in sight, and changes no file" with scenarios {
+  scenarios.run(main, autostart: false, () => {
+    program = start_command("", has_terminal: true)
+    press(program, "Ash\rBirch\rCedar\r\r2-1\r", "Ash 2-1 Birch")
+    before = read_file("league.json")
+
+    press(program, "\t", "Ash is 1st")
+    for keys in ["0-3\r", down] {
+      press(program, keys, "Scores go in the grid")
+      expect screen(program).contains("0-3") and not screen(program).contains("Tie for")
+    }
+
+    press(program, escape, "Ash is 1st")
+    expect not screen(program).contains("0-3")
+
+    places: [(Text, Str); 3] = [
+      ("", "Ash is 1st"),
+      ("t", "Each row has a team's totals"),
+      ("{escape}r{down.repeat(5)}", "This counts only the games among"),
+    ]
+    for (way_there, status) in places {
+      press(program, way_there, status)
+      press(program, "Tuesday League\r", "Tuesday League")
+      expect screen(program).contains("Scores go in the grid")
+      press(program, escape, status)
+      expect read_file("league.json") == before and file_count() == 1
+    }
+  })
+}
