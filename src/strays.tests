@@ -3,9 +3,9 @@
 import random
 import extra/term_ui as ui
 import extra/tui
-import ./desk { Desk }
+import ./desk { Desk, down, escape }
 import ./league { League }
-import ./samples { league_of }
+import ./samples { league_meeting, league_of }
 import ./scorebook { Scorebook }
 
 const question_hint = "y goes ahead. n or Esc cancels."
@@ -181,5 +181,32 @@ test "keys in the list of penalties remove just the selected one, and never reac
   for version in reverse versions {
     screen.state.undo()
     expect screen.state.penalties().map(penalty => Int(penalty.points)) == version
+  }
+}
+
+test "whatever keys came before, a score is recorded in the cursor's cell or refused in sight" {
+  var likely = "ttrwxxFyyg".chars.map(char => typed(char))
+  likely.extend([:key(:escape, :plain), :key(:escape, :plain), :key(:tab, :plain)])
+
+  (seed, ending) = (each(0..40), each("\r", down))
+  var rng = random.new(u64(seed)), screen = Desk.new(league_meeting(1 + seed % 6, "A B C"))
+  for _ in 0..60 {
+    screen.session.send_event(stray(edit rng, likely))
+    _ = screen.render()
+    if screen.session.has_quit() { break }
+    if screen.state.score is not none { _ = screen.press(escape) }
+    if screen.state.dialog is not none or screen.state.pane is :rules { continue }
+
+    var trial = copy screen
+    shown = trial.press("7-5{ending}")
+    (was, now) = (screen.state, trial.state)
+    if now.book == was.book {
+      expect now.notice is some(notice) and notice.is_problem and shown.contains(notice.text[..20])
+      expect ui.highlighted_text(trial.render()).contains("7-5")
+    } else {
+      var expected = copy was.book.season.value
+      expected.record(was.grid, was.team, was.opponent, :score(7, 5))
+      expect was.pane is :grid and now.book.season.value == expected
+    }
   }
 }
