@@ -32,8 +32,10 @@
 17. A league that meets twice has the standings and export that it had before that could be chosen.
 18. `F` never changes a result that's already recorded, or a game between two other teams.
 19. `F` records exactly as many forfeits as its question said.
-20. Nothing that I type as the league's name runs as a command.
+20. Nothing that I type as the league's name, or as refused text, runs as a command.
 21. Opening ties and going back leaves me exactly where I was.
+22. A score that I type in the grid, the standings or a tie is recorded in the cursor's cell, or
+    refused where I can see it.
 
 ## Other rules
 - A new league has 3 points for a win and 1 for a draw. A loss is always worth nothing.
@@ -55,7 +57,11 @@
 - A locked cell takes text like any other, and refuses it. It's on the diagonal, of a withdrawn team,
   or opposite a result in a grid that has one game for each pair. A withdrawal is the reason that's
   given if both of the last two apply.
-- An entry that's wider than the grid shows its end, after an ellipsis.
+- Text where no score can go follows the rules for a locked cell's, and warns from its first
+  character. That includes the grid of a league with no teams.
+- `t` is still a command in the only tie, as are `<` and `>` on a tiebreaker that's off, though they
+  do nothing there. Any other character that has no use in a pane begins text.
+- An entry that's wider than the grid, or than its own line, shows its end, after an ellipsis.
 - Whether a shortened name looks like another goes by all the league's teams, even those that have
   withdrawn, are scrolled out of sight or aren't in the open tie.
 - Anything else that doesn't fit ends in an ellipsis. A tie's games scroll by whole columns.

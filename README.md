@@ -40,6 +40,10 @@ the question open. A `u` straight after an undo or a redo doesn't ask, so three 
 On the "League name" line of the rules, whatever you type or paste begins a new name, so no character
 is a command there. Enter sets it, and Esc cancels. Enter alone opens the old name for correcting.
 
+Scores go in the grid. In the standings, in a tie or on a tiebreaker's line, a paste or any character
+that isn't a command begins a line of text under the panes. Enter and the arrows refuse it, none of
+it runs as a command, and Esc cancels it.
+
 A name that doesn't fit is shortened. In the grid's row labels, the standings and a tie's rows, names
 that would then look the same keep their last three characters, as in "Red Lion …s A". Names that are
 alike at both ends, or have too little room, may still look the same, and so may column headings.

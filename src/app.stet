@@ -39,7 +39,7 @@ pub const slip_mark = "\u{fffd}"
 // A message that stays until the next key.
 pub data Notice { text: Text, is_problem: Bool = false }
 
-// The text in the cursor's cell. `was_refused` lasts until the text is next changed.
+// The text of a score. `was_refused` lasts until the text is next changed.
 pub data Entry { text: Text = "", was_refused: Bool = false }
 
 pub data App {
@@ -51,7 +51,7 @@ pub data App {
   team: TeamId = 0,
   // The cursor's column.
   opponent: TeamId = 0,
-  // The score that's being typed into the cursor's cell.
+  // The score that's being typed. Where there's no cell for it, it's shown only to be refused.
   score: Entry? = none,
   dialog: Dialog? = none,
   // The text in the dialog's field.
@@ -408,6 +408,17 @@ pub fn App.check_cell(edit self) -> Bool {
   false
 }
 
+// Whether the keys go to a cell of the grid.
+pub fn App.is_in_cell(self) -> Bool { @pane is :grid and @has_teams() }
+
+// Returns whether a score can be recorded from here, and says why if it can't.
+fn App.check_place(edit self) -> Bool {
+  if @is_in_cell() { return @check_cell() }
+  condition = if @has_teams() { "" } else { ", once there are teams" }
+  @warn("Scores go in the grid{condition}. Esc cancels this text.")
+  false
+}
+
 // Starts to edit the score that the cell already has, if any.
 pub fn App.edit_score(edit self) {
   claim if @book.season.cell_refusal(@grid, @team, @opponent) is none { @score is not none }
@@ -439,8 +450,9 @@ pub fn App.add_to_score(edit self, text: Str) {
   mark = if runs_on { slip_mark } else { "" }
   @score = Entry { text: "{entry.text}{mark}{printf.replace_control_chars(text)}" }
 
-  // A locked cell warns, but takes the text too, or its letters would be run as commands.
-  _ = @check_cell()
+  // A locked cell or another pane warns, but takes the text too, or its letters would be run as
+  // commands.
+  _ = @check_place()
 }
 
 fn is_digit(byte: u8?) -> Bool { byte is some('0'..='9') }
@@ -452,11 +464,11 @@ pub fn App.erase_character(edit self) {
   }
 }
 
-// Records the score that was typed. If that isn't a score, or the cell is locked, the text stays
-// and this returns false.
+// Records the score that was typed. If that isn't a score, or can't be recorded from here, the text
+// stays and this returns false.
 pub fn App.finish_score(edit self) -> Bool {
   spec typed = (old @score)?.text else ""
-  claim result == (typed.is_empty() or (parse_score(typed) is not none and not is_locked(old self)))
+  claim result == (typed.is_empty() or (parse_score(typed) is not none and takes_score(old self)))
 
   // A refusal leaves a warning, keeps the text, and changes nothing else.
   claim if not result {
@@ -468,7 +480,7 @@ pub fn App.finish_score(edit self) -> Bool {
 
   // An accepted score goes in the cursor's cell, with the home team's goals first.
   claim every home: Count, away: Count {
-    if rulebook.is_score(typed, home, away) and not is_locked(old self) {
+    if rulebook.is_score(typed, home, away) and takes_score(old self) {
       result and has_entered(old self, self, :score(home, away))
     }
   }
@@ -481,7 +493,7 @@ pub fn App.finish_score(edit self) -> Bool {
     // The entry outlasts this call only if it's refused.
     entry.was_refused = true
     parsed = parse_score(entry.text)
-    if not @check_cell() { return false }
+    if not @check_place() { return false }
     outcome = parsed else {
       @warn(
         "Type a score such as 2-1, home team first, with numbers up to {rules.max_count.with_commas()}."
@@ -553,6 +565,10 @@ spec fn has_warned(before: App, after: App) -> Bool {
   after.book.season.value == before.book.season.value
     and after.notice is some(notice)
     and notice.is_problem
+}
+
+spec fn takes_score(state: App) -> Bool {
+  state.pane is :grid and state.book.season.teams.size > 0 and not is_locked(state)
 }
 
 // The cursor is where a team meets itself, opposite the result of a pair's one game in that grid,

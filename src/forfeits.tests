@@ -126,7 +126,7 @@ test "F is refused for a withdrawn team, and leaves out the games against one" {
   expect screen.press("{down}F").contains("Forfeit Birch's 2 remaining games?")
 }
 
-test "F does nothing with no teams or in a tie, and a lone team has no games left" {
+test "F asks nothing with no teams or in a tie, and a lone team has no games left" {
   var empty = Desk.new(league_of(""))
   expect empty.press("\rF").contains("There are no teams yet") and empty.state.dialog is none
 

@@ -1,5 +1,4 @@
 // The grid of results that's on show: a row for each home team, and a column for each away team.
-import unicode
 import extra/term_ui as ui
 import extra/tui { Frame, Style }
 import ./app { App }
@@ -99,14 +98,7 @@ fn draw_cell(
 ) {
   is_cursor = state.pane is :grid and home == state.team and away == state.opponent
   if is_cursor and state.score is some(entry) {
-    shown = " {unicode.truncate_start(entry.text, width - 2)}"
-    layout.put(edit frame, at.0, at.1, unicode.pad_end(shown, width), Style {
-      color: :yellow,
-      reverse: true,
-    })
-
-    frame.cursor = (at.0 + tui.display_width(shown), at.1)
-    return
+    return layout.put_entry(edit frame, at.0, at.1, entry.text, width)
   }
 
   season = state.book.season
@@ -178,28 +170,19 @@ fn cell_width_of(state: App) -> Size {
   width
 }
 
-pub fn handle_keys(edit state: App) {
-  // As in a spreadsheet, moving away records the score that's being typed.
-  if pressed_move(state.book.season.teams.size) is some((rows, columns)) and state.finish_score() {
+pub fn handle_moves(edit state: App) {
+  if pressed_move(state.book.season.teams.size) is some((rows, columns)) {
     state.move_cursor(rows, columns)
   }
+}
 
-  if state.score is none {
-    if ui.is_pressed(:tab, help: "standings") { state.pane = :standings }
-    hint = if state.book.season.has_several_grids() { "next grid" } else { "" }
-    if ui.is_pressed(:char('g'), help: hint) { state.show_next_grid() }
-    if ui.is_pressed(:enter) { state.edit_score() }
-    if ui.is_pressed(:char('f'), help: "forfeit") and state.check_cell() { state.open(:forfeit) }
-    if ui.is_pressed(:delete, help: "clear") or ui.is_pressed(:backspace) { state.record(none) }
-  } else {
-    // Some terminals send Backspace as Ctrl-H.
-    if ui.is_pressed(:backspace) or ui.is_pressed(:char('h'), mods: :ctrl) {
-      state.erase_character()
-    }
-
-    if ui.is_pressed(:enter, help: "record") { _ = state.finish_score() }
-    if ui.is_pressed(:escape, help: "cancel") { state.score = none }
-  }
+pub fn handle_keys(edit state: App) {
+  if ui.is_pressed(:tab, help: "standings") { state.pane = :standings }
+  hint = if state.book.season.has_several_grids() { "next grid" } else { "" }
+  if ui.is_pressed(:char('g'), help: hint) { state.show_next_grid() }
+  if ui.is_pressed(:enter) { state.edit_score() }
+  if ui.is_pressed(:char('f'), help: "forfeit") and state.check_cell() { state.open(:forfeit) }
+  if ui.is_pressed(:delete, help: "clear") or ui.is_pressed(:backspace) { state.record(none) }
 }
 
 // Returns how many rows and columns the key that was pressed moves the cursor by.

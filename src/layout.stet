@@ -7,6 +7,7 @@ pub const muted = Style { dim: true }
 pub const heading = Style { bold: true }
 pub const accent = Style { color: :cyan, bold: true }
 pub const problem = Style { color: :red, bold: true }
+const typing = Style { color: :yellow, reverse: true }
 
 // Longer names are cut short on the screen.
 pub const max_name_width = 22
@@ -28,6 +29,13 @@ pub fn first_shown(count: Size, room: Int, selected: Size) -> Size {
 // doesn't fit it ends in an ellipsis, so that part of a number isn't taken for the whole.
 pub fn put(edit frame: Frame, column: Int, row: Int, text: Str, style: Style) {
   frame.put(column, row, unicode.truncate(text, frame.columns - 1 - column), style)
+}
+
+// Draws text that's being typed, or its end if it doesn't fit, with the caret after it.
+pub fn put_entry(edit frame: Frame, column: Int, row: Int, text: Str, width: Size) {
+  shown = " {unicode.truncate_start(text, width - 2)}"
+  put(edit frame, column, row, unicode.pad_end(shown, width), typing)
+  frame.cursor = (column + tui.display_width(shown), row)
 }
 
 // Pads text on both sides to this many columns.

@@ -68,7 +68,7 @@ pub fn take_text(edit state: App, text: Str) {
   match selected_line(state) {
     :setting(:league_name) => state.open(:setting(:league_name), on_one_line(text))
     :setting(setting) => state.open(:setting(setting), printf.replace_control_chars(text))
-    :tiebreaker(_) => {}
+    :tiebreaker(_) => state.add_to_score(text)
   }
 }
 
@@ -86,19 +86,19 @@ fn tiebreaker_keys(edit state: App, tiebreaker: Tiebreaker) {
     follow(edit state, tiebreaker)
   }
 
-  if not is_used { return }
-  if ui.is_pressed(:char('<'), help: "earlier") or ui.is_pressed(:left) {
+  if ui.is_pressed(:char('<'), help: if is_used { "earlier" } else { "" }) or ui.is_pressed(:left) {
     shift(edit state, tiebreaker, -1)
   }
 
-  if ui.is_pressed(:char('>'), help: "later") or ui.is_pressed(:right) {
+  if ui.is_pressed(:char('>'), help: if is_used { "later" } else { "" }) or ui.is_pressed(:right) {
     shift(edit state, tiebreaker, 1)
   }
 }
 
+// A tiebreaker that's off, or already at that end, stays where it is.
 fn shift(edit state: App, tiebreaker: Tiebreaker, step: Int) {
   in_use = state.book.season.rules.tiebreakers
-  from = in_use.find(tiebreaker) else panic("only a tiebreaker in use is moved")
+  from = in_use.find(tiebreaker) else return
   to = from + step
   if not 0 <= to < in_use.size { return }
 

@@ -102,13 +102,16 @@ fn row_style(state: App, team: TeamId) -> Style {
   Style { dim: state.book.season.teams[team].is_withdrawn }
 }
 
-pub fn handle_keys(edit state: App) {
+pub fn handle_moves(edit state: App) {
   if ui.is_pressed(:up) { move_selection(edit state, -1) }
   if ui.is_pressed(:down) { move_selection(edit state, 1) }
   if ui.is_pressed(:page_up) { move_selection(edit state, -page_rows) }
   if ui.is_pressed(:page_down) { move_selection(edit state, page_rows) }
   if ui.is_pressed(:home) { move_selection(edit state, -state.book.season.teams.size) }
   if ui.is_pressed(:end) { move_selection(edit state, state.book.season.teams.size) }
+}
+
+pub fn handle_keys(edit state: App) {
   if ui.is_pressed(:enter, help: "open tie") { state.open_tie() }
   if ui.is_pressed(:tab, help: "grid") or ui.is_pressed(:escape) { state.pane = :grid }
 }

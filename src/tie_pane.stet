@@ -37,7 +37,8 @@ pub fn show(edit state: App, screen_width: Size) {
   }))
 
   has_more = state.tie_column < furthest
-  if has_more and ui.is_pressed(:right, help: "more games") { state.tie_column += 1 }
+  hint = if state.score is none { "more games" } else { "" }
+  if has_more and ui.is_pressed(:right, help: hint) { state.tie_column += 1 }
   if ui.is_pressed(:left) {
     state.tie_column = max(min(state.tie_column, furthest) - 1, 0)
   }
@@ -129,7 +130,9 @@ fn home_games(season: League, grid: GridId, team: TeamId, opponents: [TeamId]) -
 }
 
 pub fn handle_keys(edit state: App) {
-  if state.book.ranked.ties.size > 1 and ui.is_pressed(:char('t'), help: "next tie") {
+  // With one tie, t is still a command, or it would begin text.
+  has_others = state.book.ranked.ties.size > 1
+  if ui.is_pressed(:char('t'), help: if has_others { "next tie" } else { "" }) and has_others {
     state.open_next_tie()
   }
 

@@ -28,9 +28,12 @@ pub fn show(edit state: App) {
     last ui.is_pressed(key, _, _) returned true and key is :char('y')
   }
 
-  ui.intercept_keys(_ => {
+  ui.intercept_keys(event => {
     state.begin_key()
-    false
+
+    // As in a spreadsheet, moving away records the score that's being typed. If that's refused, the
+    // key stops here, before a list can take it.
+    is_move(event) and not state.finish_score()
   })
 
   ui.row(gap: 2, () => {
@@ -40,13 +43,18 @@ pub fn show(edit state: App) {
 
   ui.with_size((columns, _) => ui.row(height: :fill, () => panes(edit state, columns)))
   if state.save_problem is some(why) { ui.text("Not saved: {why}", style: layout.problem) }
+  if state.score is some(entry) and not state.is_in_cell() { refused_line(entry.text) }
   status_line(state)
   ui.key_help()
 
-  pane_keys(edit state)
-  if state.score is none and not rules_pane.is_on_name(state) { league_keys(edit state) }
+  move_keys(edit state)
+  if state.score is none { command_keys(edit state) } else { score_keys(edit state) }
   text_keys(edit state)
   if state.dialog is some(dialog) { dialogs.show(edit state, dialog) }
+}
+
+fn is_move(event: tui.Event) -> Bool {
+  event is :key(:up | :down | :left | :right | :page_up | :page_down | :home | :end, :plain)
 }
 
 fn panes(edit state: App, screen_width: Size) {
@@ -57,6 +65,14 @@ fn panes(edit state: App, screen_width: Size) {
   }
 
   standings_pane.show(state, screen_width)
+}
+
+// Shows text that has no cell to go in.
+fn refused_line(text: Str) {
+  ui.canvas(
+    height: :fixed(1),
+    (edit frame) => layout.put_entry(edit frame, 0, 0, text, max(frame.columns - 1, 0)),
+  )
 }
 
 fn status_line(state: App) {
@@ -80,7 +96,14 @@ fn pane_status(state: App) -> Text {
   }
 }
 
-fn pane_keys(edit state: App) {
+// These listen while a score is being typed too, since the key that records it goes on to move.
+fn move_keys(edit state: App) {
+  if not state.has_teams() { return }
+  if state.pane is :grid { grid_pane.handle_moves(edit state) }
+  if state.pane is :standings { standings_pane.handle_moves(edit state) }
+}
+
+fn command_keys(edit state: App) {
   match state.pane {
     :grid | :standings if not state.has_teams() => {}
     :grid => grid_pane.handle_keys(edit state)
@@ -89,12 +112,14 @@ fn pane_keys(edit state: App) {
     :tie => tie_pane.handle_keys(edit state)
   }
 
-  if state.pane is :grid | :standings and state.score is none {
+  if state.pane is :grid | :standings {
     if state.has_teams() { team_keys(edit state) }
     if ui.is_pressed(:char('a'), help: "add teams") { state.open(:add_team) }
     if ui.is_pressed(:char('t'), help: "ties") { state.open_next_tie() }
     if ui.is_pressed(:char('r'), help: "rules") { state.pane = :rules }
   }
+
+  if not rules_pane.is_on_name(state) { league_keys(edit state) }
 }
 
 // These act on the selected team.
@@ -123,6 +148,16 @@ fn league_keys(edit state: App) {
   if ui.is_pressed(:char('q'), help: "quit") { ui.quit() }
 }
 
+// Once a score is begun, these take the place of every command.
+fn score_keys(edit state: App) {
+  // Some terminals send Backspace as Ctrl-H.
+  if ui.is_pressed(:backspace) or ui.is_pressed(:char('h'), mods: :ctrl) { state.erase_character() }
+
+  hint = if state.is_in_cell() { "record" } else { "" }
+  if ui.is_pressed(:enter, help: hint) { _ = state.finish_score() }
+  if ui.is_pressed(:escape, help: "cancel") { state.score = none }
+}
+
 // This comes after the commands, and takes the keys that they leave. If one were dropped,
 // the rest could read as a different number.
 fn text_keys(edit state: App) {
@@ -136,10 +171,10 @@ fn text_keys(edit state: App) {
       else => return false
     }
 
-    match state.pane {
-      :grid => if state.has_teams() { state.add_to_score(text) }
-      :rules => rules_pane.take_text(edit state, text)
-      :standings | :tie => {}
+    if state.pane is :rules {
+      rules_pane.take_text(edit state, text)
+    } else {
+      state.add_to_score(text)
     }
 
     true

@@ -94,7 +94,6 @@ fn desk_at(place: Place) -> Desk {
     mid_season()
   }
 
-
   // Ctrl-L clears the last message, and does nothing else.
   _ = screen.press("{place.way_there}\x0c")
   screen
