@@ -105,3 +105,22 @@ test "a penalty can be added to a list that has been emptied" {
   _ = screen.press("p1\rlate\rp{delete}a2\rcards\r")
   expect screen.state.penalties().map(penalty => penalty.reason) == ["cards"]
 }
+
+test "who forfeited is answered in text, which counts only at Enter" {
+  var screen = Desk.new(three_teams())
+  expect screen.press("faway").contains("Who forfeited?") and screen.state.book.revision == 0
+  expect screen.press("\r").contains("Ash v Birch: Birch forfeited")
+  expect screen.points_of_ash() == 3 and screen.season().active_teams() == [0, 1, 2]
+
+  before = screen.state.book
+  refused = screen.press("{right}fCedar\r")
+  expect refused.contains("Who forfeited?") and refused.contains("Type home, away or both")
+  for keys in [escape, "fh{escape}"] {
+    expect screen.press(keys).contains("Ash v Cedar: no result") and screen.state.book == before
+  }
+
+  expect screen.press("fH\r").contains("Ash v Cedar: Ash forfeited")
+  expect screen.press("{down}fBoth\r").contains("Birch v Cedar: both forfeited")
+  expect screen.state.book.ranked.rows.map(row => (row.team, row.points))
+    == [(2, 3), (0, 3), (1, 0)]
+}
