@@ -49,6 +49,9 @@ pub fn show(edit state: App, dialog: Dialog) {
 }
 
 fn forfeit(edit state: App) {
+  // No key here changes the league, but the Enter that ends a line of text.
+  claim state.book.season.value == old state.book.season.value or ui.text_input returned true
+
   choices: List<(Char, Text, Outcome)> = [
     ('h', "{state.name_of(state.team)}, the home team", :home_forfeit),
     ('a', "{state.name_of(state.opponent)}, the away team", :away_forfeit),

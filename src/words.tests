@@ -5,6 +5,7 @@ import unicode
 import extra/term_ui as ui
 import extra/tui
 import ./desk { Desk, backspace, down, escape, left, pasting, right, up }
+import ./league { Outcome }
 import ./samples { league_of }
 
 // There's a change to undo, another to redo, and a tie between Birch and Cedar.
@@ -154,4 +155,70 @@ test "refused text can be erased, and then an arrow moves again" {
 test "the end of refused text that's wider than the screen is shown" {
   shown = desk_at(:standings).press("2-1{" and so on".repeat(9)} to the end\r")
   expect shown.lines().any(line => line.starts_with(" …") and line.contains("to the end"))
+}
+
+const forfeit_answers: List<(Text, Outcome)> = [
+  ("h", :home_forfeit),
+  ("home", :home_forfeit),
+  ("a", :away_forfeit),
+  ("away", :away_forfeit),
+  ("b", :double_forfeit),
+  ("both", :double_forfeit),
+]
+
+// An answer in a mix of cases, with spaces around it.
+fn disguised(answer: Str, edit rng: random.Rng) -> Text {
+  var text = ""
+  for char in answer.chars {
+    text.add(if rng.below(2) == 0 { "{char}" } else { "{char}".upper_ascii() })
+  }
+
+  "{" ".repeat(rng.below(3))}{text}{["", " ", "  ", "\u{a0}"][rng.below(4)]}"
+}
+
+// Answers in Ash v Birch, and checks that Enter records just this, or else refuses the answer.
+fn check_answer(answer: Str, outcome: Outcome?, seed: u64) {
+  var screen = mid_season()
+  (untouched, before) = (screen.press("\x0c"), copy screen.state.book)
+  _ = screen.press("f")
+  screen.write(answer, seed)
+
+  var canceled = copy screen
+  expect canceled.press(escape) == untouched and canceled.state.book == before
+
+  shown = screen.press("\r")
+  if outcome is none {
+    expect shown.contains("Who forfeited?") and shown.contains("Type home, away or both")
+    expect screen.state.book == before and screen.state.typed == answer
+  } else {
+    var expected = copy before.season.value
+    expected.record(0, 0, 1, outcome)
+    expect screen.state.book.season.value == expected and screen.state.dialog is none
+  }
+}
+
+test "each answer to who forfeited counts at Enter, in any case and with spaces around it" (
+  seed: u64,
+) {
+  var rng = random.new(seed)
+  (answer, outcome) = forfeit_answers[rng.below(forfeit_answers.size)]
+  check_answer(disguised(answer, edit rng), outcome, seed)
+}
+
+test "any other answer is refused, even one that begins like a right one" (seed: u64) {
+  var rng = random.new(seed)
+  right_one = forfeit_answers[rng.below(forfeit_answers.size)].0
+  answer =
+    "{right_one.first_bytes(rng.below(5))}{words_from(printable_ascii()[rng.below(95)], seed)}"
+  if not forfeit_answers.any(((word, _)) => word.equals_no_case_ascii(answer.trim())) {
+    check_answer(answer, none, seed)
+  }
+}
+
+test "a team's name, part of an answer or no answer is refused" {
+  check_answer(each("Ash", "Birch", "ho", "aw", "bot", "h a", "home team", " ", ""), none, 0)
+}
+
+test "a refused answer can be corrected" {
+  expect mid_season().press("fawat\r{backspace}y\r").contains("Ash v Birch: Birch forfeited")
 }
