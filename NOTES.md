@@ -32,7 +32,8 @@
 17. A league that meets twice has the standings and export that it had before that could be chosen.
 18. `F` never changes a result that's already recorded, or a game between two other teams.
 19. `F` records exactly as many forfeits as its question said.
-20. Nothing that I type as the league's name, or as refused text, runs as a command.
+20. Nothing that I type as the league's name, as an answer to "Who forfeited?", or as refused text
+    runs as a command.
 21. Opening ties and going back leaves me exactly where I was.
 22. A score that I type in the grid, the standings or a tie is recorded in the cursor's cell, or
     refused where I can see it.
@@ -86,6 +87,8 @@
 - A forfeit is a win for the other team, by a score that the secretary chooses (3-0 at first). Its
   goals count in every total and tiebreaker, like any others. If both teams forfeit, both lose and
   no goals count.
+- An answer to "Who forfeited?" never means a team's name, so `b` is both even if a team is called B.
+  An empty answer is refused, and one that's refused stays to be corrected.
 - `F` is a command in the grid and the standings, before a score is begun. It's refused for a team
   that has withdrawn, or has no games left against teams that haven't.
 - The forfeits from one `F` are one step of undo, which names the team and their number, and no grid.

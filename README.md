@@ -21,7 +21,7 @@ where the home team's row meets the away team's column, and type the score.
 |-|-|
 | `2-1` Enter | Records a score, as do `2:1` and `2 1`. Anything else is refused: Backspace corrects it, and Esc cancels it |
 | Enter, Delete | Opens a result for correcting, with its score already typed, or clears it. Backspace clears it too |
-| `f` | Records a forfeit. In the grid, F forfeited and W won |
+| `f` | Records a forfeit: answer `home`, `away` or `both`, or just `h`, `a` or `b`, and Enter. In the grid, F forfeited and W won |
 | `g` | Shows the next grid, if teams meet more than twice |
 | Tab | Switches between the grid and the standings, where a bracket joins tied teams |
 | Enter, in the standings | Opens the selected team's tie: the table of games among just those teams, and another for each restart |

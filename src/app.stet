@@ -1,5 +1,6 @@
 // The state of the interface, and what the secretary can do to it. There are no ports here.
 import printf
+import unicode
 import ./export
 import ./league { GridId, League, Outcome, Penalty, Refusal, TeamId }
 import ./notes
@@ -508,6 +509,19 @@ pub fn App.finish_score(edit self) -> Bool {
   true
 }
 
+// Records the forfeit that the dialog's field names. Otherwise the question stays open.
+pub fn App.answer_forfeit(edit self) {
+  claim if parse_forfeit(old @typed) is some(outcome) {
+    has_entered(old self, self, outcome) and @dialog is none
+  } else {
+    has_warned(old self, self) and @dialog == old @dialog and @typed == old @typed
+  }
+
+  outcome = parse_forfeit(@typed) else return @warn("Type home, away or both, or just h, a or b.")
+  @record(outcome)
+  @dialog = none
+}
+
 pub fn App.record(edit self, outcome: Outcome?) {
   claim has_entered(old self, self, outcome)
 
@@ -596,6 +610,15 @@ fn parse_score(text: Str) -> Outcome? {
   separator: Ascii = if text.has('-') { '-' } else if text.has(':') { ':' } else { ' ' }
   (home, away) = text.trim().cut(separator)
   :score(try parse_count(home), try parse_count(try away))
+}
+
+fn parse_forfeit(text: Str) -> Outcome? {
+  match unicode.trim(text).lower_ascii() {
+    "h" | "home" => :home_forfeit
+    "a" | "away" => :away_forfeit
+    "b" | "both" => :double_forfeit
+    else => none
+  }
 }
 
 fn parse_count(text: Str) -> Count? {

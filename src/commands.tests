@@ -121,9 +121,9 @@ fn Plain.record(edit self, grid: Int, row: Size, column: Size, outcome: Outcome?
     none => delete
     some(:score(ours, theirs)) => "{ours}-{theirs}\r{if is_open { "" } else { escape }}"
     some(_) if not is_open => "f"
-    some(:home_forfeit) => "fh"
-    some(:away_forfeit) => "fa"
-    some(:double_forfeit) => "fb"
+    some(:home_forfeit) => "fh\r"
+    some(:away_forfeit) => "fa\r"
+    some(:double_forfeit) => "fb\r"
   }
 }
 

@@ -2,7 +2,6 @@
 import extra/term_ui as ui
 import ./app { App, Command, Dialog }
 import ./layout
-import ./league { Outcome }
 import ./notes
 
 const max_listed_penalties = 10
@@ -52,22 +51,12 @@ fn forfeit(edit state: App) {
   // No key here changes the league, but the Enter that ends a line of text.
   claim state.book.season.value == old state.book.season.value or ui.text_input returned true
 
-  choices: List<(Char, Text, Outcome)> = [
-    ('h', "{state.name_of(state.team)}, the home team", :home_forfeit),
-    ('a', "{state.name_of(state.opponent)}, the away team", :away_forfeit),
-    ('b', "Both teams", :double_forfeit),
-  ]
-
   ui.dialog("forfeit", "Who forfeited?", () => {
-    for (key, who, outcome) in choices {
-      key_line("{key}", 1, who)
-      if ui.is_pressed(:char(key)) {
-        state.record(outcome)
-        state.dialog = none
-      }
-    }
-
-    footer(edit state, "Esc cancels.")
+    key_line("h", 1, "{state.name_of(state.team)}, the home team")
+    key_line("a", 1, "{state.name_of(state.opponent)}, the away team")
+    key_line("b", 1, "Both teams")
+    if field("Answer", edit state.typed) { state.answer_forfeit() }
+    footer(edit state, "Enter accepts. Esc cancels.")
   })
 }
 

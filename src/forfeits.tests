@@ -41,7 +41,7 @@ test "F awards a team's other games to its opponents, and its results stand" {
 test "F gives the league that entering each forfeit with f does" {
   played = after_two_games().season()
   expect after_typing(played, "{down}{down}Fy")
-    == after_typing(played, "{right}fa{down}fa{down}{left}fh")
+    == after_typing(played, "{right}fa\r{down}fa\r{down}{left}fh\r")
 }
 
 test "the forfeits are one step of undo, and F has nothing to ask once they're in" {
@@ -86,7 +86,7 @@ test "F in the standings covers every grid, and leaves the same one on show" {
 
 test "earlier forfeits stay as they were, and the new ones can be corrected or cleared" {
   var screen = Desk.new(league_of(teams))
-  expect screen.press("fb{down}{down}{left}fh{up}{up}F")
+  expect screen.press("fb\r{down}{down}{left}fh\r{up}{up}F")
     .contains("Forfeit Ash's 2 remaining games?")
 
   shown = squeezed(screen.press("y"))

@@ -200,7 +200,7 @@ test "the title says which grid is shown, even beside wide standings" {
 
 test "scores, forfeits and clearing act on the grid on show alone" {
   first = ["A 2-1 B", "A 1-1 C", "B 0-0 C"]
-  typed = after_typing(league_meeting(4, "A B C", [first]), "g0-4{right}{delete}{down}fh")
+  typed = after_typing(league_meeting(4, "A B C", [first]), "g0-4{right}{delete}{down}fh\r")
   var expected = league_meeting(4, "A B C", [first, ["A 0-4 B"]])
   expected.record(1, 1, 2, :home_forfeit)
   expect typed == expected
@@ -238,7 +238,7 @@ test "the cell opposite a pair's one game looks locked, and refuses anything by 
 test "with several grids, a result that replaces a different one says what it replaced" {
   var screen = Desk.new(league_meeting(3, "A B", [["A 2-1 B"]]))
   expect screen.press("0-4\r").contains("A 0-4 B in grid 1. It replaced A 2-1 B.")
-  expect screen.press("fa").contains("A v B: B forfeited in grid 1. It replaced A 0-4 B.")
+  expect screen.press("fa\r").contains("A v B: B forfeited in grid 1. It replaced A 0-4 B.")
   expect screen.press("1-1{down}").contains("A 1-1 B in grid 1. It replaced A v B: B forfeited.")
 }
 
@@ -251,7 +251,7 @@ test "nothing is said to be replaced by the same result or in an empty cell, or 
 test "with several grids, undo and redo name a result's own, whichever is on show" {
   (keys, change) = each(
     ("0-4\r", "A 0-4 B in grid 2"),
-    ("fh", "A v B: A forfeited in grid 2"),
+    ("fh\r", "A v B: A forfeited in grid 2"),
     (delete, "A v B: no result in grid 2"),
   )
   var screen = Desk.new(league_meeting(4, "A B", [[], ["A 2-1 B"]]))

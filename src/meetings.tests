@@ -117,7 +117,7 @@ test "the meetings change in mid-season, unless a result is in the way" {
 
 test "a forfeit in another grid keeps its team, and its grid even after a withdrawal" {
   var screen = meeting(4)
-  _ = screen.press("{entering(["Ash 2-1 Birch"])}g{to("Ash", "Cedar")}fh")
+  _ = screen.press("{entering(["Ash 2-1 Birch"])}g{to("Ash", "Cedar")}fh\r")
   expect screen.table()[..2] == ["1 Cedar 1 1 0 0 3 0 +3 3", "2 Ash 2 1 0 1 2 4 -2 3"]
 
   shown = screen.press("g{to("Cedar", "Ash")}x")

@@ -64,7 +64,7 @@ test "a forfeit is recorded for either team, or both" {
   (key, cell, meaning) =
     each(("h", "F-W", "A forfeited"), ("a", "W-F", "B forfeited"), ("b", "F-F", "both"))
   var screen = Desk.new(league_of("A B"))
-  expect screen.press("f{key}").contains("A v B: {meaning}")
+  expect screen.press("f{key}\r").contains("A v B: {meaning}")
   expect ui.highlighted_text(screen.render()).trim() == cell
 }
 
