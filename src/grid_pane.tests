@@ -259,3 +259,16 @@ test "with several grids, undo and redo name a result's own, whichever is on sho
   expect screen.press("y").contains("Undone: {change}")
   expect screen.press("U").contains("Redone: {change}") and screen.state.grid == 0
 }
+
+// The line under the panes, in a league where that begins with Ash.
+fn message(screen: Str) -> Text {
+  screen.lines().filter(line => line.starts_with("Ash")).join("\n")
+}
+
+test "with one grid, a result that replaces a different one says so, and names no grid" {
+  var screen = Desk.new(three_teams())
+  expect message(screen.press("2-1\r")) == "Ash 2-1 Birch"
+  expect message(screen.press("0-3\r")) == "Ash 0-3 Birch. It replaced Ash 2-1 Birch."
+  expect message(screen.press("0-3\r")) == "Ash 0-3 Birch"
+  expect message(screen.press("fh\r")) == "Ash v Birch: Ash forfeited. It replaced Ash 0-3 Birch."
+}
