@@ -272,3 +272,35 @@ test "with one grid, a result that replaces a different one says so, and names n
   expect message(screen.press("0-3\r")) == "Ash 0-3 Birch"
   expect message(screen.press("fh\r")) == "Ash v Birch: Ash forfeited. It replaced Ash 0-3 Birch."
 }
+
+// Each way to fill a cell: its keys, and how it's described.
+const fillings: List<(Text, Text)> = [
+  ("2-1", "Ash 2-1 Birch"),
+  ("1-2", "Ash 1-2 Birch"),
+  ("0-3", "Ash 0-3 Birch"),
+  ("fh", "Ash v Birch: Ash forfeited"),
+  ("fa", "Ash v Birch: Birch forfeited"),
+  ("fb", "Ash v Birch: both forfeited"),
+]
+
+test "in any league and grid, no result gives way to a different one without being named" {
+  (meetings, turns) = (each(1..=6), each(0..3))
+  if 2 * turns >= meetings { return }
+
+  var start = Desk.new(league_meeting(Meetings(meetings), "Ash Birch"))
+  _ = start.press("g".repeat(turns))
+  place = if meetings > 2 { " in grid {turns + 1}" } else { "" }
+  for (first_keys, first) in fillings {
+    for (second_keys, second) in fillings {
+      var screen = copy start
+      _ = screen.press("{first_keys}\r")
+      expect screen.state.notice?.text == "{first}{place}"
+
+      // A score can be ended by moving, too.
+      ending = if second_keys.starts_with("f") or meetings % 2 == 0 { "\r" } else { down }
+      replaced = if second == first { "" } else { ". It replaced {first}." }
+      expect plain_pages.squeezed(screen.press("{second_keys}{ending}"))
+        .contains("{second}{place}{replaced} tab standings")
+    }
+  }
+}
