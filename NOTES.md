@@ -74,7 +74,7 @@
 - A league opens on the last grid that has a result, even a withdrawn team's, or else the first.
 - Undo and redo leave the same grid on show. If that ceases to exist, the last one left is shown.
 - With several grids, the message for a result or a cleared cell names its grid, as do undo and redo.
-  A result that replaces a different one says what it replaced. With one grid, they do neither.
+  With one grid, they don't.
 - Enter goes back from a tie, just as Esc does.
 - With several grids, a tie's table has a line under each team for its home games in each grid.
 - The total of games is the pairs of teams that haven't withdrawn, times the meetings.

@@ -15,7 +15,8 @@ can't tell why the file changed, so this also happens when a second copy has rig
 yours. A kill or a power cut leaves no time for the check.
 
 A new league asks for its teams: type each name and Enter, and Enter again to finish. Then move to
-where the home team's row meets the away team's column, and type the score.
+where the home team's row meets the away team's column, and type the score. A score or a forfeit that
+replaces a different result says what it replaced, and `u` brings that back.
 
 | Key | Does |
 |-|-|
@@ -77,8 +78,7 @@ Birch in grid 1, press `g`, and enter the third in the row of whoever was at hom
     │3 Cedar   ·    ·   ░░░                 │
 
 The × is locked until the 0-4 is cleared, so a card can't be entered both ways round. Teams that
-meet once have just a grid like this one. With several grids, a result that replaces another says
-so, and `u` brings the other back. A league opens on the last grid that has a result.
+meet once have just a grid like this one. A league opens on the last grid that has a result.
 
 The standings and the tiebreakers count every grid, and a tie's page has each team's home games in
 each. The export ends with a line such as "Each pair of teams meets 3 times."

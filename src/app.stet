@@ -526,14 +526,13 @@ pub fn App.record(edit self, outcome: Outcome?) {
   claim has_entered(old self, self, outcome)
 
   (grid, home, away) = (@grid, @team, @opponent)
-  (earlier, has_several) =
-    (@book.season.results[grid][home][away], @book.season.has_several_grids())
+  earlier = @book.season.results[grid][home][away]
   var change = notes.game(@book.season, home, away, outcome)
-  if has_several { change.add(" in grid {grid + 1}") }
+  if @book.season.has_several_grids() { change.add(" in grid {grid + 1}") }
   if not @apply(change, (edit season) => season.record(grid, home, away, outcome)) { return }
 
-  // It's easy to type over an earlier meeting, with the wrong grid on show.
-  if has_several and earlier is not none and outcome is not none and outcome != earlier {
+  // It's easy to type over a result, by forgetting to move or with the wrong grid on show.
+  if earlier is not none and outcome is not none and outcome != earlier {
     @tell("{change}. It replaced {notes.game(@book.season, home, away, earlier)}.")
   }
 }

@@ -242,8 +242,8 @@ test "with several grids, a result that replaces a different one says what it re
   expect screen.press("1-1{down}").contains("A 1-1 B in grid 1. It replaced A v B: B forfeited.")
 }
 
-test "nothing is said to be replaced by the same result or in an empty cell, or with one grid" {
-  (meetings, keys) = each((3, "2-1\r"), (3, "\r\r"), (3, "g0-4\r"), (3, delete), (2, "0-4\r"))
+test "nothing is said to be replaced by the same result or in an empty cell, or by clearing one" {
+  (meetings, keys) = each((3, "2-1\r"), (3, "\r\r"), (3, "g0-4\r"), (3, delete), (2, delete))
   season = league_meeting(Meetings(meetings), "A B", [["A 2-1 B"]])
   expect not Desk.new(season).press(keys).contains("replaced")
 }
