@@ -443,3 +443,35 @@ test "text where no score can go is refused in sight, and changes no file" with 
     }
   })
 }
+
+const four_meetings = "Ash\rBirch\rCedar\r\r{setting_meetings(4)}"
+
+// Quits, and starts the program again.
+fn reopen(program: HostProcess) -> HostProcess {
+  expect end(program, :quit) == 0
+  start_command("", has_terminal: true)
+}
+
+test "after F, a league opens on the last grid that has a typed score" with scenarios {
+  scenarios.run(main, autostart: false, () => {
+    first = start_command("", has_terminal: true)
+    press(first, "{four_meetings}2-1{down}{down}F", "Forfeit Cedar's 8 remaining games?")
+    press(first, "y", "9 of 12 games")
+
+    second = reopen(first)
+    press(second, "", "9 of 12 games")
+    expect screen(second).contains("grid 1 of 2")
+    press(second, "g{down}{left}1-1\r", "Birch 1-1 Ash in grid 2")
+    press(second, "wy", "Withdrew Birch")
+
+    press(reopen(second), "", "grid 2 of 2")
+  })
+}
+
+test "a league that has only the forfeits from F opens on its first grid" with scenarios {
+  scenarios.run(main, autostart: false, () => {
+    program = start_command("", has_terminal: true)
+    press(program, "{four_meetings}Fy", "8 of 12 games")
+    press(reopen(program), "", "grid 1 of 2")
+  })
+}
