@@ -77,6 +77,10 @@ pub data App {
 }
 
 pub fn App.new(take season: League) -> App {
+  // No score has been typed in a later grid than the one on show, which has one or is the first.
+  claim every grid in result.grid + 1..(old season).results.size { not has_score(old season, grid) }
+  claim result.grid == 0 or has_score(old season, result.grid)
+
   grid = season.latest_grid()
   var app = App { book: Scorebook.new(season), grid }
   if app.has_teams() { app.move_cursor(0, 1) } else { app.open(:add_team) }
@@ -571,6 +575,12 @@ spec fn has_only_looked(before: App, after: App) -> Bool {
 
 spec fn working_pane(state: App) -> Pane {
   if state.pane is :tie { state.pane_behind_tie } else { state.pane }
+}
+
+spec fn has_score(season: League, grid: GridId) -> Bool {
+  any home: TeamId, away: TeamId {
+    league.cell(season.results, grid, home, away) is some(:score(_, _))
+  }
 }
 
 // There's a warning, and the league is as it was.
