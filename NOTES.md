@@ -71,7 +71,6 @@
 - Lowering the meetings is refused if a grid that would go has a result, or a pair has two in a grid
   that would hold one, even if a team has withdrawn. The refusal names one such pair and its grid.
 - `g` is a command only in the grid, before a score is begun. With one grid it only says so.
-- A league opens on the last grid that has a result, even a withdrawn team's, or else the first.
 - Undo and redo leave the same grid on show. If that ceases to exist, the last one left is shown.
 - With several grids, the message for a result or a cleared cell names its grid, as do undo and redo.
   With one grid, they don't.

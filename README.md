@@ -78,7 +78,8 @@ Birch in grid 1, press `g`, and enter the third in the row of whoever was at hom
     │3 Cedar   ·    ·   ░░░                 │
 
 The × is locked until the 0-4 is cleared, so a card can't be entered both ways round. Teams that
-meet once have just a grid like this one. A league opens on the last grid that has a result.
+meet once have just a grid like this one. A league opens on the last grid that has a typed
+score, even a withdrawn team's, or else the first. Forfeits don't count for that.
 
 The standings and the tiebreakers count every grid, and a tie's page has each team's home games in
 each. The export ends with a line such as "Each pair of teams meets 3 times."

@@ -206,7 +206,7 @@ test "scores, forfeits and clearing act on the grid on show alone" {
   expect typed == expected
 }
 
-test "a league opens on the last grid that has a result, or else the first" {
+test "a league opens on the last grid that has a score, or else the first" {
   expect Desk.new(league_meeting(6, "A B")).press("").contains("grid 1 of 3")
 
   var season = league_meeting(6, "A B", [["A 1-0 B"], ["B 1-0 A"]])

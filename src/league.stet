@@ -298,9 +298,11 @@ fn games_per_pair(meetings: Meetings, grid: GridId) -> Int { (meetings - 2 * gri
 
 pub fn League.has_several_grids(self) -> Bool { @results.size > 1 }
 
-// The last grid that has a result, or else the first.
+// The last grid that has a score, or else the first. Forfeits don't count, since a team that folds
+// leaves them in every grid.
 pub fn League.latest_grid(self) -> GridId {
-  @results.find_last_where(grid => grid.any(row => row.any(cell => cell is not none))) else 0
+  @results.find_last_where(grid => grid.any(row => row.any(cell => cell is some(:score(_, _)))))
+    else 0
 }
 
 // Whether the grid has one game for this pair, and its result is in the opposite cell.
