@@ -184,11 +184,26 @@ test "keys in the list of penalties remove just the selected one, and never reac
   }
 }
 
+fn check_score(screen: Desk, ending: Str) {
+  var trial = copy screen
+  shown = trial.press("7-5{ending}")
+  (was, now) = (screen.state, trial.state)
+  if now.book == was.book {
+    expect now.notice is some(notice) and notice.is_problem and shown.contains(notice.text[..20])
+    expect ui.highlighted_text(trial.render()).contains("7-5")
+  } else {
+    var expected = copy was.book.season.value
+    expected.record(was.grid, was.team, was.opponent, :score(7, 5))
+    expect was.pane is :grid and now.book.season.value == expected
+  }
+}
+
 test "whatever keys came before, a score is recorded in the cursor's cell or refused in sight" {
+  set_time_limit(120s)
   var likely = "ttrwxxFyyg".chars.map(char => typed(char))
   likely.extend([:key(:escape, :plain), :key(:escape, :plain), :key(:tab, :plain)])
 
-  (seed, ending) = (each(0..40), each("\r", down))
+  seed = each(0..40)
   var rng = random.new(u64(seed)), screen = Desk.new(league_meeting(1 + seed % 6, "A B C"))
   for _ in 0..60 {
     screen.session.send_event(stray(edit rng, likely))
@@ -197,16 +212,6 @@ test "whatever keys came before, a score is recorded in the cursor's cell or ref
     if screen.state.score is not none { _ = screen.press(escape) }
     if screen.state.dialog is not none or screen.state.pane is :rules { continue }
 
-    var trial = copy screen
-    shown = trial.press("7-5{ending}")
-    (was, now) = (screen.state, trial.state)
-    if now.book == was.book {
-      expect now.notice is some(notice) and notice.is_problem and shown.contains(notice.text[..20])
-      expect ui.highlighted_text(trial.render()).contains("7-5")
-    } else {
-      var expected = copy was.book.season.value
-      expected.record(was.grid, was.team, was.opponent, :score(7, 5))
-      expect was.pane is :grid and now.book.season.value == expected
-    }
+    for ending in ["\r", down] { check_score(screen, ending) }
   }
 }
