@@ -53,16 +53,19 @@ def run(meetings):
         press(screen, "", "Standings")
         press(screen, "e\r", "Exported")
         press(screen, "t", "Games among these")
-        press(screen, "\r", "Standings")
+        press(screen, "Tuesday League\r", "Scores go in the grid")
+        press(screen, "\x1b\r", "Standings")
         # With several grids, this goes from the last to the first.
-        press(screen, "g7-7" + " (abandoned)" * 50 + "\r", "Type a score such as")
+        press(screen, "gf away\r", "It replaced")
+        press(screen, "7-7" + " (abandoned)" * 50 + "\r", "Type a score such as")
         press(screen, "\x1b7-7\r", "7-7 Team 001")
         press(screen, "w", "Withdraw Team 000?")
         press(screen, "y", "Withdrew")
         press(screen, "u", "Are you sure?")
         press(screen, "y", "Undone")
         press(screen, "p1\r\rp\x1b[3~", "No penalties are left.")
-        press(screen, "\x1br" + "\x1b[B" * 4 + f"{meetings - 1}\r", "have two results in grid")
+        press(screen, "\x1brquiet league\r", "name: quiet league")
+        press(screen, "\x1b[B" * 4 + f"{meetings - 1}\r", "have two results in grid")
         # This waits for f's warning, which is sent whole. Plain text is sent only where it differs.
         to_last_cell = "\x1b[F" + "\x1b[6~" * (TEAMS // 10)
         press(screen, f"\x1b\x1baLate\r\r{to_last_cell}f", "A team doesn't play itself")
