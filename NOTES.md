@@ -1,11 +1,7 @@
 # Notes
 
 ## Open questions about the spec
-- Where a pair has one game in a grid, which team is at home when `F` forfeits it? The ticket fills
-  both empty cells, but rule 15 allows only one. For now it's the team that forfeits, so its opponent
-  gets away goals, which matters only if those are a tiebreaker.
-- Should `F` forfeit games against a team that has withdrawn? The ticket fills every empty cell, but
-  those are locked, for rule 5. For now they stay empty, and need another `F` if it's reinstated.
+None.
 
 ## Rules that must always hold
 1. A team's totals are what its results and penalties add up to, and the standings always show the

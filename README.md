@@ -97,6 +97,13 @@ Where a pair has one game in a grid, the forfeit goes in the folding team's row,
 Games against a team that has withdrawn are locked, so they stay empty and aren't in the number. If
 you reinstate that team, press `F` again.
 
+## Two limits
+- Commands are single keys, so a word that begins with a command's letter runs that command: in the
+  grid, `abandoned` and Enter adds a team called "bandoned". So does what follows the `y` of `yes`,
+  whose `e` opens an export.
+- If two teams fold, the second wins the games between them until you correct those, since the first
+  `F` has already filled them.
+
 ## What's proved
 The proofs cover calls that finish. That they finish without a crash is only tested.
 
@@ -149,15 +156,23 @@ in common.
   steps are taken. A new change drops only what could have been redone. One that's refused, or that
   changes nothing, leaves the league and its history as they were.
 
-**Entering a result,** once its text is in the cell:
+**Entering a result,** once its text has been typed:
 - Text is read as a score just when it's two whole numbers up to 999,999, with a dash, a colon or
   spaces between them.
 - That score goes in the cursor's cell of the current grid with the home team's goals first, and
   nothing else in the league changes. The same goes for a forfeit, or clearing a cell. If the cell is
   locked, as it is opposite a pair's one game, there's a warning and no change.
-- An empty entry leaves the league alone. Any other text is refused, as is a score in a locked cell.
-  A refusal gives a warning, and leaves the league, the standings, the cursor and the text as they
-  were.
+- An empty entry leaves the league alone. Any other text is refused, as is a score in a locked cell
+  or outside the grid. A refusal gives a warning, and leaves the league, the standings, the cursor
+  and the text as they were.
+- "Who forfeited?" changes the league only at Enter. An answer that isn't understood gives a warning,
+  and stays in the open question. Which words mean which forfeit is only tested.
+
+**Where you are:**
+- Opening a tie, going on to the next and going back leave the league, the grid on show, the cursor
+  and the selected team as they were, and going back leads to the pane that you came from. That no
+  other key in a tie moves them is only tested.
+- A league opens on the last grid that has a score, or else the first.
 
 **Forfeiting a team's remaining games:**
 - On any screen, it's only done at a `y`, apart from redo. Asking leaves the league as it was.
@@ -186,8 +201,9 @@ only tested.
   export, including that tied teams are listed by name. These are compared with a plain model on
   random leagues of up to seven teams, which meet from one to six times. The export's footnotes, the
   count of games played and the grid have examples.
-- Which grid is on show, against a model as `g`, the meetings, undo and redo change it. The grid that
-  a league opens on, the title, and the messages that name a grid, a pair or a result have examples.
+- Which grid is on show, against a model as `g`, the meetings, undo and redo change it. The title,
+  and the messages that name a grid, a pair or a result, have examples. What a result says that it
+  replaced is tried for each kind of result in every grid.
 - That a file from before the meetings could be chosen opens and prints as it did, and that one with
   a number or a result that couldn't have been entered is refused.
 - That each key gives the right command, and that adding, renaming, removing or penalizing a team
@@ -203,6 +219,8 @@ only tested.
 - That the text in a cell is what was typed, with no key dropped before or within it, and that a
   refused arrow key doesn't go on to move the cursor. Random typing is compared with a model, and
   cards with a slip are typed without regard to the warnings.
+- That nothing typed as the league's name, as an answer to "Who forfeited?" or as refused text runs
+  as a command, on random words. That a score is recorded or refused in sight, after random keys.
 - The screen at any size, and that from 20 columns up, a number is whole or ends in an ellipsis.
 - How names are shortened, against a plain model at 60 to 140 columns.
 - That each change is saved at once and reads back, including a full or failing disk, a power cut, a
