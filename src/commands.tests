@@ -1,12 +1,11 @@
 // Gives commands at random by their keys, beside a plain model of the league and of undo. The model
 // files results under the teams' names, so it would notice one that moved to another team.
 import random
-import ./desk { Desk, delete, down, escape, left, right, setting_meetings, up }
+import ./desk { Desk, delete, down, erase_line, escape, left, right, setting_meetings, up }
 import ./league { League, Outcome, Penalty, Team }
 import ./rules { Meetings }
 import ./samples { league_meeting }
 
-const erase_line = "\x15"
 const names = ["Ash", "ASH", "Birch", "Cedar", "Dale", "Elm"]
 
 // Grids are counted from 1 here.

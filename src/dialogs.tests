@@ -1,16 +1,5 @@
-import ./desk { Desk, backspace, delete, down, escape, right }
-import ./league { League }
-import ./samples { league_of }
-
-const question_hint = "y goes ahead. n or Esc cancels."
-
-fn three_teams(games: [Str] = []) -> League { league_of("Ash Birch Cedar", games) }
-
-fn Desk.season(self) -> League { @state.book.season.value }
-
-fn Desk.points_of_ash(self) -> Int {
-  (@state.book.ranked.rows.first_where(row => row.team == 0) else panic("Ash isn't listed")).points
-}
+import ./desk { Desk, backspace, delete, down, escape, question_hint, right }
+import ./samples { league_of, three_teams }
 
 test "u as a slip for 7 asks, and undoes nothing" {
   var screen = Desk.new(three_teams())
@@ -19,7 +8,7 @@ test "u as a slip for 7 asks, and undoes nothing" {
 
   _ = screen.press("{escape}7-1\r")
   expect screen.season() == three_teams(["Ash 2-1 Birch", "Ash 7-1 Cedar"])
-  expect screen.points_of_ash() == 6
+  expect screen.points_of("Ash") == 6
 }
 
 test "w and x ask first, in the grid and in the standings" {
@@ -87,14 +76,14 @@ test "a question has a long name in full" {
 test "the list of penalties stays open as they're removed, and the result stays" {
   var screen = Desk.new(three_teams())
   _ = screen.press("2-1\rp1\rlate\rpa2\rcards\r")
-  expect screen.points_of_ash() == 0
+  expect screen.points_of("Ash") == 0
 
   _ = screen.press("p{delete}")
   expect ui.highlighted_text(screen.render()).contains("2 points deducted (cards)")
-  expect screen.points_of_ash() == 1
+  expect screen.points_of("Ash") == 1
 
   expect screen.press("{delete}{delete}{backspace}").contains("No penalties are left.")
-  expect screen.season() == three_teams(["Ash 2-1 Birch"]) and screen.points_of_ash() == 3
+  expect screen.season() == three_teams(["Ash 2-1 Birch"]) and screen.points_of("Ash") == 3
 
   _ = screen.press("{escape}uy")
   expect screen.state.penalties().map(penalty => penalty.reason) == ["cards"]
@@ -110,7 +99,7 @@ test "who forfeited is answered in text, which counts only at Enter" {
   var screen = Desk.new(three_teams())
   expect screen.press("faway").contains("Who forfeited?") and screen.state.book.revision == 0
   expect screen.press("\r").contains("Ash v Birch: Birch forfeited")
-  expect screen.points_of_ash() == 3 and screen.season().active_teams() == [0, 1, 2]
+  expect screen.points_of("Ash") == 3 and screen.season().active_teams() == [0, 1, 2]
 
   before = screen.state.book
   refused = screen.press("{right}fCedar\r")

@@ -1,20 +1,12 @@
 // Forfeiting the rest of a team's games, from the keys to the screen and the export. main.tests has
 // the case that needs a file.
 import ./desk { Desk, after_typing, delete, down, escape, left, right, setting_meetings, up }
-import ./league { League }
 import ./plain_pages { squeezed }
-import ./report
-import ./samples { league_meeting, league_of }
-
-const teams = "Ash Birch Cedar"
-
-fn Desk.season(self) -> League { @state.book.season.value }
-
-fn Desk.export(self) -> Text { squeezed(report.text(@season())) }
+import ./samples { league_meeting, league_of, three_teams }
 
 // The cursor ends in Cedar v Ash.
 fn after_two_games() -> Desk {
-  var screen = Desk.new(league_of(teams))
+  var screen = Desk.new(three_teams())
   _ = screen.press("2-1{down}{down}{left}1-0\r")
   screen
 }
@@ -31,7 +23,7 @@ test "F awards a team's other games to its opponents, and its results stand" {
     and shown.contains("3 Cedar 1-0 F-W ░░░")
   expect (screen.state.team, screen.state.opponent) == (2, 0)
 
-  expect screen.export().contains(
+  expect squeezed(screen.export()).contains(
     "1 Ash 3 2 0 1 5 2 +3 6 2 Birch 3 2 0 1 7 2 +5 6 Ash and Birch are level on 6 points. "
       + "Separated by head-to-head points: Ash 3, Birch 0. "
       + "3 Cedar 4 1 0 3 1 9 -8 3 Cedar forfeited 3 games."
@@ -58,7 +50,7 @@ test "the forfeits are one step of undo, and F has nothing to ask once they're i
 }
 
 test "F records nothing without a y, and is part of a score that's begun" {
-  var screen = Desk.new(league_of(teams))
+  var screen = Desk.new(three_teams())
   before = screen.state.book
   for keys in ["Fn", "F{escape}"] {
     expect screen.press(keys).contains("0 of 6 games") and screen.state.dialog is none
@@ -73,19 +65,19 @@ test "F records nothing without a y, and is part of a score that's begun" {
 }
 
 test "F in the standings covers every grid, and leaves the same one on show" {
-  var screen = Desk.new(league_of(teams))
+  var screen = Desk.new(three_teams())
   _ = screen.press("r{down.repeat(3)}2\r{escape}{setting_meetings(4)}g0-5\rg")
   expect screen.press("\t{up}{up}F").contains("Forfeit Birch's 7 remaining games?")
 
   shown = screen.press("y")
   expect shown.contains("8 of 12 games") and shown.contains("grid 1 of 2")
   expect screen.state.pane is :standings and screen.state.team == 1
-  expect screen.export()
+  expect squeezed(screen.export())
     .contains("1 Cedar 4 4 0 0 8 0 +8 12 2 Ash 4 3 0 1 6 5 +1 9 3 Birch 8 1 0 7 5 14 -9 3")
 }
 
 test "earlier forfeits stay as they were, and the new ones can be corrected or cleared" {
-  var screen = Desk.new(league_of(teams))
+  var screen = Desk.new(three_teams())
   expect screen.press("fb\r{down}{down}{left}fh\r{up}{up}F")
     .contains("Forfeit Ash's 2 remaining games?")
 
@@ -93,7 +85,7 @@ test "earlier forfeits stay as they were, and the new ones can be corrected or c
   expect shown.contains("1 Ash ░░░ F-F F-W")
     and shown.contains("2 Birch W-F ░░░ ·")
     and shown.contains("3 Cedar F-W · ░░░")
-  expect screen.export().contains("Ash forfeited 3 games.")
+  expect squeezed(screen.export()).contains("Ash forfeited 3 games.")
 
   expect screen.press("{right}{right}1-1\r").contains("4 of 6 games")
   expect screen.state.book.ranked.rows.map(row => (row.team, row.points))
@@ -104,7 +96,7 @@ test "earlier forfeits stay as they were, and the new ones can be corrected or c
 }
 
 test "a pair's one game in a grid is counted and forfeited once" {
-  var screen = Desk.new(league_meeting(3, teams, [[], ["Birch 2-1 Ash"]]))
+  var screen = Desk.new(league_meeting(3, "Ash Birch Cedar", [[], ["Birch 2-1 Ash"]]))
   expect screen.press("F").contains("Forfeit Ash's 5 remaining games?")
 
   shown = squeezed(screen.press("y"))
@@ -114,7 +106,7 @@ test "a pair's one game in a grid is counted and forfeited once" {
 }
 
 test "F is refused for a withdrawn team, and leaves out the games against one" {
-  var screen = Desk.new(league_of(teams))
+  var screen = Desk.new(three_teams())
   expect screen.press("wyF").contains("locked until it's reinstated")
     and screen.state.dialog is none
 
@@ -130,7 +122,7 @@ test "F asks nothing with no teams or in a tie, and a lone team has no games lef
   var empty = Desk.new(league_of(""))
   expect empty.press("\rF").contains("There are no teams yet") and empty.state.dialog is none
 
-  var tied = Desk.new(league_of(teams))
+  var tied = Desk.new(three_teams())
   expect tied.press("tF").contains("Games among these") and tied.state.dialog is none
 
   expect Desk.new(league_of("Ash")).press("F").contains("Ash has no games left.")

@@ -1,14 +1,11 @@
-import ./desk { Desk, after_typing, backspace, delete, down, escape, left, right, setting_meetings }
+import ./desk {
+  Desk, after_typing, backspace, delete, down, escape, left, pasting, right, setting_meetings,
+}
 import ./plain_pages
 import ./rules { Meetings }
-import ./samples { league_meeting, league_of }
+import ./samples { league_meeting, league_of, three_teams }
 
 const refusal = "Type a score such as 2-1, home team first, with numbers up to 999,999."
-
-fn three_teams(games: [Str] = []) -> League { league_of("Ash Birch Cedar", games) }
-
-// The text in the cursor's cell.
-fn Desk.cell(edit self) -> Text { ui.highlighted_text(@render()).trim() }
 
 test "a score that's typed onto the end of another is refused" {
   var screen = Desk.new(three_teams())
@@ -19,7 +16,7 @@ test "a score that's typed onto the end of another is refused" {
   expect screen.cell() == "2-1" and screen.state.name_of(first.team) == "Ash" and first.points == 3
 
   _ = screen.press("3-0\r")
-  expect screen.state.book.season.value == three_teams(["Ash 3-0 Birch"])
+  expect screen.season() == three_teams(["Ash 3-0 Birch"])
 }
 
 test "the next card doesn't run on from a number that was refused" {
@@ -40,7 +37,7 @@ test "a score with a shoot-out after it is refused, until that's erased" {
   expect refused.contains(refusal) and refused.contains("0 of 6 games played")
 
   _ = screen.press("{backspace.repeat(6)}\r")
-  expect screen.state.book.season.value == three_teams(["Ash 2-2 Birch"])
+  expect screen.season() == three_teams(["Ash 2-2 Birch"])
   expect screen.state.book.ranked.rows.map(row => row.points) == [1, 1, 0]
 }
 
@@ -49,18 +46,18 @@ test "text that isn't two whole numbers is refused, and shown as it was typed" {
   var screen = Desk.new(three_teams())
   expect screen.press("{typed}{each("\r", right)}").contains(refusal) and screen.cell() == typed
   expect (screen.state.team, screen.state.opponent) == (0, 1)
-  expect screen.state.book.season.value == three_teams()
+  expect screen.season() == three_teams()
 }
 
 test "a slip before the first digit is refused with the rest" {
   typed = each("l0-2", "-1-2", ".5-1", "½1-2")
   var screen = Desk.new(three_teams())
   expect screen.press("{typed}\r").contains(refusal) and screen.cell() == typed
-  expect screen.state.book.season.value == three_teams()
+  expect screen.season() == three_teams()
 }
 
 test "a paste begins a score" {
-  typed = each("\x1b[200~10-2\x1b[201~", "\x1b[200~1\x1b[201~0-2")
+  typed = each(pasting("10-2"), "{pasting("1")}0-2")
   expect after_typing(three_teams(), "{typed}\r") == three_teams(["Ash 10-2 Birch"])
 }
 
@@ -78,10 +75,10 @@ test "a letter in a score isn't a command" {
   letter = each("w", "a", "e", "f", "g", "n", "p", "q", "r", "t", "u", "U", "x", "?")
   var screen = Desk.new(three_teams())
   _ = screen.press("2-1{letter}")
-  expect screen.cell() == "2-1{letter}" and screen.state.book.season.value == three_teams()
+  expect screen.cell() == "2-1{letter}" and screen.season() == three_teams()
 
   _ = screen.press("{backspace}\r")
-  expect screen.state.book.season.value == three_teams(["Ash 2-1 Birch"])
+  expect screen.season() == three_teams(["Ash 2-1 Birch"])
   expect not screen.session.has_quit()
 }
 
@@ -99,12 +96,13 @@ test "a score in a locked cell stays there, refused, when the cursor is moved" {
 
 test "what's pasted into a score is part of it" {
   var screen = Desk.new(three_teams())
-  expect screen.press("3\x1b[200~.5\x1b[201~-4\r").contains(refusal) and screen.cell() == "3.5-4"
+  expect screen.press("3{pasting(".5")}-4\r").contains(refusal) and screen.cell() == "3.5-4"
 }
 
 test "a pasted tab or line break is shown as a mark, and isn't a space" {
   var screen = Desk.new(three_teams())
-  expect screen.press("2\x1b[200~{each("\t", "\n", "\r")}1\x1b[201~\r").contains(refusal)
+  pasted = pasting("{each("\t", "\n", "\r")}1")
+  expect screen.press("2{pasted}\r").contains(refusal)
   expect screen.cell() == "2\u{fffd}1" and screen.state.book.revision == 0
 }
 

@@ -111,7 +111,8 @@ fn row_names(lines: [Str]) -> List<Text> {
   found
 }
 
-// How the ticket says that one of these names looks in this many columns.
+// How one of these names should look in this many columns: cut at its end, unless another would
+// then look the same.
 fn plain_label(name: Str, names: [Text], width: Size) -> Text {
   if name.size <= width { return name }
 

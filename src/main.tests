@@ -7,9 +7,9 @@ import server/scenarios {
   HostProcess, becomes_true, main_host, power_loss, read_file, remove_file, run_command,
   set_disk_fault, start_command, write_file,
 }
-import ./desk { down, escape, left, right, setting_meetings, up }
+import ./desk { down, erase_line, escape, left, right, setting_meetings, up }
 import ./plain_pages { squeezed }
-import ./samples { league_of }
+import ./samples { league_of, three_teams }
 
 fn screen(program: HostProcess) -> Text {
   var pane = tui.Pane.new(80, 24, 0)
@@ -261,8 +261,6 @@ test "the terminal is put back after q, and after SIGTERM"
   expect Terminal.mode is :normal and Signals.exit_signal == :term
 }
 
-const erase_line = "\x15"
-
 test "an export asks before it replaces a file" with scenarios {
   scenarios.run(main, autostart: false, () => {
     program = start_league()
@@ -334,7 +332,7 @@ test "a team's forfeits are saved at once, and print as they were exported" with
   scenarios.run(main, autostart: false, () => {
     program = start_command("", has_terminal: true)
     press(program, "Ash\rBirch\rCedar\r\r2-1{down}{down}{left}1-0\rF", "3 remaining games?")
-    played = league_of("Ash Birch Cedar", ["Ash 2-1 Birch", "Cedar 1-0 Ash"])
+    played = three_teams(["Ash 2-1 Birch", "Cedar 1-0 Ash"])
     expect league_in("league.json") == played
 
     press(program, "y", "5 of 6 games")
@@ -396,7 +394,7 @@ test "typing the league's name sets it, and neither undoes nor exports" with sce
   scenarios.run(main, autostart: false, () => {
     program = start_command("", has_terminal: true)
     press(program, "Ash\rBirch\rCedar\r\r2-1\r", "Ash 2-1 Birch")
-    var expected = league_of("Ash Birch Cedar", ["Ash 2-1 Birch"])
+    var expected = three_teams(["Ash 2-1 Birch"])
 
     press(program, "r", "League name")
     for name in ["Tuesday League", "U12 League", "quiet league"] {

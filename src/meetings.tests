@@ -1,15 +1,13 @@
 // Seasons whose teams meet once, or more than twice, from the keys to the screen and the export.
 // main.tests has the ones that need a file.
 import ./desk { Desk, delete, down, escape, left, right, setting_meetings, up }
-import ./league { League }
 import ./plain_pages { squeezed }
-import ./report
-import ./samples { league_meeting, league_of }
+import ./samples { league_meeting, league_of, three_teams }
 
 const teams = "Ash Birch Cedar"
 
 fn meeting(times: Int) -> Desk {
-  var screen = Desk.new(league_of(teams))
+  var screen = Desk.new(three_teams())
   _ = screen.press(setting_meetings(times))
   screen
 }
@@ -17,7 +15,7 @@ fn meeting(times: Int) -> Desk {
 // The keys that move the cursor to this cell.
 fn to(home: Str, away: Str) -> Text {
   [row, column] =
-    [home, away].map(name => samples.id(league_of(teams), name)) else panic("there are two names")
+    [home, away].map(name => samples.id(three_teams(), name)) else panic("there are two names")
   "{up.repeat(2)}{left.repeat(2)}{down.repeat(row)}{right.repeat(column)}"
 }
 
@@ -31,10 +29,6 @@ fn entering(games: [Str]) -> Text {
 
   keys
 }
-
-fn Desk.season(self) -> League { @state.book.season.value }
-
-fn Desk.export(self) -> Text { report.text(@season()) }
 
 // The export's rows, without their notes.
 fn Desk.table(self) -> List<Text> {

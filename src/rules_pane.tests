@@ -48,7 +48,7 @@ test "the times that teams meet are set under the goals for a forfeit, as one st
   expect lines[5].contains("Goals for a forfeit") and lines[6].contains("Times teams meet     2")
 
   expect screen.press("5\r").contains("1 of 15 games played")
-  expect screen.state.book.season.value == league_meeting(5, "A B C", [["A 2-1 B"]])
+  expect screen.season() == league_meeting(5, "A B C", [["A 2-1 B"]])
   expect screen.press("u").contains(`Undo "Times teams meet: 5"?`)
   expect screen.press("y").contains("1 of 6 games played")
 }

@@ -31,6 +31,11 @@ pub fn id(sample: League, name: Str) -> Size { sample.find_team(name) else panic
 
 fn count(digits: Str) -> Count { Count(digits.to_int() else panic("{digits} isn't a number")) }
 
+pub fn three_teams(games: [Str] = []) -> League { league_of("Ash Birch Cedar", games) }
+
+// A league of T0, T1 and so on, with no results.
+pub fn many_teams(size: Size) -> League { league_of(List.filled_by(size, n => "T{n}").join(" ")) }
+
 // Ash, Birch and Cedar each beat one of the others. Head-to-head goal difference puts Ash first and
 // leaves the other two level. Cedar scored more in those games, but Birch beat Cedar.
 pub fn three_way_tie() -> League {

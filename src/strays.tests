@@ -3,12 +3,10 @@
 import random
 import extra/term_ui as ui
 import extra/tui
-import ./desk { Desk, down, escape }
+import ./desk { Desk, down, escape, question_hint }
 import ./league { League }
 import ./samples { league_meeting, league_of }
 import ./scorebook { Scorebook }
-
-const question_hint = "y goes ahead. n or Esc cancels."
 
 fn typed(char: Char) -> tui.Event { :key(:char(char), :plain) }
 

@@ -5,7 +5,8 @@ import ./model
 import ./plain_pages { squeezed }
 import ./rules { Meetings }
 import ./samples {
-  id, league_meeting, league_of, random_named_league, some_meetings, three_way_tie,
+  id, league_meeting, league_of, many_teams, random_named_league, some_meetings, three_teams,
+  three_way_tie,
 }
 
 // The pane's lines that aren't blank, without its borders.
@@ -56,14 +57,15 @@ test "a team that isn't level with another has no tie to open" {
 
 test "t goes through the ties" {
   var screen = Desk.new(league_of("A B C D", ["A 1-0 B", "C 2-0 D"]))
+  in_grid = screen.press("")
   expect screen.press("t").contains("Tie for 1st place, on 3 points")
   expect screen.press("t").contains("Tie for 3rd place, on 0 points")
   expect screen.press("t").contains("Tie for 1st place")
-  expect screen.press(escape).contains("Standings")
+  expect screen.press(escape) == in_grid
 }
 
 test "a large tie scrolls both ways" {
-  var screen = Desk.new(league_of(List.filled_by(30, n => "T{n}").join(" ")))
+  var screen = Desk.new(many_teams(30))
   expect not shown(screen.press("t"))[1].contains("T9")
 
   headings = shown(screen.press(right.repeat(40)))[1]
@@ -148,18 +150,13 @@ test "t shows each tie in turn, with the plain model's tables and notes" {
   expect restarts[1] > 10 and restarts[2] > 0 and restarts[3] > 0
 }
 
-fn Desk.points(self) -> List<(Text, Int)> {
-  @state.book.ranked.rows.map(row => (@state.name_of(row.team), row.points))
-}
-
 test "a score that's typed after looking at a tie goes in the cell where the cursor was" {
-  var screen = Desk.new(league_of("Ash Birch Cedar"))
+  var screen = Desk.new(three_teams())
   _ = screen.press("2-1{down}{down}{left}1-0{right}")
   expect screen.press("t").contains("Tie for 1st place")
 
   expect screen.press("{escape}4-4\r").contains("3 of 6 games")
-  expect screen.state.book.season.value
-    == league_of("Ash Birch Cedar", ["Ash 2-1 Birch", "Cedar 1-0 Ash", "Cedar 4-4 Birch"])
+  expect screen.season() == three_teams(["Ash 2-1 Birch", "Cedar 1-0 Ash", "Cedar 4-4 Birch"])
   expect screen.points() == [("Cedar", 4), ("Ash", 3), ("Birch", 1)]
 }
 

@@ -131,7 +131,7 @@ test "a score is recorded just as it was typed, or else refused in sight" (seed:
     model.was_refused = is_refused and key is not :char(_)
     expect screen.render().text().contains(model.warning()) == is_refused
     expect screen.state.score.map(entry => entry.text.char_list()) == model.typed
-    expect screen.state.book.season.value == model.season
+    expect screen.season() == model.season
     expect (screen.state.team, screen.state.opponent) == (0, model.opponent)
   }
 }

@@ -1,6 +1,6 @@
-import ./desk { Desk, after_typing, backspace, delete, down, escape, left, right }
+import ./desk { Desk, after_typing, backspace, delete, down, escape, left, pasting, right }
 import ./rules { Meetings }
-import ./samples { league_of, random_league }
+import ./samples { league_of, many_teams, random_league }
 
 test "a new league starts by asking for its teams" {
   expect after_typing(league_of(""), "A\rB\r\r2-1\r") == league_of("A B", ["A 2-1 B"])
@@ -24,7 +24,7 @@ test "what isn't a score stays in its cell to be corrected" {
   var screen = Desk.new(league_of("A B C"))
   expect screen.press("{each("2", "2-", "1000000-0")}{right}").contains("Type a score such as 2-1")
   expect screen.state.opponent == 1 and screen.state.score is not none
-  expect screen.state.book.season.value == league_of("A B C")
+  expect screen.season() == league_of("A B C")
 }
 
 test "nothing can be typed where a team meets itself" {
@@ -32,9 +32,9 @@ test "nothing can be typed where a team meets itself" {
 }
 
 test "the grid scrolls to the cursor" {
-  var screen = Desk.new(league_of(List.filled_by(40, n => "T{n}").join(" ")))
+  var screen = Desk.new(many_teams(40))
   expect screen.press("{down.repeat(50)}{right.repeat(37)}4-2\r").contains("T39 4-2 T38")
-  expect ui.highlighted_text(screen.render()).trim() == "4-2"
+  expect screen.cell() == "4-2"
 }
 
 test "no keys, on a screen of any size, move the cursor off the grid" (
@@ -65,7 +65,7 @@ test "a forfeit is recorded for either team, or both" {
     each(("h", "F-W", "A forfeited"), ("a", "W-F", "B forfeited"), ("b", "F-F", "both"))
   var screen = Desk.new(league_of("A B"))
   expect screen.press("f{key}\r").contains("A v B: {meaning}")
-  expect ui.highlighted_text(screen.render()).trim() == cell
+  expect screen.cell() == cell
 }
 
 test "w withdraws the selected team, locks its results, and reinstates it" {
@@ -74,8 +74,7 @@ test "w withdraws the selected team, locks its results, and reinstates it" {
   withdrawn = screen.press("wy")
   expect withdrawn.contains("A (withdrawn)") and withdrawn.contains("1 of 2 games played")
   expect screen.press(each("5", "f", "\r", delete)).contains("locked until it's reinstated")
-  expect screen.press("{escape}\twy").contains("Reinstated A")
-    and screen.state.book.season.value == played
+  expect screen.press("{escape}\twy").contains("Reinstated A") and screen.season() == played
 }
 
 test "a team can be renamed, or removed if it hasn't played" {
@@ -113,6 +112,6 @@ test "the list of keys fits an ordinary terminal" {
 
 test "text that a dialog doesn't want doesn't begin a score behind it" {
   var screen = Desk.new(league_of("A B"))
-  _ = screen.press("{each("f", "?", "p1\r\rp")}2-1\x1b[200~3\x1b[201~")
+  _ = screen.press("{each("f", "?", "p1\r\rp")}2-1{pasting("3")}")
   expect screen.state.dialog is not none and screen.state.score is none
 }

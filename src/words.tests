@@ -4,13 +4,13 @@ import random
 import unicode
 import extra/term_ui as ui
 import extra/tui
-import ./desk { Desk, backspace, down, escape, left, pasting, right, up }
+import ./desk { Desk, backspace, down, erase_line, escape, left, pasting, right, up }
 import ./league { Outcome }
-import ./samples { league_of }
+import ./samples { league_of, many_teams, three_teams }
 
 // There's a change to undo, another to redo, and a tie between Birch and Cedar.
 fn mid_season() -> Desk {
-  var screen = Desk.new(league_of("Ash Birch Cedar"))
+  var screen = Desk.new(three_teams())
   _ = screen.press("2-1\r3-1\ruy")
   screen
 }
@@ -52,7 +52,7 @@ fn check_name(first: Char, seed: u64) {
   } else {
     var renamed = copy before.season.value
     renamed.rename(name)
-    expect screen.state.book.season.value == renamed and screen.state.dialog is none
+    expect screen.season() == renamed and screen.state.dialog is none
   }
 }
 
@@ -72,7 +72,7 @@ test "the name's line offers no letter as a command" {
 test "a paste on the name's line gives the name that it would in the empty field" {
   pasted = pasting(each("Tuesday League", "Tuesday League\r\n", "Tuesday\rLeague", "a\tb", "\n"))
   var direct = mid_season(), by_field = mid_season()
-  expect direct.press("r{pasted}\r") == by_field.press("r\r\x15{pasted}\r")
+  expect direct.press("r{pasted}\r") == by_field.press("r\r{erase_line}{pasted}\r")
   expect direct.state.book == by_field.state.book
 }
 
@@ -129,7 +129,7 @@ test "no key reaches the pane behind refused text" {
   place = each(Place.all)
   var start = desk_at(place)
   if place is :tie {
-    start = Desk.new(league_of(List.filled_by(30, n => "T{n}").join(" ")))
+    start = Desk.new(many_teams(30))
     _ = start.press("t{right}{down}")
   }
 
@@ -193,7 +193,7 @@ fn check_answer(answer: Str, outcome: Outcome?, seed: u64) {
   } else {
     var expected = copy before.season.value
     expected.record(0, 0, 1, outcome)
-    expect screen.state.book.season.value == expected and screen.state.dialog is none
+    expect screen.season() == expected and screen.state.dialog is none
   }
 }
 
