@@ -1,4 +1,5 @@
 import ./desk { Desk, backspace, delete, down, escape, question_hint, right }
+import ./plain_pages { squeezed }
 import ./samples { league_of, three_teams }
 
 test "u as a slip for 7 asks, and undoes nothing" {
@@ -93,6 +94,17 @@ test "a penalty can be added to a list that has been emptied" {
   var screen = Desk.new(three_teams())
   _ = screen.press("p1\rlate\rp{delete}a2\rcards\r")
   expect screen.state.penalties().map(penalty => penalty.reason) == ["cards"]
+}
+
+test "a penalty that was cancelled leaves nothing behind for the next" {
+  var screen = Desk.new(three_teams())
+  blank = screen.press("p")
+  _ = screen.press("2\rlate{escape}")
+  expect screen.season() == three_teams() and screen.press("p") == blank
+
+  _ = screen.press("1\r\r")
+  lines = screen.export().lines().map(line => squeezed(line))
+  expect lines.has("3 Ash * 0 0 0 0 0 0 0 -1") and lines.has("* Ash: 1 point deducted")
 }
 
 test "who forfeited is answered in text, which counts only at Enter" {

@@ -1,6 +1,8 @@
 // Forfeiting the rest of a team's games, from the keys to the screen and the export. main.tests has
 // the case that needs a file.
-import ./desk { Desk, after_typing, delete, down, escape, left, right, setting_meetings, up }
+import ./desk {
+  Desk, after_typing, backspace, delete, down, escape, left, right, setting_meetings, up,
+}
 import ./plain_pages { squeezed }
 import ./samples { league_meeting, league_of, three_teams }
 
@@ -126,4 +128,21 @@ test "F asks nothing with no teams or in a tie, and a lone team has no games lef
   expect tied.press("tF").contains("Games among these") and tied.state.dialog is none
 
   expect Desk.new(league_of("Ash")).press("F").contains("Ash has no games left.")
+}
+
+test "a forfeit opens as empty text, and stays until it's cleared" {
+  var screen = Desk.new(three_teams())
+  _ = screen.press("fh\r")
+  forfeited = screen.state.book
+  expect screen.press("\r").contains("enter record") and screen.cell() == ""
+
+  for keys in ["\r", "\r1-1{escape}"] {
+    _ = screen.press(keys)
+    expect screen.cell() == "F-W" and screen.state.book == forfeited
+  }
+
+  _ = screen.press(backspace)
+  expect screen.season() == three_teams()
+  _ = screen.press("uy")
+  expect screen.season() == forfeited.season.value
 }

@@ -1,5 +1,6 @@
 import ./desk {
-  Desk, after_typing, backspace, delete, down, escape, left, pasting, right, setting_meetings,
+  Desk, after_typing, backspace, delete, down, end_key, escape, home_key, left, page_down, page_up,
+  pasting, right, setting_meetings,
 }
 import ./plain_pages
 import ./rules { Meetings }
@@ -174,6 +175,21 @@ test "on a narrow screen, a score is whole or visibly cut" {
     cell = screen.cell()
     expect cell == "21-150" or cell == "" or cell.ends_with("…")
   }
+}
+
+test "a page is ten rows, and Home and End go to the ends of a row" {
+  names = List.filled_by(25, index => "T{index + 1}").join(" ")
+  var screen = Desk.new(league_of(names))
+  expect screen.press("").contains("T1 v T2: no result")
+  expect screen.press(page_down).contains("T11 v T2: no result")
+  expect screen.press(end_key).contains("T11 v T25: no result")
+  expect screen.press(page_down.repeat(2)).contains("T25 doesn't play itself.")
+  expect screen.press(home_key).contains("T25 v T1: no result")
+  expect screen.press(page_up).contains("T15 v T1: no result")
+
+  _ = screen.press("2-1{page_up}")
+  expect screen.season() == league_of(names, ["T15 2-1 T1"])
+  expect (screen.state.team, screen.state.opponent) == (4, 0)
 }
 
 test "g goes round the grids, and leaves the cursor on the same teams" {

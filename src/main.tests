@@ -277,6 +277,23 @@ test "an export asks before it replaces a file" with scenarios {
   })
 }
 
+test "an export needs a name, which stays in its field if I won't replace that file"
+    with scenarios {
+  scenarios.run(main, autostart: false, () => {
+    write_file("league.json", saved.encode(three_teams()))
+    program = start_command("", has_terminal: true)
+    press(program, "e{erase_line}\r", "Type a file's name, with no folder.")
+    press(program, "{each("table.txt", " table.txt ")}\r", "Exported the standings to table.txt")
+
+    press(program, "2-1\re{erase_line}table.txt\r", "Replace the file?")
+    press(program, "n", "Export the standings to")
+    expect screen(program).contains("table.txt")
+    press(program, "\r", "There's already a file called table.txt.")
+    press(program, escape, "tab standings")
+    expect read_file("table.txt") == report.text(three_teams())
+  })
+}
+
 test "an export never takes the league's own file, even before that's been saved" with scenarios {
   scenarios.run(main, autostart: false, () => {
     program = start_command("", has_terminal: true)

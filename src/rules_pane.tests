@@ -1,5 +1,6 @@
-import ./desk { Desk, after_typing, backspace, down, escape, up }
-import ./samples { league_meeting, league_of, three_way_tie }
+import ./desk { Desk, after_typing, backspace, down, escape, left, right, up }
+import ./plain_pages { squeezed }
+import ./samples { league_meeting, league_of, three_teams, three_way_tie }
 
 test "the name and the points are typed in" {
   typed = after_typing(league_of("A"), "r\r Two\r{down}2\r{down}\r{backspace}0\r{down}20\r")
@@ -32,6 +33,32 @@ test "tiebreakers are moved, dropped and added, and the standings follow" {
   _ = screen.press(" >")
   expect screen.state.book.season.rules.tiebreakers
     == [:goals_scored, :most_wins, :head_to_head_difference]
+}
+
+test "the arrows move a tiebreaker, and Enter drops it or uses it after the others" {
+  var screen = Desk.new(three_teams())
+  expect screen.press("r{down.repeat(5)}{right}{right}").contains("3rd  head-to-head points")
+  expect screen.press(left).contains("2nd  head-to-head points")
+  expect screen.press("\r").contains("off  head-to-head points")
+
+  used = screen.press("\r")
+  expect used.contains("4th  overall goals scored") and used.contains("5th  head-to-head points")
+
+  before = screen.state.book
+  expect screen.press(right).contains("5th  head-to-head points") and screen.state.book == before
+}
+
+test "with every tiebreaker dropped, teams that are level share a place" {
+  var screen = Desk.new(three_teams())
+  _ = screen.press("r")
+  for _ in 0..5 { _ = screen.press("{up.repeat(15)}{down.repeat(5)} ") }
+
+  page = screen.export()
+  expect page.lines()[4..7].all(line => line.starts_with("1= "))
+  expect squeezed(page).contains(
+    "Ash, Birch and Cedar are level on 0 points. Nothing separates them, so they share 1st place."
+  )
+  expect page.lines().last() == "Tiebreakers, in order: none."
 }
 
 test "r opens the rules and closes them, even before there are teams" {

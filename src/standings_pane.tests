@@ -1,4 +1,4 @@
-import ./desk { Desk, down }
+import ./desk { Desk, down, end_key, escape, home_key, page_down, page_up }
 import ./plain_pages { squeezed }
 import ./rules { Meetings }
 import ./samples { league_of, random_named_league, three_way_tie }
@@ -39,6 +39,21 @@ test "with the focus it has every column, and the arrows follow the table's orde
   expect shown(screen.press("\t"))[0] == "  #  Team   P  W  D  L  F  A  GD  Pts"
   expect ui.highlighted_text(screen.render()).contains("Cedar")
   expect screen.press(down).contains("Dale is 4th, with 0 points.")
+}
+
+test "a page is ten teams, and Home and End go to the top and the bottom" {
+  var screen = Desk.new(league_of("A B C D E F G H I J K L"))
+  steps: [(Str, Str); 6] = [
+    ("\t", "A"),
+    (page_down, "K"),
+    (page_down, "L"),
+    (page_up, "B"),
+    (end_key, "L"),
+    (home_key, "A"),
+  ]
+  for (key, team) in steps { expect screen.press(key).contains("{team} is joint 1st") }
+
+  expect screen.press("{end_key}{escape}").contains("L v B: no result")
 }
 
 test "on a narrow screen, a team's points are whole or visibly cut" {

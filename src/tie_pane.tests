@@ -174,6 +174,19 @@ test "Esc goes back to the grid or the standings, with the same team selected" {
   }
 }
 
+test "Esc closes the help before the tie, and the selected team outlasts the rules too" {
+  var screen = Desk.new(three_teams())
+  standings_before = screen.press("\t{down}")
+  tie = screen.press("t")
+  expect standings_before.contains("Birch is joint 1st") and tie.contains("Tie for 1st place")
+  expect screen.press("?").contains("Esc closes this.")
+  expect screen.press(escape) == tie
+  expect screen.press(escape) == standings_before
+
+  expect screen.press("r{escape}").contains("Birch doesn't play itself.")
+  expect screen.state.pane is :grid
+}
+
 test "whatever I look at in the ties, going back leaves me exactly where I was" (
   seed: u64,
   meetings: Meetings,
