@@ -122,7 +122,7 @@ src/rulebook.stet states them:
 The columns from P to GD use the proved sums, but that they add up the right games, leaving out a
 withdrawn team's, is only tested.
 
-**The ties** that the notes and the tie pages are drawn from, against src/accounts.stet. A round is
+**The ties** that the notes and the tie pages are drawn from, against src/tie_rulebook.stet. A round is
 one run through the tiebreakers: the first, or a restart.
 - Teams with equal points have exactly one tie, which spans just their rows of the table.
 - A tie records every round that each of its teams went through, in that order, and no others. Each

@@ -81,7 +81,7 @@ pub fn App.new(take season: League) -> App {
   claim every grid in result.grid + 1..(old season).results.size { not has_score(old season, grid) }
   claim result.grid == 0 or has_score(old season, result.grid)
 
-  grid = season.latest_grid()
+  grid = season.grid_to_open_on()
   var app = App { book: Scorebook.new(season), grid }
   if app.has_teams() { app.move_cursor(0, 1) } else { app.open(:add_team) }
   app

@@ -114,7 +114,7 @@ fn draw_cell(
 
 pub fn cell_text(season: League, grid: GridId, home: TeamId, away: TeamId) -> Text {
   if home == away { return "░░░" }
-  if season.is_mirrored(grid, home, away) {
+  if season.is_played_opposite(grid, home, away) {
     "×"
   } else {
     notes.cell(season.results[grid][home][away])
@@ -213,7 +213,7 @@ pub fn status(state: App) -> Text {
     return "{state.name_of(home)} doesn't play itself. The arrow keys move."
   }
 
-  if season.is_mirrored(state.grid, home, away) {
+  if season.is_played_opposite(state.grid, home, away) {
     played = notes.game(season, away, home, season.results[state.grid][away][home])
     return "This game is in the opposite cell: {played}"
   }

@@ -33,7 +33,7 @@ pub type Refusal =
   | withdrawn
   | has_history
   | empty_penalty
-  | already_met(Fixture)
+  | played_opposite(Fixture)
   | grid_in_use(Fixture)
   | met_twice(Fixture)
 
@@ -300,13 +300,13 @@ pub fn League.has_several_grids(self) -> Bool { @results.size > 1 }
 
 // The last grid that has a score, or else the first. Forfeits don't count, since a team that folds
 // leaves them in every grid.
-pub fn League.latest_grid(self) -> GridId {
+pub fn League.grid_to_open_on(self) -> GridId {
   @results.find_last_where(grid => grid.any(row => row.any(cell => cell is some(:score(_, _)))))
     else 0
 }
 
 // Whether the grid has one game for this pair, and its result is in the opposite cell.
-pub fn League.is_mirrored(self, grid: GridId, home: TeamId, away: TeamId) -> Bool {
+pub fn League.is_played_opposite(self, grid: GridId, home: TeamId, away: TeamId) -> Bool {
   games_per_pair(@meetings, grid) == 1 and @results[grid][away][home] is not none
 }
 
@@ -314,8 +314,8 @@ pub fn League.is_mirrored(self, grid: GridId, home: TeamId, away: TeamId) -> Boo
 pub fn League.cell_refusal(self, grid: GridId, home: TeamId, away: TeamId) -> Refusal? {
   if home == away { return :plays_itself }
   if @teams[home].is_withdrawn or @teams[away].is_withdrawn { return :withdrawn }
-  if not @is_mirrored(grid, home, away) { return none }
-  :already_met(Fixture { grid, home: away, away: home })
+  if not @is_played_opposite(grid, home, away) { return none }
+  :played_opposite(Fixture { grid, home: away, away: home })
 }
 
 // Sets one cell of a grid, or empties it if `outcome` is none.

@@ -71,7 +71,7 @@ test "where a pair has one game, its result locks the opposite cell until it's c
     1,
     0,
     each(some(Outcome.score(1, 0)), some(Outcome.home_forfeit), none),
-  ) fails :already_met(Fixture { grid: 1, home: 0, away: 1 })
+  ) fails :played_opposite(Fixture { grid: 1, home: 0, away: 1 })
 
   sample.record(1, 0, 1, none)
   sample.record(1, 1, 0, :score(4, 0))

@@ -50,9 +50,9 @@ fn figures(season: League, tiebreaker: Tiebreaker, group: [TeamId]) -> Text {
     .join(", ")
 }
 
-pub fn game(season: League, home: TeamId, away: TeamId, entry: Outcome?) -> Text {
+pub fn game(season: League, home: TeamId, away: TeamId, recorded: Outcome?) -> Text {
   (hosts, visitors) = (season.teams[home].name, season.teams[away].name)
-  outcome = entry else return "{hosts} v {visitors}: no result"
+  outcome = recorded else return "{hosts} v {visitors}: no result"
   match outcome {
     :score(home_goals, away_goals) => "{hosts} {home_goals}-{away_goals} {visitors}"
     :home_forfeit => "{hosts} v {visitors}: {hosts} forfeited"
@@ -62,8 +62,8 @@ pub fn game(season: League, home: TeamId, away: TeamId, entry: Outcome?) -> Text
 }
 
 // A result as the grid shows it. F is for the team that forfeited, and W for the winner.
-pub fn cell(entry: Outcome?) -> Text {
-  outcome = entry else return "·"
+pub fn cell(recorded: Outcome?) -> Text {
+  outcome = recorded else return "·"
   match outcome {
     :score(home_goals, away_goals) => "{home_goals}-{away_goals}"
     :home_forfeit => "F-W"
@@ -87,7 +87,7 @@ pub fn refusal(season: League, why: Refusal) -> Text {
     :withdrawn => "A withdrawn team's results and penalties are locked until it's reinstated."
     :has_history => "That team has results or penalties. Withdraw it instead."
     :empty_penalty => "A penalty takes off at least one point."
-    :already_met(at) => {
+    :played_opposite(at) => {
       played = game(season, at.home, at.away, season.results[at.grid][at.home][at.away])
       "Locked by {played}, since a pair has one game in this grid."
     }

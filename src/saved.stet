@@ -89,7 +89,7 @@ fn rebuild(edit season: League, file: SavedLeague) {
       fail Invalid { reason: "{game.home} v {game.away} is listed twice." }
     }
 
-    if season.is_mirrored(grid, home, away) {
+    if season.is_played_opposite(grid, home, away) {
       fail Invalid {
         reason: "{game.home} v {game.away} is listed both ways round in grid {game.grid}, which has one game for each pair.",
       }

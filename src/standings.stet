@@ -1,9 +1,9 @@
 // Puts the teams in order, and keeps a record of how each tie was settled.
 import unicode
-import ./accounts
 import ./league { League, TeamId }
 import ./rulebook
 import ./rules { Tiebreaker }
+import ./tie_rulebook
 import ./totals
 
 // Teams that share a place have the same `place`, and the places after it are skipped.
@@ -37,7 +37,7 @@ pub fn of(season: League) -> Standings {
   claim is_in_order(result.rows)
 
   // Teams with the same points have one tie, whose rounds are those that the rulebook goes through.
-  claim every tie in result.ties { accounts.is_true(season, tie) }
+  claim every tie in result.ties { tie_rulebook.is_true(season, tie) }
   claim every team in rulebook.playing(season) {
     if rulebook.with_points(season, rulebook.points(season, team)).size >= 2 {
       result.ties.any(tie => tie.points == rulebook.points(season, team))
@@ -63,7 +63,7 @@ pub fn of(season: League) -> Standings {
     }
 
     // No later level changes a tie.
-    invariant every tie in ties { accounts.is_true(season, tie) }
+    invariant every tie in ties { tie_rulebook.is_true(season, tie) }
     invariant every done in all_levels[..index] {
       if done.teams.size >= 2 { ties.any(tie => tie.points == done.merit) }
     }
@@ -110,7 +110,7 @@ fn settle(
   // It adds this group's rounds to those that were there.
   spec start = old rounds.size
   claim (old rounds).is_prefix_of(rounds)
-    and accounts.settles(season, group, place, rounds[start..])
+    and tie_rulebook.settles(season, group, place, rounds[start..])
 
   if group.size < 2 { return sharing(season, group, place, points) }
 
@@ -128,7 +128,7 @@ fn settle(
       every later in index..all_levels.size { row.place < place + all_levels[later].ahead }
     }
 
-    invariant accounts.has_restarted(
+    invariant tie_rulebook.has_restarted(
       season,
       tiebreaker,
       group,
@@ -144,7 +144,7 @@ fn settle(
     )
     spec earlier = rounds
     rows.append(settle(season, level.teams, place + level.ahead, points, edit rounds))
-    proof accounts.one_more_restart(
+    proof tie_rulebook.one_more_restart(
       season,
       tiebreaker,
       group,
@@ -156,7 +156,7 @@ fn settle(
     )
   }
 
-  proof accounts.all_restarted(
+  proof tie_rulebook.all_restarted(
     season,
     tiebreaker,
     group,
