@@ -102,7 +102,7 @@ fn draw_cell(
   }
 
   season = state.book.season
-  text = cell_text(season, state.grid, home, away)
+  text = notes.cell(season, state.grid, home, away)
   style = if is_cursor {
     Style { reverse: true }
   } else {
@@ -110,15 +110,6 @@ fn draw_cell(
   }
 
   layout.put(edit frame, at.0, at.1, layout.centered(text, width), style)
-}
-
-pub fn cell_text(season: League, grid: GridId, home: TeamId, away: TeamId) -> Text {
-  if home == away { return "░░░" }
-  if season.is_played_opposite(grid, home, away) {
-    "×"
-  } else {
-    notes.cell(season.results[grid][home][away])
-  }
 }
 
 fn cell_style(season: League, grid: GridId, home: TeamId, away: TeamId) -> Style {
@@ -159,10 +150,10 @@ fn label_width_of(season: League) -> Size {
 // Every cell has room for the longest score, including one that's being typed.
 fn cell_width_of(state: App) -> Size {
   var width = max(min_cell_width, tui.display_width(state.score?.text else "") + 2)
-  for row in state.book.season.results[state.grid] {
-    for cell in row {
-      if cell is some(:score(home, away)) and max(home, away) > 9 {
-        width = max(width, notes.cell(cell).size + 1)
+  for home, row in state.book.season.results[state.grid] {
+    for away, cell in row {
+      if cell is some(:score(home_goals, away_goals)) and max(home_goals, away_goals) > 9 {
+        width = max(width, notes.cell(state.book.season, state.grid, home, away).size + 1)
       }
     }
   }

@@ -1,6 +1,6 @@
 // Puts ties, games, penalties and refusals into words. The screen and the export use the same
 // sentences.
-import ./league { Fixture, League, Outcome, Penalty, Refusal, TeamId }
+import ./league { Fixture, GridId, League, Outcome, Penalty, Refusal, TeamId }
 import ./rules { Stat, Tiebreaker }
 import ./standings { Round, Tie }
 
@@ -61,9 +61,13 @@ pub fn game(season: League, home: TeamId, away: TeamId, recorded: Outcome?) -> T
   }
 }
 
-// A result as the grid shows it. F is for the team that forfeited, and W for the winner.
-pub fn cell(recorded: Outcome?) -> Text {
-  outcome = recorded else return "·"
+// A cell as the grid and a tie's table show it. F is for the team that forfeited, and W for the
+// winner.
+pub fn cell(season: League, grid: GridId, home: TeamId, away: TeamId) -> Text {
+  if home == away { return "░░░" }
+  if season.is_played_opposite(grid, home, away) { return "×" }
+
+  outcome = season.results[grid][home][away] else return "·"
   match outcome {
     :score(home_goals, away_goals) => "{home_goals}-{away_goals}"
     :home_forfeit => "F-W"

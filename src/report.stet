@@ -1,56 +1,13 @@
 // The standings as plain text, for a noticeboard or an e-mail.
-import unicode
 import unicode/wrapping
-import ./league { League, TeamId }
+import ./league { League }
+import ./league_table
 import ./notes
-import ./rules { Stat }
-import ./standings { Row, Standings }
+import ./standings
 import ./totals
 
 const page_width = 78
 const note_indent = "       "
-
-pub data Column { heading: Text, stat: Stat }
-
-// The figures that a league table shows between a team's name and its points.
-pub const columns: List<Column> = [
-  Column { heading: "P", stat: :played },
-  Column { heading: "W", stat: :won },
-  Column { heading: "D", stat: :drawn },
-  Column { heading: "L", stat: :lost },
-  Column { heading: "F", stat: :scored },
-  Column { heading: "A", stat: :conceded },
-  Column { heading: "GD", stat: :goal_difference },
-]
-
-pub fn headings(first: Str, shown: [Column]) -> List<Text> {
-  labels: List<Text> = [first, "Team"]
-  labels + shown.map(column => column.heading) + ["Pts"]
-}
-
-// The cells under these columns, for a team's games against these opponents.
-pub fn figures(season: League, shown: [Column], team: TeamId, opponents: [TeamId]) -> List<Text> {
-  shown.map(
-    column => notes.written(column.stat, totals.total(season, column.stat, team, opponents))
-  )
-}
-
-// Lines up a table whose first two columns are labels, and whose others are figures.
-pub fn aligned(rows: [List<Text>]) -> List<Text> {
-  var alignments: List<unicode.Align> = [:left, :left]
-  alignments.grow_to(rows[0].size, :right)
-  unicode.format_table(rows, alignments).lines().map(line => Text(line))
-}
-
-// A shared place is written as in "2=".
-pub fn place_label(ranked: Standings, row: Row) -> Text {
-  if ranked.is_shared(row.place) { "{row.place}=" } else { "{row.place}" }
-}
-
-// A team that has a penalty is marked with a star.
-pub fn starred(season: League, team: TeamId, name: Str) -> Text {
-  if season.teams[team].penalties.is_empty() { name } else { "{name} *" }
-}
 
 // As in "3 of 12 games played". A forfeit counts as played.
 pub fn progress(season: League) -> Text {
@@ -64,11 +21,12 @@ pub fn progress(season: League) -> Text {
 
 pub fn text(season: League) -> Text {
   ranked = standings.of(season)
-  table_lines = table_of(season, ranked).map(line => "{line}\n")
+  names = season.teams.map(team => team.name)
+  table_lines = league_table.of_league(season, ranked, names, place_heading: "Pos")
 
-  var page = "{season.name}\n{progress(season)}\n\n{table_lines[0]}"
+  var page = "{season.name}\n{progress(season)}\n\n{table_lines[0]}\n"
   for index, row in ranked.rows {
-    page.add(table_lines[index + 1])
+    page.add("{table_lines[index + 1]}\n")
     if ranked.tie_of(row.team) is some(tie) and index + 1 == tie.last_position() {
       for paragraph in notes.explain(season, tie) { page.add(wrapped(paragraph, note_indent)) }
     }
@@ -77,20 +35,6 @@ pub fn text(season: League) -> Text {
   page.add("\n")
   for paragraph in footnotes(season) { page.add(wrapped(paragraph, "")) }
   page
-}
-
-fn table_of(season: League, ranked: Standings) -> List<Text> {
-  active = season.active_teams()
-  var rows: List<List<Text>> = [headings("Pos", columns)]
-  for row in ranked.rows {
-    labels: List<Text> = [
-      place_label(ranked, row),
-      starred(season, row.team, season.teams[row.team].name),
-    ]
-    rows.push(labels + figures(season, columns, row.team, active) + ["{row.points}"])
-  }
-
-  aligned(rows)
 }
 
 fn footnotes(season: League) -> List<Text> {

@@ -4,6 +4,7 @@ import extra/tui { Frame, Style }
 import ./app { App }
 import ./layout
 import ./league { TeamId }
+import ./league_table
 import ./notes
 import ./report
 
@@ -45,19 +46,12 @@ fn selected_position(state: App) -> Size {
 
 // Returns the headings, and then a line for each of `listed_teams`.
 fn table_lines(state: App, is_full: Bool, name_width: Size) -> List<Text> {
-  (season, ranked) = (state.book.season, state.book.ranked)
-  active = season.active_teams()
-  columns = report.columns.filter(column => is_full or column.stat is :played | :goal_difference)
+  season = state.book.season
   names = layout.short_names(season, name_width)
+  columns =
+    league_table.columns.filter(column => is_full or column.stat is :played | :goal_difference)
 
-  var rows: List<List<Text>> = [report.headings("#", columns)]
-  for row in ranked.rows {
-    name = report.starred(season, row.team, names[row.team])
-    labels: List<Text> = [report.place_label(ranked, row), name]
-    rows.push(labels + report.figures(season, columns, row.team, active) + ["{row.points}"])
-  }
-
-  var lines = report.aligned(rows)
+  var lines = league_table.of_league(season, state.book.ranked, names, columns)
   for id, team in season.teams {
     if team.is_withdrawn { lines.push("{names[id]} (withdrawn)") }
   }

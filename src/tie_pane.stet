@@ -3,9 +3,9 @@ import unicode
 import extra/term_ui as ui
 import extra/tui { Style }
 import ./app { App }
-import ./grid_pane
 import ./layout
 import ./league { GridId, League, TeamId }
+import ./league_table
 import ./notes
 import ./report
 import ./standings { Round, Standings, Tie }
@@ -89,15 +89,8 @@ fn small_table(season: League, ranked: Standings, round: Round) -> SmallTable {
   placed = ranked.rows.filter(row => round.teams.has(row.team))
   teams = placed.map(row => row.team)
   names = layout.short_names(season, layout.max_name_width)
+  lines = league_table.of_tie(season, ranked, placed, names)
 
-  var figures: List<List<Text>> = [report.headings("#", report.columns)]
-  for row in placed {
-    labels: List<Text> = [report.place_label(ranked, row), names[row.team]]
-    points = totals.total(season, :game_points, row.team, teams)
-    figures.push(labels + report.figures(season, report.columns, row.team, teams) + ["{points}"])
-  }
-
-  lines = report.aligned(figures)
   var small = SmallTable { totals: [], games: [] }
   small.add(
     lines[0],
@@ -126,7 +119,7 @@ fn SmallTable.add(edit self, totals_line: Str, take games: List<Text>) {
 }
 
 fn home_games(season: League, grid: GridId, team: TeamId, opponents: [TeamId]) -> List<Text> {
-  opponents.map(away => grid_pane.cell_text(season, grid, team, away))
+  opponents.map(away => notes.cell(season, grid, team, away))
 }
 
 pub fn handle_keys(edit state: App) {
