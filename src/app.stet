@@ -1,9 +1,9 @@
 // The state of the interface, and what the secretary can do to it. There are no ports here.
 import printf
-import unicode
 import ./export
 import ./league { GridId, League, Outcome, Penalty, Refusal, TeamId }
 import ./notes
+import ./parse
 import ./rulebook
 import ./rules { Count, Meetings, Rules }
 import ./scorebook { Scorebook }
@@ -337,7 +337,7 @@ pub fn App.change_setting(edit self, setting: Setting) {
     }
   }
 
-  claim @book.season.rules == was or parse_count(old @typed) is not none
+  claim @book.season.rules == was or parse.count(old @typed) is not none
 
   // The meetings become the number that was typed if the results fit, or else there's a warning.
   claim every meetings: Meetings {
@@ -392,7 +392,7 @@ pub fn App.finish_export(edit self, answer: export.Answer) {
 
 // Reads the dialog's field as a number, and says so if it isn't one.
 pub fn App.typed_count(edit self) -> Count? {
-  count = parse_count(@typed)
+  count = parse.count(@typed)
   if count is none {
     @warn("Type a whole number with no sign, up to {rules.max_count.with_commas()}.")
   }
@@ -401,7 +401,7 @@ pub fn App.typed_count(edit self) -> Count? {
 }
 
 fn App.typed_meetings(edit self) -> Meetings? {
-  if parse_count(@typed) is some(count) and Meetings.of(count) is some(meetings) { return meetings }
+  if parse.count(@typed) is some(count) and Meetings.of(count) is some(meetings) { return meetings }
   @warn("Type a whole number from 1 to {rules.max_meetings}.")
   none
 }
@@ -473,7 +473,7 @@ pub fn App.erase_character(edit self) {
 // stays and this returns false.
 pub fn App.finish_score(edit self) -> Bool {
   spec typed = (old @score)?.text else ""
-  claim result == (typed.is_empty() or (parse_score(typed) is not none and takes_score(old self)))
+  claim result == (typed.is_empty() or (parse.score(typed) is not none and takes_score(old self)))
 
   // A refusal leaves a warning, keeps the text, and changes nothing else.
   claim if not result {
@@ -497,7 +497,7 @@ pub fn App.finish_score(edit self) -> Bool {
   if edit @score is some(entry) and not entry.text.is_empty() {
     // The entry outlasts this call only if it's refused.
     entry.was_refused = true
-    parsed = parse_score(entry.text)
+    parsed = parse.score(entry.text)
     if not @check_place() { return false }
     outcome = parsed else {
       @warn(
@@ -515,13 +515,13 @@ pub fn App.finish_score(edit self) -> Bool {
 
 // Records the forfeit that the dialog's field names. Otherwise the question stays open.
 pub fn App.answer_forfeit(edit self) {
-  claim if parse_forfeit(old @typed) is some(outcome) {
+  claim if parse.forfeit(old @typed) is some(outcome) {
     has_entered(old self, self, outcome) and @dialog is none
   } else {
     has_warned(old self, self) and @dialog == old @dialog and @typed == old @typed
   }
 
-  outcome = parse_forfeit(@typed) else return @warn("Type home, away or both, or just h, a or b.")
+  outcome = parse.forfeit(@typed) else return @warn("Type home, away or both, or just h, a or b.")
   @record(outcome)
   @dialog = none
 }
@@ -604,34 +604,4 @@ spec fn is_locked(state: App) -> Bool {
     or any id, team in season.teams {
       team.is_withdrawn and (id == state.team or id == state.opponent)
     }
-}
-
-// Reads two numbers with a dash, a colon or just spaces between them.
-fn parse_score(text: Str) -> Outcome? {
-  claim if result is some(outcome) {
-    outcome is :score(home, away) and rulebook.is_score(text, home, away)
-  }
-
-  claim every home: Count, away: Count {
-    if rulebook.is_score(text, home, away) { result == :score(home, away) }
-  }
-
-  separator: Ascii = if text.has('-') { '-' } else if text.has(':') { ':' } else { ' ' }
-  (home, away) = text.trim().cut(separator)
-  :score(try parse_count(home), try parse_count(try away))
-}
-
-fn parse_forfeit(text: Str) -> Outcome? {
-  match unicode.trim(text).lower_ascii() {
-    "h" | "home" => :home_forfeit
-    "a" | "away" => :away_forfeit
-    "b" | "both" => :double_forfeit
-    else => none
-  }
-}
-
-fn parse_count(text: Str) -> Count? {
-  claim every count: Count { (result == count) == rulebook.is_number(text, count) }
-
-  Count.of(try text.trim().parse_digits(10))
 }
