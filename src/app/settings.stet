@@ -1,0 +1,80 @@
+// The league's name and rules.
+part of app
+
+pub table Setting | title: Str            | description: Str {
+  league_name     | "League name"         | "This heads the screen and the export."
+  win_points      | "Points for a win"    | "A forfeit by the other team is a win too."
+  draw_points     | "Points for a draw"   | "A loss is worth nothing."
+  forfeit_goals   | "Goals for a forfeit" | "The other team wins by this many goals to none."
+  meetings        | "Times teams meet"    | "Each two meetings have a grid. In the grid, g shows the next one."
+}
+
+pub fn App.setting_text(self, setting: Setting) -> Text {
+  match setting {
+    :league_name => @book.season.name
+    :win_points => "{@book.season.rules.win_points}"
+    :draw_points => "{@book.season.rules.draw_points}"
+    :forfeit_goals => "{@book.season.rules.forfeit_goals}"
+    :meetings => "{@book.season.meetings}"
+  }
+}
+
+pub fn App.change_setting(edit self, setting: Setting) {
+  // A number that's typed goes in that rule, and in no other.
+  spec was = old @book.season.rules
+  claim @book.season.teams == old @book.season.teams
+    and league.has_same_results(old @book.season.value, @book.season.value)
+  claim setting is :meetings
+    or (@book.season.meetings == old @book.season.meetings
+      and @book.season.results == old @book.season.results)
+  claim every count: Count {
+    if rulebook.is_number(old @typed, count) {
+      @book.season.rules == match setting {
+        :league_name | :meetings => was
+        :win_points => Rules { ..was, win_points: count }
+        :draw_points => Rules { ..was, draw_points: count }
+        :forfeit_goals => Rules { ..was, forfeit_goals: count }
+      }
+    }
+  }
+
+  claim @book.season.rules == was or parse.count(old @typed) is not none
+
+  // The meetings become the number that was typed if the results fit, or else there's a warning.
+  claim every meetings: Meetings {
+    if setting is :meetings
+        and rulebook.is_number(old @typed, meetings)
+        and league.would_fit(old @book.season.value, meetings) {
+      @book.season.meetings == meetings
+    }
+  }
+
+  claim if setting is :meetings {
+    rulebook.is_number(old @typed, @book.season.meetings) or has_warned(old self, self)
+  }
+
+  (name, change) = (copy @typed, "{setting.title}: {@typed.trim()}")
+  var scoring = copy @book.season.rules
+  match setting {
+    :league_name => {
+      if @apply(change, (edit season) => season.rename(name)) { @dialog = none }
+      return
+    }
+    :win_points => scoring.win_points = @typed_count() else return
+    :draw_points => scoring.draw_points = @typed_count() else return
+    :forfeit_goals => scoring.forfeit_goals = @typed_count() else return
+    :meetings => {
+      meetings = @typed_meetings() else return
+      if @apply(change, (edit season) => season.set_meetings(meetings)) { @dialog = none }
+      return
+    }
+  }
+
+  if @apply(change, (edit season) => season.rules = scoring) { @dialog = none }
+}
+
+fn App.typed_meetings(edit self) -> Meetings? {
+  if parse.count(@typed) is some(count) and Meetings.of(count) is some(meetings) { return meetings }
+  @warn("Type a whole number from 1 to {rules.max_meetings}.")
+  none
+}
