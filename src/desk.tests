@@ -1,9 +1,11 @@
 // Types into the screen with no terminal, for the tests of the panes and dialogs.
+import random
 import extra/term_ui as ui
 import extra/tui { Frame }
 import ./app { App }
 import ./league { League }
 import ./report
+import ./samples { three_teams }
 import ./view
 
 pub const up = "\x1b[A"
@@ -65,4 +67,35 @@ pub fn after_typing(take season: League, keys: Str) -> League {
   var desk = Desk.new(season)
   _ = desk.press(keys)
   desk.season()
+}
+
+// There's a change to undo, another to redo, and a tie between Birch and Cedar.
+pub fn mid_season() -> Desk {
+  var screen = Desk.new(three_teams())
+  _ = screen.press("2-1\r3-1\ruy")
+  screen
+}
+
+pub fn printable_ascii() -> List<Char> { List.filled_by(95, index => Char(u8(32 + index))) }
+
+// Words that are rich in the commands' letters, and in the y that answers their questions.
+pub fn words_from(first: Char, seed: u64) -> Text {
+  var rng = random.new(seed), words = "{first}"
+  likely = "aefFgnpqrtuUwx?yyyy <>2-".char_list()
+  for _ in 0..rng.below(12) { words.push_char(likely[rng.below(likely.size)]) }
+  words
+}
+
+// Types or pastes each character, and checks that all it does is appear on the screen.
+pub fn Desk.write(edit self, words: Str, seed: u64) {
+  var rng = random.new(seed), so_far = ""
+  before = copy @state
+  for char in words.chars {
+    shown = @press(if rng.below(4) == 0 { pasting("{char}") } else { "{char}" })
+    so_far.push_char(char)
+    expect not so_far.is_ascii() or shown.contains(so_far.trim())
+    expect @state.book == before.book and @state.pending_export is none and not @session.has_quit()
+    expect (@state.pane, @state.grid, @state.team, @state.opponent, @state.selected_rule)
+      == (before.pane, before.grid, before.team, before.opponent, before.selected_rule)
+  }
 }

@@ -106,22 +106,3 @@ test "a penalty that was cancelled leaves nothing behind for the next" {
   lines = screen.export().lines().map(line => squeezed(line))
   expect lines.has("3 Ash * 0 0 0 0 0 0 0 -1") and lines.has("* Ash: 1 point deducted")
 }
-
-test "who forfeited is answered in text, which counts only at Enter" {
-  var screen = Desk.new(three_teams())
-  expect screen.press("faway").contains("Who forfeited?") and screen.state.book.revision == 0
-  expect screen.press("\r").contains("Ash v Birch: Birch forfeited")
-  expect screen.points_of("Ash") == 3 and screen.season().active_teams() == [0, 1, 2]
-
-  before = screen.state.book
-  refused = screen.press("{right}fCedar\r")
-  expect refused.contains("Who forfeited?") and refused.contains("Type home, away or both")
-  for keys in [escape, "fh{escape}"] {
-    expect screen.press(keys).contains("Ash v Cedar: no result") and screen.state.book == before
-  }
-
-  expect screen.press("fH\r").contains("Ash v Cedar: Ash forfeited")
-  expect screen.press("{down}fBoth\r").contains("Birch v Cedar: both forfeited")
-  expect screen.state.book.ranked.rows.map(row => (row.team, row.points))
-    == [(2, 3), (0, 3), (1, 0)]
-}

@@ -1,4 +1,8 @@
-import ./desk { Desk, after_typing, backspace, down, escape, left, right, up }
+import unicode
+import ./desk {
+  Desk, after_typing, backspace, down, erase_line, escape, left, mid_season, pasting,
+  printable_ascii, right, up, words_from,
+}
 import ./plain_pages { squeezed }
 import ./samples { league_meeting, league_of, three_teams, three_way_tie }
 
@@ -99,4 +103,42 @@ test "lowering the meetings is refused by naming a pair and its grid" {
   var screen = Desk.new(season)
   expect screen.press("{to_meetings}{typed}\r").contains(refusal)
     and screen.state.book.revision == 0
+}
+
+fn check_name(first: Char, seed: u64) {
+  var screen = mid_season()
+  (untouched, before) = (screen.press("r"), copy screen.state.book)
+  name = words_from(first, seed)
+  screen.write(name, seed)
+  expect screen.press(escape) == untouched and screen.state.book == before
+
+  screen.write(name, seed)
+  shown = screen.press("\r")
+  if unicode.trim(name).is_empty() {
+    expect shown.contains("A name can't be blank.") and screen.state.book == before
+  } else {
+    var renamed = copy before.season.value
+    renamed.rename(name)
+    expect screen.season() == renamed and screen.state.dialog is none
+  }
+}
+
+test "whatever is typed on the name's line becomes the name at Enter, and does nothing else" {
+  first = each(printable_ascii())
+  check_name(first, u64(Int(first)))
+}
+
+test "a name can begin with any printable character" (first: Char, seed: u64) {
+  if not first.is_unsafe_to_print() { check_name(first, seed) }
+}
+
+test "the name's line offers no letter as a command" {
+  expect mid_season().press("r").lines().last() == "enter change  escape back"
+}
+
+test "a paste on the name's line gives the name that it would in the empty field" {
+  pasted = pasting(each("Tuesday League", "Tuesday League\r\n", "Tuesday\rLeague", "a\tb", "\n"))
+  var direct = mid_season(), by_field = mid_season()
+  expect direct.press("r{pasted}\r") == by_field.press("r\r{erase_line}{pasted}\r")
+  expect direct.state.book == by_field.state.book
 }

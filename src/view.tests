@@ -60,14 +60,6 @@ test "no keys, on a screen of any size, move the cursor off the grid" (
   }
 }
 
-test "a forfeit is recorded for either team, or both" {
-  (key, cell, meaning) =
-    each(("h", "F-W", "A forfeited"), ("a", "W-F", "B forfeited"), ("b", "F-F", "both"))
-  var screen = Desk.new(league_of("A B"))
-  expect screen.press("f{key}\r").contains("A v B: {meaning}")
-  expect screen.cell() == cell
-}
-
 test "w withdraws the selected team, locks its results, and reinstates it" {
   played = league_of("A B C", ["A 2-1 B", "B 1-1 C"])
   var screen = Desk.new(played)

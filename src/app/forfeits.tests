@@ -1,10 +1,121 @@
-// Forfeiting the rest of a team's games, from the keys to the screen and the export. main.tests has
-// the case that needs a file.
-import ./desk {
-  Desk, after_typing, backspace, delete, down, escape, left, right, setting_meetings, up,
+// Forfeiting one game with f, and then all that a team has left with F.
+import random
+import ../desk {
+  Desk, after_typing, backspace, delete, down, escape, left, mid_season, printable_ascii, right,
+  setting_meetings, up, words_from,
 }
-import ./plain_pages { squeezed }
-import ./samples { league_meeting, league_of, three_teams }
+import ../plain_pages { squeezed }
+import ../samples { league_meeting, league_of, three_teams }
+
+test "a forfeit is recorded for either team, or both" {
+  (key, cell, meaning) =
+    each(("h", "F-W", "A forfeited"), ("a", "W-F", "B forfeited"), ("b", "F-F", "both"))
+  var screen = Desk.new(league_of("A B"))
+  expect screen.press("f{key}\r").contains("A v B: {meaning}")
+  expect screen.cell() == cell
+}
+
+test "who forfeited is answered in text, which counts only at Enter" {
+  var screen = Desk.new(three_teams())
+  expect screen.press("faway").contains("Who forfeited?") and screen.state.book.revision == 0
+  expect screen.press("\r").contains("Ash v Birch: Birch forfeited")
+  expect screen.points_of("Ash") == 3 and screen.season().active_teams() == [0, 1, 2]
+
+  before = screen.state.book
+  refused = screen.press("{right}fCedar\r")
+  expect refused.contains("Who forfeited?") and refused.contains("Type home, away or both")
+  for keys in [escape, "fh{escape}"] {
+    expect screen.press(keys).contains("Ash v Cedar: no result") and screen.state.book == before
+  }
+
+  expect screen.press("fH\r").contains("Ash v Cedar: Ash forfeited")
+  expect screen.press("{down}fBoth\r").contains("Birch v Cedar: both forfeited")
+  expect screen.state.book.ranked.rows.map(row => (row.team, row.points))
+    == [(2, 3), (0, 3), (1, 0)]
+}
+
+test "a forfeit opens as empty text, and stays until it's cleared" {
+  var screen = Desk.new(three_teams())
+  _ = screen.press("fh\r")
+  forfeited = screen.state.book
+  expect screen.press("\r").contains("enter record") and screen.cell() == ""
+
+  for keys in ["\r", "\r1-1{escape}"] {
+    _ = screen.press(keys)
+    expect screen.cell() == "F-W" and screen.state.book == forfeited
+  }
+
+  _ = screen.press(backspace)
+  expect screen.season() == three_teams()
+  _ = screen.press("uy")
+  expect screen.season() == forfeited.season.value
+}
+
+const forfeit_answers: List<(Text, Outcome)> = [
+  ("h", :home_forfeit),
+  ("home", :home_forfeit),
+  ("a", :away_forfeit),
+  ("away", :away_forfeit),
+  ("b", :double_forfeit),
+  ("both", :double_forfeit),
+]
+
+// An answer in a mix of cases, with spaces around it.
+fn disguised(answer: Str, edit rng: random.Rng) -> Text {
+  var text = ""
+  for char in answer.chars {
+    text.add(if rng.below(2) == 0 { "{char}" } else { "{char}".upper_ascii() })
+  }
+
+  "{" ".repeat(rng.below(3))}{text}{["", " ", "  ", "\u{a0}"][rng.below(4)]}"
+}
+
+// Answers in Ash v Birch, and checks that Enter records just this, or else refuses the answer.
+fn check_answer(answer: Str, outcome: Outcome?, seed: u64) {
+  var screen = mid_season()
+  (untouched, before) = (screen.press("\x0c"), copy screen.state.book)
+  _ = screen.press("f")
+  screen.write(answer, seed)
+
+  var canceled = copy screen
+  expect canceled.press(escape) == untouched and canceled.state.book == before
+
+  shown = screen.press("\r")
+  if outcome is none {
+    expect shown.contains("Who forfeited?") and shown.contains("Type home, away or both")
+    expect screen.state.book == before and screen.state.typed == answer
+  } else {
+    var expected = copy before.season.value
+    expected.record(0, 0, 1, outcome)
+    expect screen.season() == expected and screen.state.dialog is none
+  }
+}
+
+test "each answer to who forfeited counts at Enter, in any case and with spaces around it" (
+  seed: u64,
+) {
+  var rng = random.new(seed)
+  (answer, outcome) = forfeit_answers[rng.below(forfeit_answers.size)]
+  check_answer(disguised(answer, edit rng), outcome, seed)
+}
+
+test "any other answer is refused, even one that begins like a right one" (seed: u64) {
+  var rng = random.new(seed)
+  right_one = forfeit_answers[rng.below(forfeit_answers.size)].0
+  answer =
+    "{right_one.first_bytes(rng.below(5))}{words_from(printable_ascii()[rng.below(95)], seed)}"
+  if not forfeit_answers.any(((word, _)) => word.equals_no_case_ascii(answer.trim())) {
+    check_answer(answer, none, seed)
+  }
+}
+
+test "a team's name, part of an answer or no answer is refused" {
+  check_answer(each("Ash", "Birch", "ho", "aw", "bot", "h a", "home team", " ", ""), none, 0)
+}
+
+test "a refused answer can be corrected" {
+  expect mid_season().press("fawat\r{backspace}y\r").contains("Ash v Birch: Birch forfeited")
+}
 
 // The cursor ends in Cedar v Ash.
 fn after_two_games() -> Desk {
@@ -128,21 +239,4 @@ test "F asks nothing with no teams or in a tie, and a lone team has no games lef
   expect tied.press("tF").contains("Games among these") and tied.state.dialog is none
 
   expect Desk.new(league_of("Ash")).press("F").contains("Ash has no games left.")
-}
-
-test "a forfeit opens as empty text, and stays until it's cleared" {
-  var screen = Desk.new(three_teams())
-  _ = screen.press("fh\r")
-  forfeited = screen.state.book
-  expect screen.press("\r").contains("enter record") and screen.cell() == ""
-
-  for keys in ["\r", "\r1-1{escape}"] {
-    _ = screen.press(keys)
-    expect screen.cell() == "F-W" and screen.state.book == forfeited
-  }
-
-  _ = screen.press(backspace)
-  expect screen.season() == three_teams()
-  _ = screen.press("uy")
-  expect screen.season() == forfeited.season.value
 }
