@@ -99,3 +99,28 @@ pub fn Desk.write(edit self, words: Str, seed: u64) {
       == (before.pane, before.grid, before.team, before.opponent, before.selected_rule)
   }
 }
+
+pub fn char_key(char: Char) -> tui.Event { :key(:char(char), :plain) }
+
+// Any key or paste, though mostly the likely ones.
+pub fn random_event(edit rng: random.Rng, likely: [tui.Event]) -> tui.Event {
+  named: [tui.Key; 10] = [
+    :enter,
+    :escape,
+    :tab,
+    :delete,
+    :backspace,
+    :up,
+    :down,
+    :left,
+    :right,
+    :page_down,
+  ]
+  match rng.below(10) {
+    0 => :paste(["y", "n", "u", "2-1"][rng.below(4)])
+    1 => :key(:char(['y', 'n', 'u', 'h'][rng.below(4)]), tui.Mods.all[rng.below(tui.Mods.all.size)])
+    2 => char_key(Char(u8(32 + rng.below(95))))
+    3 | 4 => :key(named[rng.below(named.size)], :plain)
+    else => likely[rng.below(likely.size)]
+  }
+}

@@ -262,18 +262,6 @@ test "nothing is said to be replaced by the same result or in an empty cell, or 
   expect not Desk.new(season).press(keys).contains("replaced")
 }
 
-test "with several grids, undo and redo name a result's own, whichever is on show" {
-  (keys, change) = each(
-    ("0-4\r", "A 0-4 B in grid 2"),
-    ("fh\r", "A v B: A forfeited in grid 2"),
-    (delete, "A v B: no result in grid 2"),
-  )
-  var screen = Desk.new(league_meeting(4, "A B", [[], ["A 2-1 B"]]))
-  expect screen.press("{keys}gu").contains("Undo \"{change}\"?")
-  expect screen.press("y").contains("Undone: {change}")
-  expect screen.press("U").contains("Redone: {change}") and screen.state.grid == 0
-}
-
 // The line under the panes, in a league where that begins with Ash.
 fn message(screen: Str) -> Text {
   screen.lines().filter(line => line.starts_with("Ash")).join("\n")

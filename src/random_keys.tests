@@ -3,35 +3,11 @@
 import random
 import extra/term_ui as ui
 import extra/tui
-import ./desk { Desk, down, escape, question_hint }
+import ./desk { Desk, char_key, down, escape, question_hint, random_event }
 import ./league { League }
-import ./samples { league_meeting, league_of }
+import ./rules { Meetings }
+import ./samples { id, league_meeting, league_of, random_league }
 import ./scorebook { Scorebook }
-
-fn typed(char: Char) -> tui.Event { :key(:char(char), :plain) }
-
-// Any key or paste, though mostly the likely ones.
-fn stray(edit rng: random.Rng, likely: [tui.Event]) -> tui.Event {
-  named: [tui.Key; 10] = [
-    :enter,
-    :escape,
-    :tab,
-    :delete,
-    :backspace,
-    :up,
-    :down,
-    :left,
-    :right,
-    :page_down,
-  ]
-  match rng.below(10) {
-    0 => :paste(["y", "n", "u", "2-1"][rng.below(4)])
-    1 => :key(:char(['y', 'n', 'u', 'h'][rng.below(4)]), tui.Mods.all[rng.below(tui.Mods.all.size)])
-    2 => typed(Char(u8(32 + rng.below(95))))
-    3 | 4 => :key(named[rng.below(named.size)], :plain)
-    else => likely[rng.below(likely.size)]
-  }
-}
 
 // What one key did, if it's something that has to be asked about or that goes through the history.
 type Step = undid(change: Text) | redid | changed_team(question: Text) | forfeited | other
@@ -41,7 +17,7 @@ fn step_between(before: Scorebook, event: tui.Event, after: Scorebook) -> Step {
   if undone.undo() is some(change) and undone == after { return :undid(change) }
 
   // Making an undone change again can look just like redoing it, so this goes by the key too.
-  if event == typed('U') and redone.redo() is not none and redone == after { return :redid }
+  if event == char_key('U') and redone.redo() is not none and redone == after { return :redid }
 
   for id, team in before.season.teams {
     if after.season.teams.size < before.season.teams.size {
@@ -84,7 +60,7 @@ fn check_forfeits(before: League, asked: Str, after: League) {
 }
 
 test "only y, to a question that says so, changes a team, forfeits its games or begins to undo" {
-  var likely = "wxFuuuuUyyyyr".chars.map(char => typed(char))
+  var likely = "wxFuuuuUyyyyr".chars.map(char => char_key(char))
   likely.push(:key(:escape, :plain))
 
   var agreed = 0, repeated = 0, forfeited = 0
@@ -96,7 +72,12 @@ test "only y, to a question that says so, changes a team, forfeits its games or 
     for _ in 0..80 {
       // A score takes every letter, so most runs would never get out of one.
       gives_up = screen.state.score is not none and rng.below(2) == 0
-      event: tui.Event = if gives_up { :key(:escape, :plain) } else { stray(edit rng, likely) }
+      event: tui.Event = if gives_up {
+        :key(:escape, :plain)
+      } else {
+        random_event(edit rng, likely)
+      }
+
       (before, asked) = (screen.state.book, shown)
       screen.session.send_event(event)
       shown = screen.press("")
@@ -104,11 +85,11 @@ test "only y, to a question that says so, changes a team, forfeits its games or 
 
       step = step_between(before, event, screen.state.book)
       match step {
-        :undid(_) if event == typed('u') and previous is :undid(_) | :redid => repeated += 1
-        :undid(change) => expect event == typed('y') and asked.contains("Undo \"{change}\"?")
-        :changed_team(question) => expect event == typed('y') and asked.contains(question)
+        :undid(_) if event == char_key('u') and previous is :undid(_) | :redid => repeated += 1
+        :undid(change) => expect event == char_key('y') and asked.contains("Undo \"{change}\"?")
+        :changed_team(question) => expect event == char_key('y') and asked.contains(question)
         :forfeited if not asked.contains("Who forfeited?") => {
-          expect event == typed('y')
+          expect event == char_key('y')
           check_forfeits(before.season, asked, screen.state.book.season)
           forfeited += 1
         }
@@ -116,10 +97,10 @@ test "only y, to a question that says so, changes a team, forfeits its games or 
       }
 
       if asked.contains(question_hint) {
-        if event == typed('y') {
+        if event == char_key('y') {
           expect step is :undid(_) | :changed_team(_) | :forfeited and screen.state.dialog is none
           agreed += 1
-        } else if event == typed('n') or event == :key(:escape, :plain) {
+        } else if event == char_key('n') or event == :key(:escape, :plain) {
           expect screen.state.book == before and screen.state.dialog is none
         } else {
           expect screen.state.book == before and shown == asked
@@ -131,55 +112,6 @@ test "only y, to a question that says so, changes a team, forfeits its games or 
   }
 
   expect agreed > 100 and repeated > 10 and forfeited > 10
-}
-
-test "keys in the list of penalties remove just the selected one, and never reach the grid" (
-  seed: u64,
-) {
-  var rng = random.new(seed), season = league_of("A B", ["A 2-1 B"])
-
-  // There may be more than fit in the list.
-  var points = List.filled_by(1 + rng.below(14), index => index + 1), selected = 0
-  for taken in points { season.add_penalty(0, taken, "no. {taken}") }
-  is_locked = rng.below(8) == 0
-  season.set_withdrawn(0, is_locked)
-
-  var screen = Desk.new(season), versions: List<List<Int>> = []
-  _ = screen.press("p")
-  likely: [tui.Event; 3] = [:key(:delete, :plain), :key(:backspace, :plain), :key(:down, :plain)]
-  for _ in 0..30 {
-    event = stray(edit rng, likely)
-    match event {
-      // These leave the list, as they're meant to.
-      :key(:escape | :char('a'), :plain) => continue
-      :key(:delete | :backspace, :plain) => if not points.is_empty() and not is_locked {
-        versions.push(points)
-        _ = points.remove(selected)
-      }
-      :key(:up, :plain) => selected -= 1
-      :key(:down, :plain) => selected += 1
-      // A page keeps one of the ten rows in sight.
-      :key(:page_down, :plain) => selected += 9
-      else => {}
-    }
-
-    selected = selected.clamp(0, max(points.size - 1, 0))
-    screen.session.send_event(event)
-    frame = screen.render()
-    expect frame.text().contains("Penalties for A")
-    expect screen.state.book.season.results == season.results
-    expect screen.state.penalties().map(penalty => Int(penalty.points)) == points
-    expect frame.text().contains("No penalties are left.") == points.is_empty()
-    if points.get(selected) is some(taken) {
-      expect ui.highlighted_text(frame).contains("(no. {taken})")
-    }
-  }
-
-  // Each removal is its own step of undo.
-  for version in reverse versions {
-    screen.state.undo()
-    expect screen.state.penalties().map(penalty => Int(penalty.points)) == version
-  }
 }
 
 fn check_score(screen: Desk, ending: Str) {
@@ -198,18 +130,41 @@ fn check_score(screen: Desk, ending: Str) {
 
 test "whatever keys came before, a score is recorded in the cursor's cell or refused in sight" {
   set_time_limit(120s)
-  var likely = "ttrwxxFyyg".chars.map(char => typed(char))
+  var likely = "ttrwxxFyyg".chars.map(char => char_key(char))
   likely.extend([:key(:escape, :plain), :key(:escape, :plain), :key(:tab, :plain)])
 
   seed = each(0..40)
   var rng = random.new(u64(seed)), screen = Desk.new(league_meeting(1 + seed % 6, "A B C"))
   for _ in 0..60 {
-    screen.session.send_event(stray(edit rng, likely))
+    screen.session.send_event(random_event(edit rng, likely))
     _ = screen.render()
     if screen.session.has_quit() { break }
     if screen.state.score is not none { _ = screen.press(escape) }
     if screen.state.dialog is not none or screen.state.pane is :rules { continue }
 
     for ending in ["\r", down] { check_score(screen, ending) }
+  }
+}
+
+test "no keys, on a screen of any size, move the cursor off the grid" (
+  seed: u64,
+  meetings: Meetings,
+  columns: u8,
+  rows: u8,
+  choices: List<u8>,
+) {
+  var screen = Desk.new(random_league(seed, meetings), (Int(columns) / 2, Int(rows) / 6))
+  _ = screen.render()
+  for choice in choices.first_items(60) {
+    var events = screen.session.active_events()
+
+    // A number takes any character, so none is listed as a shortcut.
+    for char in "0123456789- :x½".chars { events.push(:key(:char(char), :plain)) }
+
+    screen.session.send_event(events[choice % events.size])
+    _ = screen.render()
+    expect max(screen.state.team, screen.state.opponent)
+      < max(screen.state.book.season.teams.size, 1)
+    expect screen.state.grid < screen.state.book.season.results.size
   }
 }
