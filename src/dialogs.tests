@@ -1,4 +1,4 @@
-import ./desk { Desk, backspace, delete, down, escape, pasting, question_hint, right }
+import ./desk { Desk, pasting, question_hint }
 import ./samples { league_of, three_teams }
 
 test "what would be refused is refused with no question" {
