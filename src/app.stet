@@ -11,8 +11,8 @@ import ./rulebook
 import ./rules { Count, Meetings, Rules }
 import ./scorebook { Scorebook }
 
-// The part of the screen that takes the keys.
-pub type Pane = grid | standings | rules | tie
+// The part of the screen that takes the keys, unless a tie's page or a dialog is open over it.
+pub type Pane = grid | standings | rules
 
 pub type Dialog =
   | add_team
@@ -50,11 +50,7 @@ pub data App {
   reason: Text = "",
   selected_penalty: Size = 0,
   selected_rule: Size = 0,
-  // The open tie's position among the ties, and the pane that the first of them was opened from.
-  tie_index: Size = 0,
-  pane_behind_tie: Pane = :grid,
-  // How many columns of a tie's games are scrolled out of sight.
-  tie_column: Size = 0,
+  tie_page: TiePage? = none,
   notice: Notice? = none,
   // Whether the latest key carried out an undo or a redo, and whether the one before it did.
   has_retraced: Bool = false,

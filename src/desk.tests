@@ -97,6 +97,7 @@ pub fn Desk.write(edit self, words: Str, seed: u64) {
     expect @state.book == before.book and @state.pending_export is none and not @session.has_quit()
     expect (@state.pane, @state.grid, @state.team, @state.opponent, @state.selected_rule)
       == (before.pane, before.grid, before.team, before.opponent, before.selected_rule)
+    expect @state.tie_page == before.tie_page
   }
 }
 

@@ -124,7 +124,7 @@ fn check_score(screen: Desk, ending: Str) {
   } else {
     var expected = copy was.book.season.value
     expected.record(was.grid, was.team, was.opponent, :score(7, 5))
-    expect was.pane is :grid and now.book.season.value == expected
+    expect was.pane is :grid and was.tie_page is none and now.book.season.value == expected
   }
 }
 

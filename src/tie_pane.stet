@@ -2,7 +2,7 @@
 import unicode
 import extra/term_ui as ui
 import extra/tui { Style }
-import ./app { App }
+import ./app { App, TiePage }
 import ./layout
 import ./league { GridId, League, TeamId }
 import ./league_table
@@ -17,35 +17,41 @@ const column_gap = 2
 // The columns that the panel's borders, its padding and the scroll bar take.
 const frame_width = 5
 
+pub const status = "Each row has a team's totals against just these teams, and then its home games."
+
 // Each has a row of headings, and then the teams' rows. The games scroll sideways by whole
 // columns, so that no score loses its first digits, and the totals stay where they are.
 data SmallTable { totals: List<Text>, games: List<List<Text>> }
 
-pub fn show(edit state: App, screen_width: Size) {
-  tie = state.book.ranked.ties.get(state.tie_index)
+pub fn show(edit state: App, page: TiePage, screen_width: Size) {
+  tie = state.book.ranked.ties.get(page.index)
     else panic("the league can't change while a tie is open")
   title = "Tie for {notes.ordinal(tie.place)} place, on {tie.points.with_noun("point", "points")}"
 
   // A round is one item of the list, so that only those near the screen are worked out.
   var furthest = 0
+  width = screen_width - frame_width
   ui.component(title, () => ui.panel(title, width: :fill, height: :fill, padding: (1, 0), () => {
     ui.scroll_list(
       "tie",
       tie.rounds.size,
-      index => furthest = max(furthest, draw_round(state, tie, index, screen_width - frame_width)),
+      index => furthest = max(furthest, draw_round(state, tie, index, page.first_column, width)),
     )
   }))
 
-  has_more = state.tie_column < furthest
+  has_more = page.first_column < furthest
   hint = if state.score is none { "more games" } else { "" }
-  if has_more and ui.is_pressed(:right, help: hint) { state.tie_column += 1 }
+  if has_more and ui.is_pressed(:right, help: hint) {
+    state.tie_page = TiePage { ..page, first_column: page.first_column + 1 }
+  }
+
   if ui.is_pressed(:left) {
-    state.tie_column = max(min(state.tie_column, furthest) - 1, 0)
+    state.tie_page = TiePage { ..page, first_column: max(min(page.first_column, furthest) - 1, 0) }
   }
 }
 
 // Returns how many columns the round's games can scroll by.
-fn draw_round(state: App, tie: Tie, index: Size, width: Int) -> Size {
+fn draw_round(state: App, tie: Tie, index: Size, first_column: Size, width: Int) -> Size {
   round = tie.rounds[index]
   if index == 0 {
     ui.label("Games among these {round.teams.size} teams", style: layout.accent)
@@ -56,7 +62,7 @@ fn draw_round(state: App, tie: Tie, index: Size, width: Int) -> Size {
 
   small = small_table(state.book.season, state.book.ranked, round)
   furthest = columns_to_scroll(small.games, width - tui.display_width(small.totals[0]))
-  first = min(state.tie_column, furthest)
+  first = min(first_column, furthest)
   grid = unicode.format_table(
     small.games.map(cells => copy cells[first..]),
     List.filled(round.teams.size - first, unicode.Align.right),

@@ -170,7 +170,8 @@ test "Esc goes back to the grid or the standings, with the same team selected" {
   expect screen.press("\t").contains("Birch is 3rd")
   for (key, title) in [("t", "Tie for 1st place"), ("\r", "Tie for 3rd place")] {
     expect screen.press(key).contains(title)
-    expect screen.press(escape).contains("Birch is 3rd") and screen.state.pane is :standings
+    expect screen.press(escape).contains("Birch is 3rd")
+    expect screen.state.pane is :standings and screen.state.tie_page is none
   }
 }
 
@@ -211,8 +212,8 @@ test "whatever I look at in the ties, going back leaves me exactly where I was" 
 
     _ = screen.press(if rng.below(2) == 0 { escape } else { "\r" })
     now = screen.state
-    expect (now.pane, now.grid, now.team, now.opponent)
-      == (was.pane, was.grid, was.team, was.opponent)
+    expect (now.tie_page, now.pane, now.grid, now.team, now.opponent)
+      == (was.tie_page, was.pane, was.grid, was.team, was.opponent)
     expect screen.press("") == before and screen.state.book == was.book
   }
 }

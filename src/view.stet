@@ -58,10 +58,11 @@ fn is_move(event: tui.Event) -> Bool {
 }
 
 fn panes(edit state: App, screen_width: Size) {
+  if state.tie_page is some(page) { return tie_pane.show(edit state, page, screen_width) }
+
   match state.pane {
     :grid | :standings => grid_pane.show(state)
     :rules => rules_pane.show(edit state)
-    :tie => return tie_pane.show(edit state, screen_width)
   }
 
   standings_pane.show(state, screen_width)
@@ -87,29 +88,34 @@ fn status_line(state: App) {
 }
 
 fn pane_status(state: App) -> Text {
+  if state.tie_page is not none { return tie_pane.status }
+
   match state.pane {
     :grid | :standings if not state.has_teams() => ""
     :grid => grid_pane.status(state)
     :standings => standings_pane.status(state)
     :rules => rules_pane.status(state)
-    :tie => "Each row has a team's totals against just these teams, and then its home games."
   }
 }
 
 // These listen while a score is being typed too, since the key that records it goes on to move.
 fn move_keys(edit state: App) {
-  if not state.has_teams() { return }
+  if not state.has_teams() or state.tie_page is not none { return }
   if state.pane is :grid { grid_pane.handle_moves(edit state) }
   if state.pane is :standings { standings_pane.handle_moves(edit state) }
 }
 
 fn command_keys(edit state: App) {
+  if state.tie_page is not none {
+    tie_pane.handle_keys(edit state)
+    return league_keys(edit state)
+  }
+
   match state.pane {
     :grid | :standings if not state.has_teams() => {}
     :grid => grid_pane.handle_keys(edit state)
     :standings => standings_pane.handle_keys(edit state)
     :rules => rules_pane.handle_keys(edit state)
-    :tie => tie_pane.handle_keys(edit state)
   }
 
   if state.pane is :grid | :standings {
@@ -135,7 +141,7 @@ fn team_keys(edit state: App) {
 }
 
 fn league_keys(edit state: App) {
-  if state.pane is not :tie {
+  if state.tie_page is none {
     if ui.is_pressed(:char('u'), help: "undo") { state.request_undo() }
     if ui.is_pressed(:char('U')) { state.redo() }
   }

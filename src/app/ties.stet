@@ -1,5 +1,13 @@
-// Opening the page of a tie, and going back.
+// Opening the page of a tie, and going back. The page covers the panes, and leaves them as they
+// are.
 part of app
+
+pub data TiePage {
+  // The tie's position among the ties.
+  index: Size,
+  // How many columns of its games are scrolled out of sight.
+  first_column: Size = 0,
+}
 
 // Opens the selected team's tie.
 pub fn App.open_tie(edit self) {
@@ -7,7 +15,7 @@ pub fn App.open_tie(edit self) {
 
   index = @book.ranked.ties.find_where(tie => tie.teams.has(@team))
     else return @warn("{@name_of(@team)} isn't in a tie.")
-  @show_tie(index)
+  @tie_page = TiePage { index }
 }
 
 // Opens the highest tie, or if one is open, the one below it. After the last comes the first.
@@ -16,32 +24,18 @@ pub fn App.open_next_tie(edit self) {
 
   ties = @book.ranked.ties
   if ties.is_empty() { return @warn("No teams are level on points.") }
-  @show_tie(if @pane is :tie { (@tie_index + 1) % ties.size } else { 0 })
-}
-
-fn App.show_tie(edit self, index: Size) {
-  if @pane is not :tie { @pane_behind_tie = @pane }
-  @pane = :tie
-  @tie_index = index
-  @tie_column = 0
+  index = if @tie_page is some(page) { (page.index + 1) % ties.size } else { 0 }
+  @tie_page = TiePage { index }
 }
 
 pub fn App.close_tie(edit self) {
-  claim has_only_looked(old self, self) and @pane == working_pane(old self)
+  claim has_only_looked(old self, self) and @tie_page is none
 
-  if @pane is :tie { @pane = @pane_behind_tie }
+  @tie_page = none
 }
 
-// The league, the grid on show and the cursor, whose row is the selected team, are as they were.
-// So is the pane to go back to.
+// All is as it was but the page and the message. That includes the league, the pane to go back to,
+// the grid on show and the cursor, whose row is the selected team.
 spec fn has_only_looked(before: App, after: App) -> Bool {
-  identical(after.book, before.book)
-    and working_pane(after) == working_pane(before)
-    and after.grid == before.grid
-    and after.team == before.team
-    and after.opponent == before.opponent
-}
-
-spec fn working_pane(state: App) -> Pane {
-  if state.pane is :tie { state.pane_behind_tie } else { state.pane }
+  identical(after, App { ..before, tie_page: after.tie_page, notice: after.notice })
 }

@@ -8,7 +8,7 @@ pub const slip_mark = "\u{fffd}"
 pub data Entry { text: Text = "", was_refused: Bool = false }
 
 // Whether the keys go to a cell of the grid.
-pub fn App.is_in_cell(self) -> Bool { @pane is :grid and @has_teams() }
+pub fn App.is_in_cell(self) -> Bool { @pane is :grid and @tie_page is none and @has_teams() }
 
 // Returns whether a score can be recorded from here, and says why if it can't.
 fn App.check_place(edit self) -> Bool {
@@ -108,5 +108,8 @@ pub fn App.finish_score(edit self) -> Bool {
 }
 
 spec fn takes_score(state: App) -> Bool {
-  state.pane is :grid and state.book.season.teams.size > 0 and not is_locked(state)
+  state.pane is :grid
+    and state.tie_page is none
+    and state.book.season.teams.size > 0
+    and not is_locked(state)
 }
