@@ -52,9 +52,8 @@ pub data App {
   selected_rule: Size = 0,
   tie_page: TiePage? = none,
   notice: Notice? = none,
-  // Whether the latest key carried out an undo or a redo, and whether the one before it did.
-  has_retraced: Bool = false,
-  had_retraced: Bool = false,
+  // An undo or a redo has just been carried out, so another undo needs no question.
+  is_in_undo_run: Bool = false,
   // An export that main has yet to carry out.
   pending_export: export.Request? = none,
   // Why the league isn't saved. It's shown for as long as that lasts.
@@ -79,12 +78,6 @@ pub fn App.name_of(self, team: TeamId) -> Str { @book.season.teams[team].name }
 pub fn App.open(edit self, dialog: Dialog, typed: Str = "") {
   @dialog = dialog
   @typed = typed
-}
-
-// This comes before anything else handles a key or a paste.
-pub fn App.begin_key(edit self) {
-  @notice = none
-  @had_retraced = replace(edit @has_retraced, false)
 }
 
 pub fn App.tell(edit self, text: Str) { @notice = Notice { text } }

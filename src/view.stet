@@ -29,7 +29,8 @@ pub fn show(edit state: App) {
   }
 
   ui.intercept_keys(event => {
-    state.begin_key()
+    state.notice = none
+    if event is not :key(:char('u'), :plain) { state.is_in_undo_run = false }
 
     // As in a spreadsheet, moving away records the score that's being typed. If that's refused, the
     // key stops here, before a list can take it.

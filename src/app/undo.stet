@@ -3,9 +3,9 @@ part of app
 
 // Asks first, unless this carries on a run of undos and redos, or there's nothing to undo.
 pub fn App.request_undo(edit self) {
-  claim old @had_retraced or @book.season.value == old @book.season.value
+  claim old @is_in_undo_run or @book.season.value == old @book.season.value
 
-  if @had_retraced or @book.last_change() is none { @undo() } else { @open(:confirm(:undo)) }
+  if @is_in_undo_run or @book.last_change() is none { @undo() } else { @open(:confirm(:undo)) }
 }
 
 pub fn App.undo(edit self) {
@@ -13,9 +13,10 @@ pub fn App.undo(edit self) {
 
   if @book.undo() is some(change) {
     @tell("Undone: {change}")
-    @has_retraced = true
+    @is_in_undo_run = true
   } else {
     @warn("There's nothing to undo.")
+    @is_in_undo_run = false
   }
 
   @keep_cursor_in_grid()
@@ -27,9 +28,10 @@ pub fn App.redo(edit self) {
 
   if @book.redo() is some(change) {
     @tell("Redone: {change}")
-    @has_retraced = true
+    @is_in_undo_run = true
   } else {
     @warn("There's nothing to redo.")
+    @is_in_undo_run = false
   }
 
   @keep_cursor_in_grid()
