@@ -14,17 +14,18 @@ import ./scorebook { Scorebook }
 // The part of the screen that takes the keys, unless a tie's page or a dialog is open over it.
 pub type Pane = grid | standings | rules
 
+// Each has what's been typed or selected in it, which goes when it closes.
 pub type Dialog =
-  | add_team
-  | rename_team
-  | forfeit
-  | penalties
-  | add_penalty
-  | setting(Setting)
-  | export
-  | replace_export
+  | prompt(Prompt, typed: Text)
+  | forfeit(typed: Text)
+  | penalties(selected: Size)
+  | add_penalty(points: Text, reason: Text)
+  | replace_export(name: Text)
   | confirm(Command)
   | help
+
+// What a dialog with just a line of text is asking for.
+pub type Prompt = add_team | rename_team | setting(Setting) | export
 
 // These wait for a y, since their keys are easy to hit by mistake for a score's first digit.
 pub type Command = toggle_withdrawal | remove_team | forfeit_rest | undo
@@ -41,15 +42,11 @@ pub data App {
   team: TeamId = 0,
   // The cursor's column.
   opponent: TeamId = 0,
+  // The selected line of the rules. They open on it again after they've been closed.
+  selected_rule: Size = 0,
   // The score that's being typed. Where there's no cell for it, it's shown only to be refused.
   score: Entry? = none,
   dialog: Dialog? = none,
-  // The text in the dialog's field.
-  typed: Text = "",
-  // A new penalty has a second field.
-  reason: Text = "",
-  selected_penalty: Size = 0,
-  selected_rule: Size = 0,
   tie_page: TiePage? = none,
   notice: Notice? = none,
   // An undo or a redo has just been carried out, so another undo needs no question.
@@ -67,7 +64,7 @@ pub fn App.new(take season: League) -> App {
 
   grid = season.grid_to_open_on()
   var app = App { book: Scorebook.new(season), grid }
-  if app.has_teams() { app.move_cursor(0, 1) } else { app.open(:add_team) }
+  if app.has_teams() { app.move_cursor(0, 1) } else { app.ask(:add_team) }
   app
 }
 
@@ -75,10 +72,7 @@ pub fn App.has_teams(self) -> Bool { not @book.season.teams.is_empty() }
 
 pub fn App.name_of(self, team: TeamId) -> Str { @book.season.teams[team].name }
 
-pub fn App.open(edit self, dialog: Dialog, typed: Str = "") {
-  @dialog = dialog
-  @typed = typed
-}
+pub fn App.ask(edit self, prompt: Prompt, typed: Str = "") { @dialog = :prompt(prompt, typed) }
 
 pub fn App.tell(edit self, text: Str) { @notice = Notice { text } }
 
@@ -117,9 +111,9 @@ pub fn App.show_next_grid(edit self) {
   @grid = (@grid + 1) % @book.season.results.size
 }
 
-// Reads the dialog's field as a number, and says so if it isn't one.
-pub fn App.typed_count(edit self) -> Count? {
-  count = parse.count(@typed)
+// Reads a field as a number, and says so if it isn't one.
+pub fn App.read_count(edit self, typed: Str) -> Count? {
+  count = parse.count(typed)
   if count is none {
     @warn("Type a whole number with no sign, up to {rules.max_count.with_commas()}.")
   }

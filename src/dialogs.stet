@@ -1,6 +1,6 @@
 // The questions that open over the panes.
 import extra/term_ui as ui
-import ./app { App, Command, Dialog }
+import ./app { App, Command, Dialog, Prompt }
 import ./layout
 import ./notes
 
@@ -27,27 +27,57 @@ const key_list: List<(Text, Text)> = [
   ("q", "Quit"),
 ]
 
+// A dialog with a field or a list stores what that now holds before it acts on a key, since acting
+// may close the dialog or open another.
 pub fn show(edit state: App, dialog: Dialog) {
   match dialog {
-    :add_team => {
-      hint = "Enter adds it. Esc or a blank name finishes."
-      if prompt(edit state, "Add a team", hint) { state.add_team() }
-    }
-    :rename_team => if prompt(edit state, "Rename the team") { state.rename_team() }
-    :forfeit => forfeit(edit state)
-    :penalties => penalties(edit state)
-    :add_penalty => add_penalty(edit state)
-    :setting(setting) => if prompt(edit state, setting.title) { state.change_setting(setting) }
-    :export => if prompt(edit state, "Export the standings to") {
-      state.request_export(may_replace: false)
-    }
-    :replace_export => replace_export(edit state)
+    :prompt(asked, typed) => prompt(edit state, asked, typed)
+    :forfeit(typed) => forfeit(edit state, typed)
+    :penalties(selected) => penalties(edit state, selected)
+    :add_penalty(points, reason) => add_penalty(edit state, points, reason)
+    :replace_export(name) => replace_export(edit state, name)
     :confirm(command) => confirm(edit state, command)
     :help => help(edit state)
   }
 }
 
-fn forfeit(edit state: App) {
+fn prompt(edit state: App, asked: Prompt, take typed: Text) {
+  title = title_of(asked)
+  ui.dialog(title, title, () => {
+    is_entered = ui.text_input("answer", edit typed)
+    state.dialog = :prompt(asked, typed)
+    if is_entered { accept(edit state, asked, typed) }
+    footer(edit state, hint_for(asked))
+  })
+}
+
+fn title_of(asked: Prompt) -> Str {
+  match asked {
+    :add_team => "Add a team"
+    :rename_team => "Rename the team"
+    :setting(setting) => setting.title
+    :export => "Export the standings to"
+  }
+}
+
+fn hint_for(asked: Prompt) -> Str {
+  if asked is :add_team {
+    "Enter adds it. Esc or a blank name finishes."
+  } else {
+    "Enter accepts. Esc cancels."
+  }
+}
+
+fn accept(edit state: App, asked: Prompt, typed: Str) {
+  match asked {
+    :add_team => state.add_team(typed)
+    :rename_team => state.rename_team(typed)
+    :setting(setting) => state.change_setting(setting, typed)
+    :export => state.request_export(typed, may_replace: false)
+  }
+}
+
+fn forfeit(edit state: App, take typed: Text) {
   // No key here changes the league, but the Enter that ends a line of text.
   claim state.book.season.value == old state.book.season.value or ui.text_input returned true
 
@@ -55,12 +85,14 @@ fn forfeit(edit state: App) {
     key_line("h", 1, "{state.name_of(state.team)}, the home team")
     key_line("a", 1, "{state.name_of(state.opponent)}, the away team")
     key_line("b", 1, "Both teams")
-    if field("Answer", edit state.typed) { state.answer_forfeit() }
+    is_entered = field("Answer", edit typed)
+    state.dialog = :forfeit(typed)
+    if is_entered { state.answer_forfeit(typed) }
     footer(edit state, "Enter accepts. Esc cancels.")
   })
 }
 
-fn penalties(edit state: App) {
+fn penalties(edit state: App, was_selected: Size) {
   // No key here changes a result. Only Esc leads back to the grid, where the next key could.
   claim state.book.season.results == old state.book.season.results
   claim if old state.dialog is not none and state.dialog is none {
@@ -69,38 +101,37 @@ fn penalties(edit state: App) {
 
   lines = state.penalties().map(penalty => notes.penalty(penalty))
   ui.dialog("penalties", "Penalties for {state.name_of(state.team)}", () => {
-    if ui.is_pressed(:char('a')) { state.start_penalty() }
     if lines.is_empty() {
       ui.text("No penalties are left.")
-      return footer(edit state, "a adds one. Esc closes.")
+    } else {
+      height: ui.Length = :fixed(min(lines.size, max_listed_penalties))
+      selected =
+        ui.list("list", lines.size, was_selected, height: height, index => ui.label(lines[index]))
+      state.dialog = :penalties(selected)
+      if ui.is_pressed(:delete) or ui.is_pressed(:backspace) { state.remove_penalty(selected) }
     }
 
-    height: ui.Length = :fixed(min(lines.size, max_listed_penalties))
-    state.selected_penalty = ui.list(
-      "list",
-      lines.size,
-      state.selected_penalty,
-      height: height,
-      index => ui.label(lines[index]),
-    )
-    if ui.is_pressed(:delete) or ui.is_pressed(:backspace) { state.remove_penalty() }
-    footer(edit state, "a adds one. Delete removes one. Esc closes.")
+    if ui.is_pressed(:char('a')) { state.start_penalty() }
+    removal = if lines.is_empty() { "" } else { " Delete removes one." }
+    footer(edit state, "a adds one.{removal} Esc closes.")
   })
 }
 
-fn add_penalty(edit state: App) {
+fn add_penalty(edit state: App, take points: Text, take reason: Text) {
   ui.dialog("add penalty", "Take points from {state.name_of(state.team)}", () => {
-    if field("Points", edit state.typed) and state.typed_count() is not none { ui.focus("Reason") }
-    if field("Reason", edit state.reason) { state.add_penalty() }
+    if field("Points", edit points) and state.read_count(points) is not none { ui.focus("Reason") }
+    is_entered = field("Reason", edit reason)
+    state.dialog = :add_penalty(points, reason)
+    if is_entered { state.add_penalty(points, reason) }
     footer(edit state, "Enter accepts each line. Esc cancels.")
   })
 }
 
-fn replace_export(edit state: App) {
+fn replace_export(edit state: App, name: Str) {
   ui.dialog("replace", "Replace the file?", () => {
-    ui.text("There's already a file called {state.typed.trim()}.")
-    if ui.is_pressed(:char('y')) { state.request_export(may_replace: true) }
-    if ui.is_pressed(:char('n')) { state.dialog = :export }
+    ui.text("There's already a file called {name.trim()}.")
+    if ui.is_pressed(:char('y')) { state.request_export(name, may_replace: true) }
+    if ui.is_pressed(:char('n')) { state.ask(:export, name) }
     footer(edit state, "y replaces it. n picks another name.")
   })
 }
@@ -162,17 +193,6 @@ fn key_line(key: Str, key_width: Size, meaning: Str) {
     ui.label(key, style: layout.accent, width: :fixed(key_width))
     ui.label(meaning)
   })
-}
-
-// Asks for one line of text, and returns true at Enter.
-fn prompt(edit state: App, title: Str, hint: Str = "Enter accepts. Esc cancels.") -> Bool {
-  var is_entered = false
-  ui.dialog(title, title, () => {
-    is_entered = ui.text_input("answer", edit state.typed)
-    footer(edit state, hint)
-  })
-
-  is_entered
 }
 
 // Shows the hint, or what was wrong with the answer, and closes the dialog at Esc.

@@ -4,6 +4,7 @@ import unicode
 import ./league { League }
 import ./report
 
+// The name is as it was typed, so that it can go back in its field. Spaces around it don't count.
 pub data Request { name: Text, may_replace: Bool = false }
 
 pub type Answer = written | name_is_taken | failed(Text)
@@ -30,11 +31,10 @@ pub fn write(season: League, request: Request, league_path: Path) -> Answer {
 
   claim (result is :written) == (io.save returned _ or io.save_new returned _)
 
-  if request.name.is_empty() or request.name.has('/') {
-    return :failed("Type a file's name, with no folder.")
-  }
+  name = request.name.trim()
+  if name.is_empty() or name.has('/') { return :failed("Type a file's name, with no folder.") }
 
-  path: Path = "./{request.name}"
+  path: Path = "./{name}"
   {
     if io.is_same_file(path, league_path) {
       return :failed("The league itself is kept in that file.")

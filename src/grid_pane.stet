@@ -172,7 +172,10 @@ pub fn handle_keys(edit state: App) {
   hint = if state.book.season.has_several_grids() { "next grid" } else { "" }
   if ui.is_pressed(:char('g'), help: hint) { state.show_next_grid() }
   if ui.is_pressed(:enter) { state.edit_score() }
-  if ui.is_pressed(:char('f'), help: "forfeit") and state.check_cell() { state.open(:forfeit) }
+  if ui.is_pressed(:char('f'), help: "forfeit") and state.check_cell() {
+    state.dialog = :forfeit("")
+  }
+
   if ui.is_pressed(:delete, help: "clear") or ui.is_pressed(:backspace) { state.record(none) }
 }
 

@@ -68,7 +68,7 @@ fn run_export(edit state: State) {
 
   // A new league has to be in its file first, or the export could take that file's name.
   if not state.file.exists() { state.save() }
-  state.app.finish_export(export.write(state.app.book.season, request, state.file.path))
+  state.app.finish_export(request, export.write(state.app.book.season, request, state.file.path))
 }
 
 // Takes over the terminal, runs the view until it ends, and then puts the terminal back.

@@ -159,7 +159,13 @@ fn check_as_first(char: Char) {
       screen.session.send_event(event)
       _ = screen.press("7")
       kept = if char.is_unsafe_to_print() { '\u{fffd}' } else { char }
-      expect (screen.state.score?.text else screen.state.typed) == "{kept}7"
+      field: Text? = if screen.state.dialog is some(:prompt(:setting(_), typed)) {
+        typed
+      } else {
+        none
+      }
+
+      expect (screen.state.score?.text else field) == "{kept}7"
     }
   }
 }

@@ -53,7 +53,7 @@ pub fn handle_keys(edit state: App) {
   match selected_line(state) {
     :setting(setting) => {
       if ui.is_pressed(:enter, help: "change") {
-        state.open(:setting(setting), state.setting_text(setting))
+        state.ask(:setting(setting), state.setting_text(setting))
       }
     }
     :tiebreaker(tiebreaker) => tiebreaker_keys(edit state, tiebreaker)
@@ -66,8 +66,8 @@ pub fn handle_keys(edit state: App) {
 // Takes what's typed or pasted, other than commands.
 pub fn take_text(edit state: App, text: Str) {
   match selected_line(state) {
-    :setting(:league_name) => state.open(:setting(:league_name), on_one_line(text))
-    :setting(setting) => state.open(:setting(setting), printf.replace_control_chars(text))
+    :setting(:league_name) => state.ask(:setting(:league_name), on_one_line(text))
+    :setting(setting) => state.ask(:setting(setting), printf.replace_control_chars(text))
     :tiebreaker(_) => state.add_to_score(text)
   }
 }

@@ -121,7 +121,7 @@ fn command_keys(edit state: App) {
 
   if state.pane is :grid | :standings {
     if state.has_teams() { team_keys(edit state) }
-    if ui.is_pressed(:char('a'), help: "add teams") { state.open(:add_team) }
+    if ui.is_pressed(:char('a'), help: "add teams") { state.ask(:add_team) }
     if ui.is_pressed(:char('t'), help: "ties") { state.open_next_tie() }
     if ui.is_pressed(:char('r'), help: "rules") { state.pane = :rules }
   }
@@ -133,11 +133,11 @@ fn command_keys(edit state: App) {
 fn team_keys(edit state: App) {
   if ui.is_pressed(:char('p'), help: "penalty") { state.open_penalties() }
   if ui.is_pressed(:char('w'), help: if state.is_withdrawn() { "reinstate" } else { "withdraw" }) {
-    state.open(:confirm(:toggle_withdrawal))
+    state.dialog = :confirm(:toggle_withdrawal)
   }
 
   if ui.is_pressed(:char('F')) { state.request_forfeits() }
-  if ui.is_pressed(:char('n')) { state.open(:rename_team, copy state.name_of(state.team)) }
+  if ui.is_pressed(:char('n')) { state.ask(:rename_team, copy state.name_of(state.team)) }
   if ui.is_pressed(:char('x')) { state.request_removal() }
 }
 
@@ -148,10 +148,10 @@ fn league_keys(edit state: App) {
   }
 
   if ui.is_pressed(:char('e'), help: "export") {
-    state.open(:export, export.suggested_name(state.book.season))
+    state.ask(:export, export.suggested_name(state.book.season))
   }
 
-  if ui.is_pressed(:char('?'), help: "help") { state.open(:help) }
+  if ui.is_pressed(:char('?'), help: "help") { state.dialog = :help }
   if ui.is_pressed(:char('q'), help: "quit") { ui.quit() }
 }
 

@@ -1,19 +1,19 @@
 // Asking for an export, which main carries out.
 part of app
 
-pub fn App.request_export(edit self, may_replace: Bool) {
-  @pending_export = export.Request { name: @typed.trim(), may_replace }
+pub fn App.request_export(edit self, name: Str, may_replace: Bool) {
+  @pending_export = export.Request { name, may_replace }
 }
 
-pub fn App.finish_export(edit self, answer: export.Answer) {
+pub fn App.finish_export(edit self, request: export.Request, answer: export.Answer) {
   match answer {
     :written => {
       @dialog = none
-      @tell("Exported the standings to {@typed.trim()}")
+      @tell("Exported the standings to {request.name.trim()}")
     }
-    :name_is_taken => @dialog = :replace_export
+    :name_is_taken => @dialog = :replace_export(request.name)
     :failed(why) => {
-      @dialog = :export
+      @ask(:export, request.name)
       @warn(why)
     }
   }

@@ -1,15 +1,15 @@
 // Forfeits: of the cursor's game, and of all that the selected team has left.
 part of app
 
-// Records the forfeit that the dialog's field names. Otherwise the question stays open.
-pub fn App.answer_forfeit(edit self) {
-  claim if parse.forfeit(old @typed) is some(outcome) {
+// Records the forfeit that the answer names. Otherwise the question stays open, with its text.
+pub fn App.answer_forfeit(edit self, typed: Str) {
+  claim if parse.forfeit(typed) is some(outcome) {
     has_entered(old self, self, outcome) and @dialog is none
   } else {
-    has_warned(old self, self) and @dialog == old @dialog and @typed == old @typed
+    has_warned(old self, self) and @dialog == old @dialog
   }
 
-  outcome = parse.forfeit(@typed) else return @warn("Type home, away or both, or just h, a or b.")
+  outcome = parse.forfeit(typed) else return @warn("Type home, away or both, or just h, a or b.")
   @record(outcome)
   @dialog = none
 }
@@ -22,7 +22,7 @@ pub fn App.request_forfeits(edit self) {
 
   if @is_withdrawn() { return @refuse(:withdrawn) }
   if @games_left() == 0 { return @warn("{@name_of(@team)} has no games left.") }
-  @open(:confirm(:forfeit_rest))
+  @dialog = :confirm(:forfeit_rest)
 }
 
 pub fn App.forfeit_rest(edit self) {

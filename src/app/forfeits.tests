@@ -83,7 +83,7 @@ fn check_answer(answer: Str, outcome: Outcome?, seed: u64) {
   shown = screen.press("\r")
   if outcome is none {
     expect shown.contains("Who forfeited?") and shown.contains("Type home, away or both")
-    expect screen.state.book == before and screen.state.typed == answer
+    expect screen.state.book == before and screen.state.dialog == :forfeit(answer)
   } else {
     var expected = copy before.season.value
     expected.record(0, 0, 1, outcome)

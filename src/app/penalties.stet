@@ -5,17 +5,15 @@ pub fn App.penalties(self) -> [Penalty] { @book.season.teams[@team].penalties }
 
 // Lists the selected team's penalties, or asks for its first.
 pub fn App.open_penalties(edit self) {
-  @selected_penalty = 0
-  if @penalties().is_empty() { @start_penalty() } else { @open(:penalties) }
+  if @penalties().is_empty() { @start_penalty() } else { @dialog = :penalties(0) }
 }
 
 pub fn App.start_penalty(edit self) {
   if @is_withdrawn() { return @refuse(:withdrawn) }
-  @reason.clear()
-  @open(:add_penalty)
+  @dialog = :add_penalty("", "")
 }
 
-pub fn App.add_penalty(edit self) {
+pub fn App.add_penalty(edit self, typed: Str, reason: Str) {
   claim league.changes_only_team(old @book.season.value, @book.season.value, old @team)
 
   // Either there's a warning and no change, or the team loses just the points that were typed.
@@ -24,24 +22,25 @@ pub fn App.add_penalty(edit self) {
     now = @book.season.teams[old @team].penalties
     now.size == was.size + 1
       and was.is_prefix_of(now)
-      and rulebook.is_number(old @typed, now[was.size].points)
+      and rulebook.is_number(typed, now[was.size].points)
   }
 
-  points = @typed_count() else return
-  (team, reason) = (@team, copy @reason)
+  points = @read_count(typed) else return
+  team = @team
   change = "Took {points.with_noun("point", "points")} from {@name_of(team)}"
   if @apply(change, (edit season) => season.add_penalty(team, points, reason)) { @dialog = none }
 }
 
-pub fn App.remove_penalty(edit self) {
+// The list stays open, with the next penalty selected, or the one before if there is no next.
+pub fn App.remove_penalty(edit self, index: Size) {
   claim league.changes_only_team(old @book.season.value, @book.season.value, old @team)
   claim if not old @is_withdrawn() {
-    @book.season.teams[old @team].penalties == (old @penalties()).without(old @selected_penalty)
+    @book.season.teams[old @team].penalties == (old @penalties()).without(index)
   }
 
-  (team, index) = (@team, @selected_penalty)
+  team = @team
   change = "Gave {@penalties()[index].points.with_noun("point", "points")} back to {@name_of(team)}"
   if @apply(change, (edit season) => season.remove_penalty(team, index)) {
-    @selected_penalty = min(index, max(@penalties().size - 1, 0))
+    @dialog = :penalties(min(index, max(@penalties().size - 1, 0)))
   }
 }

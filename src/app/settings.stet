@@ -19,7 +19,7 @@ pub fn App.setting_text(self, setting: Setting) -> Text {
   }
 }
 
-pub fn App.change_setting(edit self, setting: Setting) {
+pub fn App.change_setting(edit self, setting: Setting, typed: Str) {
   // A number that's typed goes in that rule, and in no other.
   spec was = old @book.season.rules
   claim @book.season.teams == old @book.season.teams
@@ -28,7 +28,7 @@ pub fn App.change_setting(edit self, setting: Setting) {
     or (@book.season.meetings == old @book.season.meetings
       and @book.season.results == old @book.season.results)
   claim every count: Count {
-    if rulebook.is_number(old @typed, count) {
+    if rulebook.is_number(typed, count) {
       @book.season.rules == match setting {
         :league_name | :meetings => was
         :win_points => Rules { ..was, win_points: count }
@@ -38,33 +38,33 @@ pub fn App.change_setting(edit self, setting: Setting) {
     }
   }
 
-  claim @book.season.rules == was or parse.count(old @typed) is not none
+  claim @book.season.rules == was or parse.count(typed) is not none
 
   // The meetings become the number that was typed if the results fit, or else there's a warning.
   claim every meetings: Meetings {
     if setting is :meetings
-        and rulebook.is_number(old @typed, meetings)
+        and rulebook.is_number(typed, meetings)
         and league.would_fit(old @book.season.value, meetings) {
       @book.season.meetings == meetings
     }
   }
 
   claim if setting is :meetings {
-    rulebook.is_number(old @typed, @book.season.meetings) or has_warned(old self, self)
+    rulebook.is_number(typed, @book.season.meetings) or has_warned(old self, self)
   }
 
-  (name, change) = (copy @typed, "{setting.title}: {@typed.trim()}")
+  change = "{setting.title}: {typed.trim()}"
   var scoring = copy @book.season.rules
   match setting {
     :league_name => {
-      if @apply(change, (edit season) => season.rename(name)) { @dialog = none }
+      if @apply(change, (edit season) => season.rename(typed)) { @dialog = none }
       return
     }
-    :win_points => scoring.win_points = @typed_count() else return
-    :draw_points => scoring.draw_points = @typed_count() else return
-    :forfeit_goals => scoring.forfeit_goals = @typed_count() else return
+    :win_points => scoring.win_points = @read_count(typed) else return
+    :draw_points => scoring.draw_points = @read_count(typed) else return
+    :forfeit_goals => scoring.forfeit_goals = @read_count(typed) else return
     :meetings => {
-      meetings = @typed_meetings() else return
+      meetings = @read_meetings(typed) else return
       if @apply(change, (edit season) => season.set_meetings(meetings)) { @dialog = none }
       return
     }
@@ -73,8 +73,8 @@ pub fn App.change_setting(edit self, setting: Setting) {
   if @apply(change, (edit season) => season.rules = scoring) { @dialog = none }
 }
 
-fn App.typed_meetings(edit self) -> Meetings? {
-  if parse.count(@typed) is some(count) and Meetings.of(count) is some(meetings) { return meetings }
+fn App.read_meetings(edit self, typed: Str) -> Meetings? {
+  if parse.count(typed) is some(count) and Meetings.of(count) is some(meetings) { return meetings }
   @warn("Type a whole number from 1 to {rules.max_meetings}.")
   none
 }

@@ -2,27 +2,26 @@
 part of app
 
 // The dialog stays open for the next team, until a blank name closes it.
-pub fn App.add_team(edit self) {
-  name = copy @typed
+pub fn App.add_team(edit self, name: Str) {
   if name.is_blank() {
     @dialog = none
   } else if @apply("Added {name.trim()}", (edit season) => season.add_team(name)) {
-    @typed.clear()
+    @ask(:add_team)
     if @team == @opponent { @move_cursor(0, 1) }
   }
 }
 
-pub fn App.rename_team(edit self) {
+pub fn App.rename_team(edit self, name: Str) {
   claim league.changes_only_team(old @book.season.value, @book.season.value, old @team)
 
-  (team, name) = (@team, copy @typed)
+  team = @team
   change = "Renamed {@name_of(team)} to {name.trim()}"
   if @apply(change, (edit season) => season.rename_team(team, name)) { @dialog = none }
 }
 
 pub fn App.request_removal(edit self) {
   if @book.season.has_history(@team) { return @refuse(:has_history) }
-  @open(:confirm(:remove_team))
+  @dialog = :confirm(:remove_team)
 }
 
 pub fn App.remove_team(edit self) {

@@ -5,7 +5,7 @@ part of app
 pub fn App.request_undo(edit self) {
   claim old @is_in_undo_run or @book.season.value == old @book.season.value
 
-  if @is_in_undo_run or @book.last_change() is none { @undo() } else { @open(:confirm(:undo)) }
+  if @is_in_undo_run or @book.last_change() is none { @undo() } else { @dialog = :confirm(:undo) }
 }
 
 pub fn App.undo(edit self) {
