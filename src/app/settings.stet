@@ -54,27 +54,30 @@ pub fn App.change_setting(edit self, setting: Setting, typed: Str) {
   }
 
   change = "{setting.title}: {typed.trim()}"
-  var scoring = copy @book.season.rules
-  match setting {
-    :league_name => {
-      if @apply(change, (edit season) => season.rename(typed)) { @dialog = none }
-      return
-    }
-    :win_points => scoring.win_points = @read_count(typed) else return
-    :draw_points => scoring.draw_points = @read_count(typed) else return
-    :forfeit_goals => scoring.forfeit_goals = @read_count(typed) else return
-    :meetings => {
-      meetings = @read_meetings(typed) else return
-      if @apply(change, (edit season) => season.set_meetings(meetings)) { @dialog = none }
-      return
-    }
+  is_accepted = match setting {
+    :league_name => @apply(change, (edit season) => season.rename(typed))
+    :win_points => @set_count(change, typed, (edit scoring, count) => scoring.win_points = count)
+    :draw_points => @set_count(change, typed, (edit scoring, count) => scoring.draw_points = count)
+    :forfeit_goals =>
+      @set_count(change, typed, (edit scoring, count) => scoring.forfeit_goals = count)
+    :meetings => @set_meetings(change, typed)
   }
 
-  if @apply(change, (edit season) => season.rules = scoring) { @dialog = none }
+  if is_accepted { @dialog = none }
 }
 
-fn App.read_meetings(edit self, typed: Str) -> Meetings? {
-  if parse.count(typed) is some(count) and Meetings.of(count) is some(meetings) { return meetings }
+// Reads a number, and has `set` put it in the rules. Returns false if the text is refused.
+fn App.set_count(edit self, change: Str, typed: Str, set: fn(edit Rules, Count)) -> Bool {
+  count = @read_count(typed) else return false
+  @apply(change, (edit season) => set(edit season.rules, count))
+}
+
+// Returns false if the text is refused, or the results wouldn't fit.
+fn App.set_meetings(edit self, change: Str, typed: Str) -> Bool {
+  if parse.count(typed) is some(count) and Meetings.of(count) is some(meetings) {
+    return @apply(change, (edit season) => season.set_meetings(meetings))
+  }
+
   @warn("Type a whole number from 1 to {rules.max_meetings}.")
-  none
+  false
 }
