@@ -8,7 +8,7 @@ import ./league { GridId, League, Outcome, Penalty, Refusal, TeamId }
 import ./notes
 import ./parse
 import ./rulebook
-import ./rules { Count, Meetings, Rules }
+import ./rules { Count, Meetings, Rules, Tiebreaker }
 import ./scorebook { Scorebook }
 
 // The part of the screen that takes the keys, unless a tie's page or a dialog is open over it.
@@ -74,14 +74,15 @@ pub fn App.name_of(self, team: TeamId) -> Str { @book.season.teams[team].name }
 
 pub fn App.ask(edit self, prompt: Prompt, typed: Str = "") { @dialog = :prompt(prompt, typed) }
 
-pub fn App.tell(edit self, text: Str) { @notice = Notice { text } }
+fn App.tell(edit self, text: Str) { @notice = Notice { text } }
 
-pub fn App.warn(edit self, text: Str) { @notice = Notice { text, is_problem: true } }
+fn App.warn(edit self, text: Str) { @notice = Notice { text, is_problem: true } }
 
 fn App.refuse(edit self, refusal: Refusal) { @warn(notes.refusal(@book.season, refusal)) }
 
-// Changes the league and says so, or else says why not and returns false.
-pub fn App.apply(edit self, change: Str, make: fn(edit League) fails Refusal) -> Bool {
+// Every change to the league comes through here. It says what it did, or else says why not and
+// returns false.
+fn App.apply(edit self, change: Str, make: fn(edit League) fails Refusal) -> Bool {
   @book.apply(change, make) catch refusal {
     @refuse(refusal)
     return false

@@ -1,26 +1,16 @@
 // The league's rules. This takes the grid's place, so the standings are seen to follow each change.
 import printf
 import extra/term_ui as ui
-import ./app { App, Setting }
+import ./app { App, RuleLine }
 import ./layout
 import ./notes
-import ./rules { Rules, Tiebreaker }
-
-type Line = setting(Setting) | tiebreaker(Tiebreaker)
+import ./rules { Tiebreaker }
 
 const title_width = 21
 const line_breaks = ascii_set("\r\n")
 
-// The settings, then the tiebreakers in use, and then the others.
-fn lines_of(scoring: Rules) -> List<Line> {
-  var lines: List<Line> = Setting.all.map(setting => :setting(setting))
-  unused = Tiebreaker.all.filter(tiebreaker => not scoring.tiebreakers.has(tiebreaker))
-  for tiebreaker in scoring.tiebreakers + unused { lines.push(:tiebreaker(tiebreaker)) }
-  lines
-}
-
 pub fn show(edit state: App) {
-  lines = lines_of(state.book.season.rules)
+  lines = state.rule_lines()
   ui.panel("Points and tiebreakers", width: :fill, height: :fill, padding: (1, 0), () => {
     selected =
       ui.list("rules", lines.size, state.selected_rule, index => draw_line(state, lines[index]))
@@ -28,7 +18,7 @@ pub fn show(edit state: App) {
   })
 }
 
-fn draw_line(state: App, line: Line) {
+fn draw_line(state: App, line: RuleLine) {
   match line {
     :setting(setting) =>
       ui.label("{setting.title.pad_end(title_width)}{state.setting_text(setting)}")
@@ -42,15 +32,13 @@ fn draw_line(state: App, line: Line) {
   }
 }
 
-fn selected_line(state: App) -> Line { lines_of(state.book.season.rules)[state.selected_rule] }
-
 // A name can begin with any character, so none is a command on its line.
 pub fn is_on_name(state: App) -> Bool {
-  state.pane is :rules and selected_line(state) is :setting(:league_name)
+  state.pane is :rules and state.selected_line() is :setting(:league_name)
 }
 
 pub fn handle_keys(edit state: App) {
-  match selected_line(state) {
+  match state.selected_line() {
     :setting(setting) => {
       if ui.is_pressed(:enter, help: "change") {
         state.ask(:setting(setting), state.setting_text(setting))
@@ -65,7 +53,7 @@ pub fn handle_keys(edit state: App) {
 
 // Takes what's typed or pasted, other than commands.
 pub fn take_text(edit state: App, text: Str) {
-  match selected_line(state) {
+  match state.selected_line() {
     :setting(:league_name) => state.ask(:setting(:league_name), on_one_line(text))
     :setting(setting) => state.ask(:setting(setting), printf.replace_control_chars(text))
     :tiebreaker(_) => state.add_to_score(text)
@@ -78,44 +66,24 @@ fn on_one_line(text: Str) -> Text {
 }
 
 fn tiebreaker_keys(edit state: App, tiebreaker: Tiebreaker) {
-  is_used = state.book.season.rules.tiebreakers.has(tiebreaker)
+  is_used = state.uses_tiebreaker(tiebreaker)
   if ui.is_pressed(:char(' '), help: if is_used { "drop" } else { "use" })
       or ui.is_pressed(:enter) {
-    change = if is_used { "Dropped {tiebreaker.title}" } else { "Now using {tiebreaker.title}" }
-    _ = state.apply(change, (edit season) => season.rules.toggle(tiebreaker))
-    follow(edit state, tiebreaker)
+    state.toggle_tiebreaker(tiebreaker)
   }
 
   if ui.is_pressed(:char('<'), help: if is_used { "earlier" } else { "" }) or ui.is_pressed(:left) {
-    shift(edit state, tiebreaker, -1)
+    state.move_tiebreaker(tiebreaker, -1)
   }
 
   if ui.is_pressed(:char('>'), help: if is_used { "later" } else { "" }) or ui.is_pressed(:right) {
-    shift(edit state, tiebreaker, 1)
+    state.move_tiebreaker(tiebreaker, 1)
   }
-}
-
-// A tiebreaker that's off, or already at that end, stays where it is.
-fn shift(edit state: App, tiebreaker: Tiebreaker, step: Int) {
-  in_use = state.book.season.rules.tiebreakers
-  from = in_use.find(tiebreaker) else return
-  to = from + step
-  if not 0 <= to < in_use.size { return }
-
-  change = "Made {tiebreaker.title} the {notes.ordinal(to + 1)} tiebreaker"
-  _ = state.apply(change, (edit season) => season.rules.tiebreakers.swap(from, to))
-  follow(edit state, tiebreaker)
-}
-
-// Keeps the selection on a tiebreaker that has moved.
-fn follow(edit state: App, tiebreaker: Tiebreaker) {
-  lines = lines_of(state.book.season.rules)
-  state.selected_rule = lines.find(:tiebreaker(tiebreaker)) else panic("every tiebreaker is listed")
 }
 
 // Describes the selected line.
 pub fn status(state: App) -> Text {
-  match selected_line(state) {
+  match state.selected_line() {
     :setting(setting) => setting.description
     :tiebreaker(tiebreaker) if tiebreaker.is_head_to_head =>
       "This counts only the games among the teams that are still level."

@@ -4,6 +4,7 @@ import ./desk {
   printable_ascii, right, up, words_from,
 }
 import ./plain_pages { squeezed }
+import ./rules { Rules }
 import ./samples { league_meeting, league_of, three_teams, three_way_tie }
 
 test "the name and the points are typed in" {

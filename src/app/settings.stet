@@ -1,4 +1,4 @@
-// The league's name and rules.
+// The lines of the rules: the league's name, its numbers and its tiebreakers.
 part of app
 
 pub table Setting | title: Str            | description: Str {
@@ -8,6 +8,20 @@ pub table Setting | title: Str            | description: Str {
   forfeit_goals   | "Goals for a forfeit" | "The other team wins by this many goals to none."
   meetings        | "Times teams meet"    | "Each two meetings have a grid. In the grid, g shows the next one."
 }
+
+pub type RuleLine = setting(Setting) | tiebreaker(Tiebreaker)
+
+// The settings, then the tiebreakers in use, and then the others.
+pub fn App.rule_lines(self) -> List<RuleLine> {
+  in_use = @book.season.rules.tiebreakers
+  unused = Tiebreaker.all.filter(tiebreaker => not in_use.has(tiebreaker))
+
+  var lines: List<RuleLine> = Setting.all.map(setting => :setting(setting))
+  for tiebreaker in in_use + unused { lines.push(:tiebreaker(tiebreaker)) }
+  lines
+}
+
+pub fn App.selected_line(self) -> RuleLine { @rule_lines()[@selected_rule] }
 
 pub fn App.setting_text(self, setting: Setting) -> Text {
   match setting {
@@ -80,4 +94,32 @@ fn App.set_meetings(edit self, change: Str, typed: Str) -> Bool {
 
   @warn("Type a whole number from 1 to {rules.max_meetings}.")
   false
+}
+
+pub fn App.uses_tiebreaker(self, tiebreaker: Tiebreaker) -> Bool {
+  @book.season.rules.tiebreakers.has(tiebreaker)
+}
+
+pub fn App.toggle_tiebreaker(edit self, tiebreaker: Tiebreaker) {
+  verb = if @uses_tiebreaker(tiebreaker) { "Dropped" } else { "Now using" }
+  _ = @apply("{verb} {tiebreaker.title}", (edit season) => season.rules.toggle(tiebreaker))
+  @select_tiebreaker(tiebreaker)
+}
+
+// A tiebreaker that's off, or already at that end, stays where it is.
+pub fn App.move_tiebreaker(edit self, tiebreaker: Tiebreaker, step: Int) {
+  in_use = @book.season.rules.tiebreakers
+  from = in_use.find(tiebreaker) else return
+  to = from + step
+  if not 0 <= to < in_use.size { return }
+
+  change = "Made {tiebreaker.title} the {notes.ordinal(to + 1)} tiebreaker"
+  _ = @apply(change, (edit season) => season.rules.tiebreakers.swap(from, to))
+  @select_tiebreaker(tiebreaker)
+}
+
+// Keeps the selection on a tiebreaker that has moved.
+fn App.select_tiebreaker(edit self, tiebreaker: Tiebreaker) {
+  @selected_rule =
+    @rule_lines().find(:tiebreaker(tiebreaker)) else panic("every tiebreaker is listed")
 }
