@@ -44,8 +44,7 @@ pub data App {
   opponent: TeamId = 0,
   // The selected line of the rules. They open on it again after they've been closed.
   selected_rule: Size = 0,
-  // The score that's being typed. Where there's no cell for it, it's shown only to be refused.
-  score: Entry? = none,
+  draft: Draft? = none,
   dialog: Dialog? = none,
   tie_page: TiePage? = none,
   notice: Notice? = none,

@@ -32,5 +32,5 @@ test "the list of keys fits an ordinary terminal" {
 test "text that a dialog doesn't want doesn't begin a score behind it" {
   var screen = Desk.new(league_of("A B"))
   _ = screen.press("{each("f", "?", "p1\r\rp")}2-1{pasting("3")}")
-  expect screen.state.dialog is not none and screen.state.score is none
+  expect screen.state.dialog is not none and screen.state.draft is none
 }

@@ -97,8 +97,8 @@ fn draw_cell(
   width: Size,
 ) {
   is_cursor = state.pane is :grid and home == state.team and away == state.opponent
-  if is_cursor and state.score is some(entry) {
-    return layout.put_entry(edit frame, at.0, at.1, entry.text, width)
+  if is_cursor and state.draft is some(draft) {
+    return layout.put_draft(edit frame, at.0, at.1, draft.text, width)
   }
 
   season = state.book.season
@@ -149,7 +149,7 @@ fn label_width_of(season: League) -> Size {
 
 // Every cell has room for the longest score, including one that's being typed.
 fn cell_width_of(state: App) -> Size {
-  var width = max(min_cell_width, tui.display_width(state.score?.text else "") + 2)
+  var width = max(min_cell_width, tui.display_width(state.draft?.text else "") + 2)
   for home, row in state.book.season.results[state.grid] {
     for away, cell in row {
       if cell is some(:score(home_goals, away_goals)) and max(home_goals, away_goals) > 9 {

@@ -5,7 +5,7 @@ import ./samples { league_meeting, league_of, many_teams, three_teams }
 
 type Columns = Int where 50 <= it <= 130
 
-test "the cell shows an entry or its end, with the caret just after it" (
+test "the cell shows a draft or its end, with the caret just after it" (
   columns: Columns,
   choices: List<u8>,
   repeats: u8,
@@ -82,7 +82,7 @@ test "with one grid, g only says so" {
   var screen = Desk.new(league_meeting(each(1, 2), "A B"))
   shown = screen.press("g")
   expect shown.contains("There's only one grid.") and shown.contains("Results: home ↓  away →")
-  expect screen.state.score is none and screen.state.book.revision == 0
+  expect screen.state.draft is none and screen.state.book.revision == 0
 }
 
 test "the title says which grid is shown, even beside wide standings" {

@@ -32,7 +32,7 @@ pub fn put(edit frame: Frame, column: Int, row: Int, text: Str, style: Style) {
 }
 
 // Draws text that's being typed, or its end if it doesn't fit, with the caret after it.
-pub fn put_entry(edit frame: Frame, column: Int, row: Int, text: Str, width: Size) {
+pub fn put_draft(edit frame: Frame, column: Int, row: Int, text: Str, width: Size) {
   shown = " {unicode.truncate_start(text, width - 2)}"
   put(edit frame, column, row, unicode.pad_end(shown, width), typing)
   frame.cursor = (column + tui.display_width(shown), row)

@@ -224,6 +224,6 @@ test "each command changes just what it says, and undo and redo retrace them" (
     now = plain(screen.state.book.season)
     expect now == history[position] and screen.state.grid + 1 == grid
     expect now.games.all(game => now.between(game.home, game.away).size <= now.meetings)
-    expect screen.state.dialog is none and screen.state.score is none
+    expect screen.state.dialog is none and screen.state.draft is none
   }
 }

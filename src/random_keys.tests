@@ -71,7 +71,7 @@ test "only y, to a question that says so, changes a team, forfeits its games or 
     var shown = screen.press("aE\rF\rG\rH\rI\r\r"), previous: Step = :other
     for _ in 0..80 {
       // A score takes every letter, so most runs would never get out of one.
-      gives_up = screen.state.score is not none and rng.below(2) == 0
+      gives_up = screen.state.draft is not none and rng.below(2) == 0
       event: tui.Event = if gives_up {
         :key(:escape, :plain)
       } else {
@@ -139,7 +139,7 @@ test "whatever keys came before, a score is recorded in the cursor's cell or ref
     screen.session.send_event(random_event(edit rng, likely))
     _ = screen.render()
     if screen.session.has_quit() { break }
-    if screen.state.score is not none { _ = screen.press(escape) }
+    if screen.state.draft is not none { _ = screen.press(escape) }
     if screen.state.dialog is not none or screen.state.pane is :rules { continue }
 
     for ending in ["\r", down] { check_score(screen, ending) }

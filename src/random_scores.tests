@@ -95,7 +95,7 @@ fn Model.press(edit self, key: tui.Key) -> Bool {
   true
 }
 
-// Mostly the keys of a score, so that many entries are right or nearly so.
+// Mostly the keys of a score, so that many drafts are right or nearly so.
 fn random_key(edit rng: random.Rng, model: Model, stray: Char) -> tui.Key {
   digit: tui.Key = :char(Char(u8(48 + rng.below(10))))
   if model.typed is none {
@@ -130,7 +130,7 @@ test "a score is recorded just as it was typed, or else refused in sight" (seed:
     is_refused = not model.press(key)
     model.was_refused = is_refused and key is not :char(_)
     expect screen.render().text().contains(model.warning()) == is_refused
-    expect screen.state.score.map(entry => entry.text.char_list()) == model.typed
+    expect screen.state.draft.map(draft => draft.text.char_list()) == model.typed
     expect screen.season() == model.season
     expect (screen.state.team, screen.state.opponent) == (0, model.opponent)
   }
@@ -165,7 +165,7 @@ fn check_as_first(char: Char) {
         none
       }
 
-      expect (screen.state.score?.text else field) == "{kept}7"
+      expect (screen.state.draft?.text else field) == "{kept}7"
     }
   }
 }
@@ -190,7 +190,7 @@ test "no key in a score passes without a trace, except those that work the termi
       var screen = copy start
       screen.session.send_event(:key(key, mods))
       is_refused = screen.render().text().contains("Type a score such as 2-1")
-      expect is_refused or screen.state.score?.text != "2"
+      expect is_refused or screen.state.draft?.text != "2"
     }
   }
 }

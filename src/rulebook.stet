@@ -161,12 +161,12 @@ pub spec fn is_score(text: [u8], home: Int, away: Int) -> Bool {
   any at in 0..text.trim().size { splits_at(text.trim(), at, home, away) }
 }
 
-pub spec fn splits_at(entry: [u8], at: Int, home: Int, away: Int) -> Bool {
-  0 <= at < entry.size
-    and entry[at] is '-' | ':' | ' '
-    and not entry[..at].has(entry[at])
-    and is_number(entry[..at], home)
-    and is_number(entry[at + 1..], away)
+pub spec fn splits_at(text: [u8], at: Int, home: Int, away: Int) -> Bool {
+  0 <= at < text.size
+    and text[at] is '-' | ':' | ' '
+    and not text[..at].has(text[at])
+    and is_number(text[..at], home)
+    and is_number(text[at + 1..], away)
 }
 
 // A total can be added up by grid as well as by opponent.

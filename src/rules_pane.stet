@@ -1,5 +1,4 @@
 // The league's rules. This takes the grid's place, so the standings are seen to follow each change.
-import printf
 import extra/term_ui as ui
 import ./app { App, RuleLine }
 import ./layout
@@ -7,7 +6,6 @@ import ./notes
 import ./rules { Tiebreaker }
 
 const title_width = 21
-const line_breaks = ascii_set("\r\n")
 
 pub fn show(edit state: App) {
   lines = state.rule_lines()
@@ -32,11 +30,6 @@ fn draw_line(state: App, line: RuleLine) {
   }
 }
 
-// A name can begin with any character, so none is a command on its line.
-pub fn is_on_name(state: App) -> Bool {
-  state.pane is :rules and state.selected_line() is :setting(:league_name)
-}
-
 pub fn handle_keys(edit state: App) {
   match state.selected_line() {
     :setting(setting) => {
@@ -48,21 +41,6 @@ pub fn handle_keys(edit state: App) {
   }
 
   if ui.is_pressed(:escape, help: "back") { state.pane = :grid }
-  if not is_on_name(state) and ui.is_pressed(:char('r')) { state.pane = :grid }
-}
-
-// Takes what's typed or pasted, other than commands.
-pub fn take_text(edit state: App, text: Str) {
-  match state.selected_line() {
-    :setting(:league_name) => state.ask(:setting(:league_name), on_one_line(text))
-    :setting(setting) => state.ask(:setting(setting), printf.replace_control_chars(text))
-    :tiebreaker(_) => state.add_to_score(text)
-  }
-}
-
-// A paste's line breaks become spaces, as they do in a field. A mark would be accepted in a name.
-fn on_one_line(text: Str) -> Text {
-  text.split_in(line_breaks).list().filter(line => not line.is_empty()).join(" ")
 }
 
 fn tiebreaker_keys(edit state: App, tiebreaker: Tiebreaker) {

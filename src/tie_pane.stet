@@ -40,7 +40,7 @@ pub fn show(edit state: App, page: TiePage, screen_width: Size) {
   }))
 
   has_more = page.first_column < furthest
-  hint = if state.score is none { "more games" } else { "" }
+  hint = if state.draft is none { "more games" } else { "" }
   if has_more and ui.is_pressed(:right, help: hint) {
     state.tie_page = TiePage { ..page, first_column: page.first_column + 1 }
   }

@@ -34,7 +34,7 @@ pub fn show(edit state: App) {
 
     // As in a spreadsheet, moving away records the score that's being typed. If that's refused, the
     // key stops here, before a list can take it.
-    is_move(event) and not state.finish_score()
+    is_move(event) and not state.finish_draft()
   })
 
   ui.row(gap: 2, () => {
@@ -44,12 +44,12 @@ pub fn show(edit state: App) {
 
   ui.with_size((columns, _) => ui.row(height: :fill, () => panes(edit state, columns)))
   if state.save_problem is some(why) { ui.text("Not saved: {why}", style: layout.problem) }
-  if state.score is some(entry) and not state.is_in_cell() { refused_line(entry.text) }
+  if state.draft is some(draft) and state.destination() is :nowhere { refused_line(draft.text) }
   status_line(state)
   ui.key_help()
 
   move_keys(edit state)
-  if state.score is none { command_keys(edit state) } else { score_keys(edit state) }
+  if state.draft is none { command_keys(edit state) } else { draft_keys(edit state) }
   text_keys(edit state)
   if state.dialog is some(dialog) { dialogs.show(edit state, dialog) }
 }
@@ -73,7 +73,7 @@ fn panes(edit state: App, screen_width: Size) {
 fn refused_line(text: Str) {
   ui.canvas(
     height: :fixed(1),
-    (edit frame) => layout.put_entry(edit frame, 0, 0, text, max(frame.columns - 1, 0)),
+    (edit frame) => layout.put_draft(edit frame, 0, 0, text, max(frame.columns - 1, 0)),
   )
 }
 
@@ -126,7 +126,10 @@ fn command_keys(edit state: App) {
     if ui.is_pressed(:char('r'), help: "rules") { state.pane = :rules }
   }
 
-  if not rules_pane.is_on_name(state) { league_keys(edit state) }
+  // A name can begin with any character, so none is a command on its line.
+  if state.destination() is :setting(:league_name) { return }
+  if state.pane is :rules and ui.is_pressed(:char('r')) { state.pane = :grid }
+  league_keys(edit state)
 }
 
 // These act on the selected team.
@@ -155,14 +158,14 @@ fn league_keys(edit state: App) {
   if ui.is_pressed(:char('q'), help: "quit") { ui.quit() }
 }
 
-// Once a score is begun, these take the place of every command.
-fn score_keys(edit state: App) {
+// Once a draft is begun, these take the place of every command.
+fn draft_keys(edit state: App) {
   // Some terminals send Backspace as Ctrl-H.
   if ui.is_pressed(:backspace) or ui.is_pressed(:char('h'), mods: :ctrl) { state.erase_character() }
 
-  hint = if state.is_in_cell() { "record" } else { "" }
-  if ui.is_pressed(:enter, help: hint) { _ = state.finish_score() }
-  if ui.is_pressed(:escape, help: "cancel") { state.score = none }
+  hint = if state.destination() is :cell { "record" } else { "" }
+  if ui.is_pressed(:enter, help: hint) { _ = state.finish_draft() }
+  if ui.is_pressed(:escape, help: "cancel") { state.draft = none }
 }
 
 // This comes after the commands, and takes the keys that they leave. If one were dropped,
@@ -174,16 +177,11 @@ fn text_keys(edit state: App) {
       :paste(pasted) => pasted
       // These quit, redraw and suspend.
       :key(:char('c' | 'l' | 'z'), :ctrl) => return false
-      :key(_, _) if state.score is not none => app.slip_mark
+      :key(_, _) if state.draft is not none => app.slip_mark
       else => return false
     }
 
-    if state.pane is :rules {
-      rules_pane.take_text(edit state, text)
-    } else {
-      state.add_to_score(text)
-    }
-
+    state.type_text(text)
     true
   })
 }

@@ -174,7 +174,7 @@ test "F records nothing without a y, and is part of a score that's begun" {
 
   refused = screen.press("{escape}2F-1\r")
   expect refused.contains("Type a score such as 2-1") and refused.contains("0 of 6 games")
-  expect screen.state.score?.text == "2F-1" and screen.state.book == before
+  expect screen.state.draft?.text == "2F-1" and screen.state.book == before
 }
 
 test "F in the standings covers every grid, and leaves the same one on show" {

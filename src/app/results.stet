@@ -8,6 +8,40 @@ pub fn App.check_cell(edit self) -> Bool {
   false
 }
 
+// Starts to edit the score that the cell already has, if any.
+pub fn App.edit_score(edit self) {
+  claim if @book.season.cell_refusal(@grid, @team, @opponent) is none { @draft is not none }
+
+  // The text that opens means the score that's there, so Enter twice doesn't change it.
+  claim if old @draft is none and @draft is some(draft) {
+    if @book.season.results[@grid][@team][@opponent] is some(:score(home, away)) {
+      rulebook.is_score(draft.text, home, away)
+    } else {
+      draft.text.is_empty()
+    }
+  }
+
+  if not @check_cell() { return }
+  @draft = if @book.season.results[@grid][@team][@opponent] is some(:score(home, away)) {
+    Draft { text: "{home}-{away}" }
+  } else {
+    Draft {}
+  }
+}
+
+// Returns false, with a warning, if the cell is locked or the text isn't a score.
+fn App.record_score(edit self, text: Str) -> Bool {
+  if not @check_cell() { return false }
+  outcome = parse.score(text) else {
+    largest = rules.max_count.with_commas()
+    @warn("Type a score such as 2-1, home team first, with numbers up to {largest}.")
+    return false
+  }
+
+  @record(outcome)
+  true
+}
+
 pub fn App.record(edit self, outcome: Outcome?) {
   claim has_entered(old self, self, outcome)
 

@@ -13,7 +13,7 @@ test "a score goes in the cursor's cell, at Enter or when the cursor moves" {
 test "what isn't a score stays in its cell to be corrected" {
   var screen = Desk.new(league_of("A B C"))
   expect screen.press("{each("2", "2-", "1000000-0")}{right}").contains("Type a score such as 2-1")
-  expect screen.state.opponent == 1 and screen.state.score is not none
+  expect screen.state.opponent == 1 and screen.state.draft is not none
   expect screen.season() == league_of("A B C")
 }
 
@@ -131,13 +131,13 @@ test "Backspace works on a terminal that sends it as Ctrl-H" {
   expect after_typing(three_teams(), "2\x083-1\r") == three_teams(["Ash 3-1 Birch"])
 }
 
-test "an empty entry changes nothing" {
+test "an empty draft changes nothing" {
   var screen = Desk.new(three_teams(["Ash 2-1 Birch"]))
   expect not screen.press("\r{backspace.repeat(4)}\r").contains(refusal)
-  expect screen.cell() == "2-1" and screen.state.score is none and screen.state.book.revision == 0
+  expect screen.cell() == "2-1" and screen.state.draft is none and screen.state.book.revision == 0
 }
 
-test "the end of an entry that's wider than the grid is shown" {
+test "the end of a draft that's wider than the grid is shown" {
   var screen = Desk.new(three_teams())
   shown = screen.press("2-1 after extra time, and a replay was ordered by the committee\r")
   expect shown.contains(refusal) and screen.cell().ends_with("by the committee")
