@@ -4,11 +4,11 @@ import extra/tui { Frame, Style }
 import ./app { App }
 import ./layout
 import ./league { GridId, League, TeamId }
+import ./moves { Move }
 import ./notes
 
 const heading_rows = 2
 const min_cell_width = 5
-const page_rows = 10
 
 // The columns that a panel's corners and the spaces around its title take.
 const title_margins = 4
@@ -161,9 +161,13 @@ fn cell_width_of(state: App) -> Size {
   width
 }
 
-pub fn handle_moves(edit state: App) {
-  if pressed_move(state.book.season.teams.size) is some((rows, columns)) {
-    state.move_cursor(rows, columns)
+pub fn handle_move(edit state: App, move: Move) {
+  count = state.book.season.teams.size
+  match move {
+    :rows(rows) => state.move_cursor(rows, 0)
+    :columns(columns) => state.move_cursor(0, columns)
+    :to_start => state.move_cursor(0, -count)
+    :to_end => state.move_cursor(0, count)
   }
 }
 
@@ -177,27 +181,6 @@ pub fn handle_keys(edit state: App) {
   }
 
   if ui.is_pressed(:delete, help: "clear") or ui.is_pressed(:backspace) { state.record(none) }
-}
-
-// Returns how many rows and columns the key that was pressed moves the cursor by.
-fn pressed_move(count: Size) -> (Int, Int)? {
-  moves: [(tui.Key, Int, Int); 8] = [
-    (:up, -1, 0),
-    (:down, 1, 0),
-    (:left, 0, -1),
-    (:right, 0, 1),
-    (:page_up, -page_rows, 0),
-    (:page_down, page_rows, 0),
-    (:home, 0, -count),
-    (:end, 0, count),
-  ]
-
-  var pressed: (Int, Int)? = none
-  for (key, rows, columns) in moves {
-    if ui.is_pressed(key) { pressed = (rows, columns) }
-  }
-
-  pressed
 }
 
 // Describes the cursor's cell.

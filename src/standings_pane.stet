@@ -5,6 +5,7 @@ import ./app { App }
 import ./layout
 import ./league { TeamId }
 import ./league_table
+import ./moves { Move }
 import ./notes
 import ./report
 
@@ -12,7 +13,6 @@ import ./report
 const wide_screen = 120
 const margin = 2
 const borders = 2
-const page_rows = 10
 
 pub fn show(state: App, screen_width: Size) {
   is_focused = state.pane is :standings
@@ -96,23 +96,20 @@ fn row_style(state: App, team: TeamId) -> Style {
   Style { dim: state.book.season.teams[team].is_withdrawn }
 }
 
-pub fn handle_moves(edit state: App) {
-  if ui.is_pressed(:up) { move_selection(edit state, -1) }
-  if ui.is_pressed(:down) { move_selection(edit state, 1) }
-  if ui.is_pressed(:page_up) { move_selection(edit state, -page_rows) }
-  if ui.is_pressed(:page_down) { move_selection(edit state, page_rows) }
-  if ui.is_pressed(:home) { move_selection(edit state, -state.book.season.teams.size) }
-  if ui.is_pressed(:end) { move_selection(edit state, state.book.season.teams.size) }
+pub fn handle_move(edit state: App, move: Move) {
+  teams = listed_teams(state)
+  last = teams.size - 1
+  state.team = match move {
+    :rows(rows) => teams[(selected_position(state) + rows).clamp(0, last)]
+    :columns(_) => state.team
+    :to_start => teams[0]
+    :to_end => teams[last]
+  }
 }
 
 pub fn handle_keys(edit state: App) {
   if ui.is_pressed(:enter, help: "open tie") { state.open_tie() }
   if ui.is_pressed(:tab, help: "grid") or ui.is_pressed(:escape) { state.pane = :grid }
-}
-
-fn move_selection(edit state: App, rows: Int) {
-  teams = listed_teams(state)
-  state.team = teams[(selected_position(state) + rows).clamp(0, teams.size - 1)]
 }
 
 // Describes the selected team.

@@ -7,6 +7,7 @@ import ./export
 import ./grid_pane
 import ./layout
 import ./league { League }
+import ./moves
 import ./report
 import ./rules_pane
 import ./standings_pane
@@ -34,7 +35,7 @@ pub fn show(edit state: App) {
 
     // As in a spreadsheet, moving away records the score that's being typed. If that's refused, the
     // key stops here, before a list can take it.
-    is_move(event) and not state.finish_draft()
+    moves.is_move(event) and not state.finish_draft()
   })
 
   ui.row(gap: 2, () => {
@@ -52,10 +53,6 @@ pub fn show(edit state: App) {
   if state.draft is none { command_keys(edit state) } else { draft_keys(edit state) }
   text_keys(edit state)
   if state.dialog is some(dialog) { dialogs.show(edit state, dialog) }
-}
-
-fn is_move(event: tui.Event) -> Bool {
-  event is :key(:up | :down | :left | :right | :page_up | :page_down | :home | :end, :plain)
 }
 
 fn panes(edit state: App, screen_width: Size) {
@@ -99,11 +96,16 @@ fn pane_status(state: App) -> Text {
   }
 }
 
-// These listen while a score is being typed too, since the key that records it goes on to move.
+// These listen during a draft too, since the key that records a score goes on to move. The rules
+// and a tie's page are lists, which take these keys themselves.
 fn move_keys(edit state: App) {
   if not state.has_teams() or state.tie_page is not none { return }
-  if state.pane is :grid { grid_pane.handle_moves(edit state) }
-  if state.pane is :standings { standings_pane.handle_moves(edit state) }
+
+  match state.pane {
+    :grid => if moves.pressed() is some(move) { grid_pane.handle_move(edit state, move) }
+    :standings => if moves.pressed() is some(move) { standings_pane.handle_move(edit state, move) }
+    :rules => {}
+  }
 }
 
 fn command_keys(edit state: App) {
