@@ -150,10 +150,10 @@ fn label_width_of(season: League) -> Size {
 // Every cell has room for the longest score, including one that's being typed.
 fn cell_width_of(state: App) -> Size {
   var width = max(min_cell_width, tui.display_width(state.draft?.text else "") + 2)
-  for home, row in state.book.season.results[state.grid] {
-    for away, cell in row {
-      if cell is some(:score(home_goals, away_goals)) and max(home_goals, away_goals) > 9 {
-        width = max(width, notes.cell(state.book.season, state.grid, home, away).size + 1)
+  for row in state.book.season.results[state.grid] {
+    for cell in row {
+      if cell is some(:score(home, away)) and max(home, away) > 9 {
+        width = max(width, notes.short_result(cell).size + 1)
       }
     }
   }

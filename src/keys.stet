@@ -14,7 +14,7 @@ pub fn intercept(edit state: App) {
   ui.intercept_keys(event => {
     state.notice = none
 
-    // Any other key ends a run of undos.
+    // Anything but another u ends a run of undos.
     if event is not :key(:char('u'), :plain) { state.is_in_undo_run = false }
 
     // As in a spreadsheet, moving away records the score that's being typed. If that's refused, the

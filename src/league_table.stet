@@ -52,7 +52,8 @@ fn lines(
   shown: [Column],
   place_heading: Str,
 ) -> List<Text> {
-  teams = rows.map(row => row.team)
+  // A large grid is quicker to add up in its own order.
+  teams = rows.map(row => row.team).sorted()
   headings: List<Text> = [place_heading, "Team"]
   var cells: List<List<Text>> = [headings + shown.map(column => column.heading) + ["Pts"]]
   for row in rows {

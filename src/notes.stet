@@ -61,13 +61,16 @@ pub fn game(season: League, home: TeamId, away: TeamId, recorded: Outcome?) -> T
   }
 }
 
-// A cell as the grid and a tie's table show it. F is for the team that forfeited, and W for the
-// winner.
+// A cell as the grid and a tie's table show it.
 pub fn cell(season: League, grid: GridId, home: TeamId, away: TeamId) -> Text {
   if home == away { return "░░░" }
   if season.is_played_opposite(grid, home, away) { return "×" }
+  short_result(season.results[grid][home][away])
+}
 
-  outcome = season.results[grid][home][away] else return "·"
+// F is for the team that forfeited, and W for the winner.
+pub fn short_result(recorded: Outcome?) -> Text {
+  outcome = recorded else return "·"
   match outcome {
     :score(home_goals, away_goals) => "{home_goals}-{away_goals}"
     :home_forfeit => "F-W"
