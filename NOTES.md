@@ -51,10 +51,13 @@ None.
   it's reinstated.
 - A cell is also locked on the diagonal, or opposite the result of a pair's one game in that grid. A
   withdrawal is the reason that's given for a cell that's opposite a result too.
-- The meetings can't be lowered if a grid that would go has a result, or a pair has two in a grid
-  that would hold one, even if a team has withdrawn.
-- `F` is refused for a team that has withdrawn, or has no games left. It moves neither the cursor nor
-  the grid on show.
+- The meetings can always be raised. They can't be lowered if a grid that would go has a result, or a
+  pair has two in a grid that would hold one, even if a team has withdrawn. The refusal names one such
+  pair and its grid.
+- A league opens on the last grid that has a typed score, even a withdrawn team's, or else the first.
+  Forfeits don't count for that.
+- `F` is refused for a team that has withdrawn, or has no games left. Where a pair has one game in a
+  grid, its forfeit goes in the folding team's row. It moves neither the cursor nor the grid on show.
 
 ### Typing
 - In the grid, Enter, a paste or any character that isn't a command begins a score, and on a rule's
@@ -68,7 +71,8 @@ None.
 - A locked cell takes text in the same way, warns from its first character, and refuses it. So does
   anywhere else that no score can go, including the grid of a league with no teams.
 - A dialog's field is an ordinary line of text, which ignores a key that has no use there. In a field
-  or on the line of the league's name, a paste's line breaks become spaces.
+  or on the line of the league's name, a paste's line breaks become spaces. Enter on a setting's line
+  opens its old value for correcting.
 - `g` is a command only in the grid, where with one grid it just says so, and `F` only there and in
   the standings. `t` in the only tie, and `<` and `>` on a tiebreaker that's off, do nothing and
   don't begin text.
@@ -77,24 +81,30 @@ None.
 
 ### Questions and undo
 - The question for `w`, `x`, `F` or `u` names the team and what would happen to it, or the change
-  that would be undone. What would be refused anyway is refused with no question.
+  that would be undone. Any key but an answer or Ctrl-C leaves it open. What would be refused anyway
+  is refused with no question.
 - Undo goes back to the start of the run, and no further. Each change is one step, such as a new
   number of meetings, a penalty's removal, or one `F`, whose step names the team and the number.
-- Undo and redo can take back or repeat a withdrawal or a removal, with no question of its own.
+- Redo never asks. It and undo can repeat or take back a withdrawal or a removal, with no question of
+  its own.
 - Any other key or a paste ends a run of undos, and so does an undo or a redo that's refused.
 - Undo and redo leave the same grid on show. If that ceases to exist, the last one left is shown.
 - The list of penalties stays open after Delete or Backspace, even when none is left. The next one is
   selected, or the one before if the last was removed.
 
 ### The screen
+- A score or a forfeit that replaces a different result says what it replaced.
 - With several grids, the message for a result or a cleared cell names its grid, as do its undo and
   redo. With one grid, or for `F`, they don't.
 - With several grids, a tie's table has a line under each team for its home games in each grid.
 - Enter goes back from a tie, just as Esc does.
+- On a tiebreaker's line, Enter does what Space does, and Left and Right what `<` and `>` do. One
+  that's put back in use goes after the others.
 - Typed text that doesn't fit shows its end, after an ellipsis. Anything else that doesn't fit ends
   in one. A tie's games scroll by whole columns.
-- Whether a shortened name looks like another goes by all the league's teams, even those that have
-  withdrawn, are scrolled out of sight or aren't in the open tie.
+- In the grid's row labels, the standings and a tie's rows, shortened names that would look the same
+  keep their last three characters, as in "Red Lion …s A". That goes by all the league's teams, even
+  those that have withdrawn, are scrolled out of sight or aren't in the open tie.
 
 ### Files
 - Unless teams meet twice, the export's last line says how often they do.

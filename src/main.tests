@@ -7,7 +7,7 @@ import server/scenarios {
   HostProcess, becomes_true, main_host, power_loss, read_file, remove_file, run_command,
   set_disk_fault, start_command, write_file,
 }
-import ./desk { down, erase_line, escape, left, right, setting_meetings, up }
+import ./desk { down, erase_line, escape, home_key, left, right, setting_meetings, up }
 import ./plain_pages { squeezed }
 import ./samples { league_of, three_teams }
 
@@ -307,6 +307,35 @@ test "a league that has only the forfeits from F opens on its first grid" with s
 }
 
 // Exporting.
+
+test "README.md's first league gives the export that it shows" with scenarios {
+  scenarios.run(main, autostart: false, () => {
+    program = start_command("", has_terminal: true)
+    press(program, "Ash\rBirch\rCedar\r\r", "Ash v Birch")
+    press(program, "3-0\r{down}{right}2-0\r{down}{home_key}4-3\r", "Cedar 4-3 Ash")
+    press(program, "e\r", "Exported the standings to league-standings.txt")
+    expect end(program, :quit) == 0
+    expect read_file("league-standings.txt") == """
+      League
+      3 of 6 games played
+
+      Pos  Team   P  W  D  L  F  A  GD  Pts
+      1    Ash    2  1  0  1  6  4  +2    3
+      2    Birch  2  1  0  1  2  3  -1    3
+      3    Cedar  2  1  0  1  4  5  -1    3
+             Ash, Birch and Cedar are level on 3 points. They are equal on
+             head-to-head points (3 each). Separated by head-to-head goal
+             difference: Ash +2, Birch -1, Cedar -1.
+             Birch and Cedar are still level, so the tiebreakers restart with just
+             these teams. Separated by head-to-head points: Birch 3, Cedar 0.
+
+      Points: 3 for a win and 1 for a draw. A forfeit is scored 3-0.
+      Tiebreakers, in order: head-to-head points, head-to-head goal difference,
+      head-to-head goals scored, overall goal difference, overall goals scored.
+
+      """
+  })
+}
 
 test "an export asks before it replaces a file" with scenarios {
   scenarios.run(main, autostart: false, () => {
