@@ -2,7 +2,7 @@
 // main.tests has the ones that need a file.
 import ./desk { Desk, delete, down, escape, left, right, setting_meetings, up }
 import ./plain_pages { squeezed }
-import ./samples { league_meeting, league_of, three_teams }
+import ./samples { league_meeting, three_teams }
 
 const teams = "Ash Birch Cedar"
 

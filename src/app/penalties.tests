@@ -1,7 +1,7 @@
 import random
 import extra/term_ui as ui
 import extra/tui
-import ../desk { Desk, backspace, delete, down, escape, left, random_event }
+import ../desk { Desk, backspace, delete, down, escape, random_event }
 import ../plain_pages { squeezed }
 import ../samples { league_of, three_teams }
 

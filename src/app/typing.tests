@@ -1,6 +1,6 @@
 // Examples of typing a score. random_scores.tests types them at random, and refused_text.tests
 // types where none can go.
-import ../desk { Desk, after_typing, backspace, down, escape, left, pasting, right, up }
+import ../desk { Desk, after_typing, backspace, down, escape, left, pasting, right }
 import ../samples { league_of, three_teams }
 
 const refusal = "Type a score such as 2-1, home team first, with numbers up to 999,999."
